@@ -1,0 +1,110 @@
+// The polygon to survey.
+import ./chart { Bounds, Point }
+
+// Its outline never touches itself, so it has an inside.
+pub type Area { pub readonly edges: List<Edge>, pub readonly bounds: Bounds }
+
+pub data Edge { start: Point, end: Point }
+
+pub type AreaError = bad_corner(line_number: Int) | too_few_corners | crosses_itself(near: Point)
+
+pub AreaError is Shown {
+  fn text(self) -> Text {
+    match self {
+      :bad_corner(line_number) =>
+        "line {line_number}: expected an easting and a northing in metres, within 100,000 km of 0"
+      :too_few_corners => "the polygon needs at least three corners"
+      :crosses_itself(near) => "the outline meets itself on the edge from {chart.metres(near.east)} {chart.metres(near.north)}"
+    }
+  }
+}
+
+// Reads a corner from each line, as "EASTING NORTHING" or "EASTING,NORTHING". A # starts a comment.
+pub fn parse(text: Str) -> Area {
+  var corners = List<Point>()
+  for index, line in text.trim_prefix("\u{feff}").lines() {
+    (content, _) = line.cut('#')
+    if content.is_blank() { continue }
+    corners.push(parse_corner(content) else fail AreaError.bad_corner(index + 1))
+  }
+
+  Area(corners)
+}
+
+fn parse_corner(text: Str) -> Point? {
+  fields = if text.has(',') { text.split(',').list() } else { text.words().list() }
+  [east, north] = fields else return none
+  Point {
+    east: try chart.coordinate(try east.trim().to_float()),
+    north: try chart.coordinate(try north.trim().to_float()),
+  }
+}
+
+// The corners may go either way round, and the first may be repeated at the end.
+pub fn Area.new(corners: [Point]) -> Area {
+  var edges = List<Edge>()
+  for index, start in corners {
+    end = corners[(index + 1) % corners.size]
+    if start != end { edges.push(Edge { start, end }) }
+  }
+
+  if edges.size < 3 { fail AreaError.too_few_corners }
+  if find_crossing(edges) is some(edge) { fail AreaError.crosses_itself(edge.start) }
+
+  var low = corners[0], high = corners[0]
+  for corner in corners {
+    low = Point { east: min(low.east, corner.east), north: min(low.north, corner.north) }
+    high = Point { east: max(high.east, corner.east), north: max(high.north, corner.north) }
+  }
+
+  Area { edges, bounds: Bounds { south_west: low, north_east: high } }
+}
+
+// Returns an edge that meets another, other than at the corner where one leads on to the next.
+fn find_crossing(edges: [Edge]) -> Edge? {
+  // In order from the south, an edge only has to be tried against those that start before it ends.
+  order = List.filled_by(edges.size, index => index).sorted_by(index => edges[index].south())
+  for rank, first in order {
+    a = edges[first]
+    for second in order[rank + 1..] {
+      b = edges[second]
+      if b.south() > a.north() { break }
+      are_joined = (first - second).abs() == 1 or (first - second).abs() == edges.size - 1
+      is_crossing = if are_joined { a.doubles_back_on(b) } else { a.meets(b) }
+      if is_crossing { return a }
+    }
+  }
+
+  none
+}
+
+pub fn Edge.south(self) -> Int { min(@start.north, @end.north) }
+pub fn Edge.north(self) -> Int { max(@start.north, @end.north) }
+
+// Returns 1 for a point to the left of the edge's line, -1 for one to its right, or else 0.
+fn Edge.side(self, point: Point) -> Int {
+  left = i128(@end.east - @start.east) * i128(point.north - @start.north)
+  right = i128(@end.north - @start.north) * i128(point.east - @start.east)
+  if left > right { 1 } else if left < right { -1 } else { 0 }
+}
+
+fn Edge.has(self, point: Point) -> Bool {
+  @side(point) == 0
+    and @south() <= point.north <= @north()
+    and min(@start.east, @end.east) <= point.east <= max(@start.east, @end.east)
+}
+
+fn Edge.straddles(self, other: Edge) -> Bool { other.side(@start) * other.side(@end) < 0 }
+
+fn Edge.meets(self, other: Edge) -> Bool {
+  (@straddles(other) and other.straddles(self))
+    or @has(other.start)
+    or @has(other.end)
+    or other.has(@start)
+    or other.has(@end)
+}
+
+// Two edges that share a corner meet elsewhere only if one lies along the other.
+fn Edge.doubles_back_on(self, other: Edge) -> Bool {
+  (@has(other.start) and @has(other.end)) or (other.has(@start) and other.has(@end))
+}
