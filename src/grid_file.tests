@@ -1,0 +1,62 @@
+import ./grid { Cell }
+
+const header = "ncols 3\nnrows 2\nxllcorner 100\nyllcorner -50.5\ncellsize 2.5\n"
+
+test "the first row is the northern one, and depths are rounded toward the surface" {
+  model = parse("{header}12.34 0.299 -1.001\n4 -9999 1e1\n")
+  expect model.depths == [1234, 29, -101, 400, none, 1000]
+  expect model.depth(Cell { column: 0, row: 0 }) == 400
+  expect model.depth(Cell { column: 2, row: 1 }) == -101
+  expect model.layout.bounds.south_west == Point { east: 10_000, north: -5050 }
+  expect model.layout.bounds.north_east == Point { east: 10_750, north: -4550 }
+}
+
+test "other programs' spellings are read" {
+  no_data = each("-3.4028235e+38", "nan", "0")
+  model = parse(
+    "\u{feff}NCOLS  2\r\nNROWS 1\r\nXLLCENTER 1\r\nYLLCENTER 11\r\nCELLSIZE 2.000000000001\r\n"
+      + "NODATA_value {no_data}\r\n {no_data}\r\n7\r\n"
+  )
+
+  expect model.depths == [none, 700]
+  expect model.layout.bounds.south_west == Point { east: 0, north: 1000 }
+}
+
+test "a damaged header is refused" {
+  depths = "1 2 3\n4 5 6\n"
+  expect parse("") fails GridError.missing("ncols")
+  expect parse(header.replace("yllcorner -50.5\n", "") + depths) fails GridError.missing(
+    "yllcorner"
+  )
+  expect parse("{header}nrows 2\n{depths}") fails GridError.bad_header(6)
+  expect parse(header.replace("2.5", "2,5") + depths) fails GridError.bad_header(5)
+  expect parse(header.replace("100", "1e8") + depths) fails GridError.off_the_chart
+}
+
+test "a count is a whole number" {
+  expect parse(header.replace("3", each("0", "2.5", "1e30", "nan"))) fails GridError.bad_count
+}
+
+test "a cell size is whole centimetres, so a grid in degrees is refused" {
+  expect parse(
+    header.replace("2.5", each("0", "-1", "0.125", "0.000833"))
+  ) fails GridError.bad_cell_size
+}
+
+test "damaged depths are refused" {
+  expect parse("{header}1 2 3\n4 5") fails GridError.wrong_depth_count(6, 5)
+  expect parse("{header}1 2 3\n4 5 6 7") fails GridError.wrong_depth_count(6, 7)
+  expect parse("{header}1 2 3\n4 5 {each("x", "inf", "20000.01")}") fails GridError.bad_depth(7)
+}
+
+test "a grid reads back as it was written" (
+  corner: Point,
+  cell_size: CellSize,
+  depths: [Depth?; 6],
+) {
+  layout = Layout.of(corner, cell_size, 3, 2) else return
+  model = Grid { layout, depths: copy depths[..] }
+  var file = List<u8>()
+  write(model, piece => file.extend(piece))
+  expect parse(file) == model
+}
