@@ -51,13 +51,12 @@ pub fn Area.new(corners: [Point]) -> Area {
   if edges.size < 3 { fail AreaError.too_few_corners }
   if find_crossing(edges) is some(edge) { fail AreaError.crosses_itself(edge.start) }
 
-  var low = corners[0], high = corners[0]
+  var bounds = Bounds { south_west: corners[0], north_east: corners[0] }
   for corner in corners {
-    low = Point { east: min(low.east, corner.east), north: min(low.north, corner.north) }
-    high = Point { east: max(high.east, corner.east), north: max(high.north, corner.north) }
+    bounds = bounds.joined(Bounds { south_west: corner, north_east: corner })
   }
 
-  Area { edges, bounds: Bounds { south_west: low, north_east: high } }
+  Area { edges, bounds }
 }
 
 // Returns an edge that meets another, other than at the corner where one leads on to the next.

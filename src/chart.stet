@@ -26,6 +26,20 @@ pub fn Bounds.holds(self, other: Bounds) -> Bool {
     and other.north_east.north <= @north_east.north
 }
 
+// Returns the smallest rectangle that holds both.
+pub fn Bounds.joined(self, other: Bounds) -> Bounds {
+  Bounds {
+    south_west: Point {
+      east: min(@south_west.east, other.south_west.east),
+      north: min(@south_west.north, other.south_west.north),
+    },
+    north_east: Point {
+      east: max(@north_east.east, other.north_east.east),
+      north: max(@north_east.north, other.north_east.north),
+    },
+  }
+}
+
 expect coordinate(12.34) == 1234 and coordinate(-0.006) == -1
 expect coordinate(each(1e9, -1e300, F64.infinity())) is none
 expect metres(1230) == "12.30" and metres(-5) == "-0.05"

@@ -46,3 +46,9 @@ pub proof fn deeper_is_never_narrower(sonar: Sonar, shallow: Depth, deep: Depth)
 
   claim sonar.swath_width(shallow) <= sonar.swath_width(deep)
 }
+
+// How far a swath extends to each side of its line, in centimetres.
+pub type Reach = Int where 0 <= it <= 5_000_000
+
+// The percentage of each swath that its neighbour has to cover again.
+pub type Overlap = Int where 0 <= it <= 99, "must be from 0 to 99 percent"

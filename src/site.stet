@@ -1,0 +1,61 @@
+// Sorts the cells inside the polygon into those to survey and those to flag.
+import ./grid { Cell, Grid }
+import ./sonar { Depth, Overlap, Reach, Sonar }
+
+pub data Requirements { sonar: Sonar, overlap: Overlap, min_depth: Depth }
+
+// Why coverage can't be reached.
+pub table Reason | label: Str {
+  no_depth       | "no depth"
+  too_shallow    | "too shallow"
+  too_narrow     | "swath too narrow"
+}
+
+// A cell to survey, and how far from it a line may pass.
+pub data Target { cell: Cell, reach: Reach }
+pub data Flag { cell: Cell, reason: Reason }
+pub data Site { targets: List<Target>, flags: List<Flag> }
+
+type Verdict = survey(Reach) | flag(Reason)
+
+pub fn Requirements.is_too_shallow(self, depth: Depth) -> Bool { depth <= 0 or depth < @min_depth }
+
+fn Requirements.judge(self, sounding: Depth?) -> Verdict {
+  depth = sounding else return :flag(:no_depth)
+  if @is_too_shallow(depth) { return :flag(:too_shallow) }
+
+  // Lines are at least a centimetre apart, and a swath has to have that to spare on each side.
+  reach = @sonar.swath_width(depth) / 2
+  if reach * (100 - @overlap) < 100 { :flag(:too_narrow) } else { :survey(reach) }
+}
+
+pub fn classify(model: Grid, inside: [Cell], needs: Requirements) -> Site {
+  // No cell is dropped.
+  claim every cell in inside {
+    result.targets.any(target => target.cell == cell) or result.flags.any(flag => flag.cell == cell)
+  }
+
+  // A target is deep enough for the boat, and its reach is within the sonar's swath at that depth.
+  claim every target in result.targets {
+    model.depth(target.cell) is some(depth)
+      and depth >= needs.min_depth
+      and 2 * target.reach <= needs.sonar.swath_width(depth)
+  }
+
+  // Water that's deep enough, and gives a swath of 2 m, is never flagged.
+  claim every flag in result.flags {
+    if model.depth(flag.cell) is some(depth) {
+      depth < needs.min_depth or needs.sonar.swath_width(depth) < 200
+    }
+  }
+
+  var targets = List<Target>(), flags = List<Flag>()
+  for cell in inside {
+    match needs.judge(model.depth(cell)) {
+      :survey(reach) => targets.push(Target { cell, reach })
+      :flag(reason) => flags.push(Flag { cell, reason })
+    }
+  }
+
+  Site { targets, flags }
+}
