@@ -1,0 +1,126 @@
+// The seabed as it's seen end on, down the length of the lines.
+import ./frame { Frame, Offset, Span }
+import ./grid { CellSize }
+import ./site { Target }
+import ./sonar { Reach }
+
+// A strip that runs along the heading, with the least reach of the cells in it.
+pub data Band { across: Span, along: Span, reach: Reach }
+
+pub fn Band.of(view: Frame, target: Target) -> Band {
+  footprint = view.footprint(target.cell)
+  Band { across: footprint.across, along: footprint.along, reach: target.reach }
+}
+
+// Whatever surveys this band surveys the other too.
+pub spec fn Band.holds(self, other: Band) -> Bool {
+  @across.holds(other.across) and @along.holds(other.along) and @reach <= other.reach
+}
+
+// Bands overlap when the heading is oblique to the grid.
+pub type Profile { pub readonly bands: List<Band>, thickest: Int }
+  claim every i in 0..@bands.size {
+    every j in i..@bands.size { @bands[i].across.low <= @bands[j].across.low }
+  }
+  claim every band in @bands { band.across.high - band.across.low <= @thickest }
+
+pub fn Profile.new(take bands: List<Band>) -> Profile {
+  claim every band in old bands { result.bands.has(band) }
+
+  bands.sort_by(band => band.across.low)
+  var thickest = 0
+  for band in bands { thickest = max(thickest, band.across.high - band.across.low) }
+  Profile { bands, thickest }
+}
+
+// Cells whose edges are within this fraction of a cell share a band. That makes lines quick to
+// place however many cells there are, and can only make a swath a little narrower than it need be.
+const bands_per_cell = 16
+
+pub fn gather(view: Frame, targets: [Target]) -> Profile {
+  claim every target in targets {
+    any band in result.bands { band.holds(Band.of(view, target)) }
+  }
+
+  step = view.layout.cell_size.ceil_div(bands_per_cell)
+  var bands = Map<Int, Band>()
+  for index, target in targets {
+    invariant every done in targets[..index] { is_filed(bands, step, Band.of(view, done)) }
+
+    file(edit bands, step, Band.of(view, target))
+  }
+
+  Profile(bands.values())
+}
+
+spec fn is_filed(bands: Map<Int, Band>, step: CellSize, cell: Band) -> Bool {
+  bands.get(cell.across.low.floor_div(step)) is some(band) and band.holds(cell)
+}
+
+fn file(edit bands: Map<Int, Band>, step: CellSize, cell: Band) {
+  claim is_filed(bands, step, cell)
+  claim every other: Band {
+    if is_filed(old bands, step, other) { is_filed(bands, step, other) }
+  }
+
+  edit band = bands.get_or_insert(cell.across.low.floor_div(step), cell)
+  band = Band {
+    across: band.across.joined(cell.across),
+    along: band.along.joined(cell.along),
+    reach: min(band.reach, cell.reach),
+  }
+}
+
+// Whether a line's swath takes in any of the band.
+pub fn Band.is_within(self, reach: Reach, centre: Offset) -> Bool {
+  @across.low < centre + reach and centre - reach < @across.high
+}
+
+// Returns every band that's within `reach` of a line, and perhaps a few more.
+fn Profile.near(self, centre: Offset, reach: Reach) -> [Band] {
+  claim every band in @bands {
+    if band.is_within(reach, centre) { result.has(band) }
+  }
+
+  first = @bands.partition_point(band => band.across.low + @thickest <= centre - reach)
+  end = @bands.partition_point(band => band.across.low < centre + reach)
+  @bands[first..end]
+}
+
+// Returns the reach of the narrowest swath along a line, up to `most`. That's the widest swath that
+// takes in no band whose own reach is less.
+pub fn Profile.reach_at(self, centre: Offset, most: Reach) -> Reach {
+  claim result <= most
+  claim every band in @bands {
+    if band.is_within(result, centre) { result <= band.reach }
+  }
+
+  // Starting with a band that's close by keeps the search to about the width of the swath.
+  var reach = most
+  if @bands.get(@bands.partition_point(band => band.across.high < centre)) is some(band) {
+    reach = band.limit(reach, centre)
+  }
+
+  for band in @near(centre, reach) { reach = band.limit(reach, centre) }
+  reach
+}
+
+// A swath has to be within the band's reach, or else stop short of the band.
+fn Band.limit(self, reach: Reach, centre: Offset) -> Reach {
+  distance = max(@across.low - centre, centre - @across.high)
+  min(reach, max(distance, @reach))
+}
+
+// Returns how far a line has to run to pass all that its swath takes in, or none if that's nothing.
+pub fn Profile.length_at(self, centre: Offset, reach: Reach) -> Span? {
+  claim every band in @bands {
+    if band.is_within(reach, centre) { result is some(along) and along.holds(band.along) }
+  }
+
+  var along: Span? = none
+  for band in @near(centre, reach) {
+    if band.is_within(reach, centre) { along = band.along.joined(along else band.along) }
+  }
+
+  along
+}
