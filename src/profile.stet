@@ -78,6 +78,7 @@ pub fn Band.is_within(self, reach: Reach, centre: Offset) -> Bool {
 
 // Returns every band that's within `reach` of a line, and perhaps a few more.
 fn Profile.near(self, centre: Offset, reach: Reach) -> [Band] {
+  claim every band in result { @bands.has(band) }
   claim every band in @bands {
     if band.is_within(reach, centre) { result.has(band) }
   }
@@ -113,6 +114,7 @@ fn Band.limit(self, reach: Reach, centre: Offset) -> Reach {
 
 // Returns how far a line has to run to pass all that its swath takes in, or none if that's nothing.
 pub fn Profile.length_at(self, centre: Offset, reach: Reach) -> Span? {
+  claim if result is not none { @bands.any(band => band.is_within(reach, centre)) }
   claim every band in @bands {
     if band.is_within(reach, centre) { result is some(along) and along.holds(band.along) }
   }

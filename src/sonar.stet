@@ -48,7 +48,8 @@ pub proof fn deeper_is_never_narrower(sonar: Sonar, shallow: Depth, deep: Depth)
 }
 
 // How far a swath extends to each side of its line, in centimetres.
-pub type Reach = Int where 0 <= it <= 5_000_000
+pub type Reach = Int where 0 <= it <= max_reach
+pub const max_reach = 5_000_000
 
 // The percentage of each swath that its neighbour has to cover again.
 pub type Overlap = Int where 0 <= it <= 99, "must be from 0 to 99 percent"
