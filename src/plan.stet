@@ -1,0 +1,127 @@
+// Joins a heading's lines into a route, and chooses among the headings.
+import parallel
+import ./frame { Frame, Heading, Offset }
+import ./grid { Layout }
+import ./profile { Band }
+import ./site { Target }
+import ./sonar { Overlap }
+import ./spacing { Swath, Track }
+
+// `start` and `end` are measured along the plan's heading.
+pub data Line { track: Track, start: Offset, end: Offset }
+
+pub fn Line.length(self) -> Int { (@end - @start).abs() }
+pub fn Line.runs_ahead(self) -> Bool { @start < @end }
+
+// `distance` is in centimetres, straight from the end of one line to the start of the next.
+pub data Turn { distance: Int }
+
+pub type Plan {
+  pub readonly heading: Heading,
+  pub readonly lines: List<Line>,
+  pub readonly turns: List<Turn>,
+}
+  claim @turns.size == @lines.size - 1
+  claim every i in 1..@lines.size {
+    (@lines[i - 1].start < @lines[i - 1].end and @lines[i].start > @lines[i].end)
+      or (@lines[i - 1].start > @lines[i - 1].end and @lines[i].start < @lines[i].end)
+  }
+
+pub fn Plan.line_distance(self) -> Int { @lines.sum(line => line.length()) }
+pub fn Plan.turn_distance(self) -> Int { @turns.sum(turn => turn.distance) }
+
+// The line runs the whole length of the cell, and its swath is no wider than the cell allows.
+spec fn Line.suits(self, cell: Band) -> Bool {
+  min(@start, @end) <= cell.along.low
+    and cell.along.high <= max(@start, @end)
+    and @track.reach <= cell.reach
+}
+
+// Every centimetre across the cell is in some swath, and every swath that takes in any of the cell
+// suits it.
+spec fn surveys(lines: [Line], cell: Band) -> Bool {
+  (every across in cell.across.low..cell.across.high {
+    any line in lines { line.track.takes_in(across) }
+  })
+    and every line in lines {
+      if cell.is_within(line.track.reach, line.track.centre) { line.suits(cell) }
+    }
+}
+
+pub fn for_heading(layout: Layout, targets: [Target], heading: Heading, overlap: Overlap) -> Plan {
+  require targets.size > 0
+  claim result.heading == heading
+  claim every target in targets {
+    surveys(result.lines, Band.of(Frame(layout, heading), target))
+  }
+
+  claim every i in 1..result.lines.size {
+    spacing.are_good_neighbours(result.lines[i - 1].track, result.lines[i].track, overlap)
+  }
+
+  route(heading, spacing.space(profile.gather(Frame(layout, heading), targets), overlap))
+}
+
+// Runs the first line on the heading, the second back again, and so on.
+fn route(heading: Heading, swaths: [Swath]) -> Plan {
+  require swaths.size > 0
+  claim result.heading == heading and result.lines.size == swaths.size
+  claim every i in 0..swaths.size { result.lines[i] == line_over(swaths[i], i % 2 == 0) }
+
+  lines = List.filled_by(swaths.size, i => line_over(swaths[i], i % 2 == 0))
+  turns = List.filled_by(lines.size - 1, i => turn_between(lines[i], lines[i + 1]))
+  Plan { heading, lines, turns }
+}
+
+fn line_over(swath: Swath, runs_ahead: Bool) -> Line {
+  (low, high) = (swath.along.low, swath.along.high)
+  (start, end) = if runs_ahead { (low, high) } else { (high, low) }
+  Line { track: swath.track, start, end }
+}
+
+fn turn_between(before: Line, after: Line) -> Turn {
+  distance = F64(after.track.centre - before.track.centre).hypot(F64(after.start - before.end))
+  Turn { distance: distance.round().to_int() else panic("the chart is finite") }
+}
+
+// Returns a plan for each heading, in the same order.
+pub fn for_headings(
+  layout: Layout,
+  targets: [Target],
+  headings: [Heading],
+  overlap: Overlap,
+) -> List<Plan> {
+  require targets.size > 0
+  claim result.size == headings.size
+  claim every i in 0..headings.size {
+    result[i] == for_heading(layout, targets, headings[i], overlap)
+  }
+
+  parallel.map(headings, heading => for_heading(layout, targets, heading, overlap))
+}
+
+// Returns the position of the plan with the fewest lines. A tie goes to the shortest route, which
+// is also the quickest, and then to the first.
+pub fn choose(plans: [Plan]) -> Size {
+  require plans.size > 0
+  claim result < plans.size
+  claim every other in plans {
+    plans[result].lines.size <= other.lines.size and plans[result].turns.size <= other.turns.size
+  }
+
+  plans.find_min_by(plan => (plan.lines.size, plan.line_distance() + plan.turn_distance()))
+    else panic("there's at least one plan")
+}
+
+pub type Knots = Decimal(2) where 0 < it, "must be over 0 knots"
+
+// The turn time is for coming about, and is on top of the run from one line to the next.
+pub data Pace { speed: Knots, turn_time: Duration }
+
+const centimetres_per_nautical_mile = 185_200.0
+
+pub fn Plan.seconds(self, pace: Pace) -> F64 {
+  miles = F64(@line_distance() + @turn_distance()) / centimetres_per_nautical_mile
+  3600.0 * miles / (F64(pace.speed.units) / 100.0)
+    + F64(@turns.size) * pace.turn_time.float_seconds()
+}

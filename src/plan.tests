@@ -1,0 +1,41 @@
+import ./chart
+
+// Plans a flat bottom of 10 m cells, with swaths of 100 m that don't overlap.
+fn flat_plans(columns: grid.CellCount, rows: grid.CellCount, headings: [Heading]) -> List<Plan> {
+  layout =
+    Layout.of(chart.Point { east: 0, north: 0 }, 1000, columns, rows) else panic("it's small")
+  targets = List.filled_by(columns * rows, index => {
+    Target {
+      cell: grid.Cell { column: u32(index % columns), row: u32(index / columns) },
+      reach: 5000,
+    }
+  })
+
+  for_headings(layout, targets, headings, 0)
+}
+
+test "lines run there and back, with a turn between each pair" {
+  plan = flat_plans(30, 50, [0])[0]
+  expect plan.lines.map(line => (line.track.centre, line.start, line.end))
+    == [(5000, 0, 50_000), (15_000, 50_000, 0), (25_000, 0, 50_000)]
+  expect plan.turns.map(turn => turn.distance) == [10_000, 10_000]
+}
+
+test "a single line has no turn" { expect flat_plans(5, 50, [0])[0].turns.is_empty() }
+
+test "the heading with the fewest lines is chosen" {
+  plans = flat_plans(50, 20, [0, 45, 90, 135])
+  expect plans.map(plan => plan.lines.size) == [5, 5, 2, 5]
+  expect choose(plans) == 2
+}
+
+test "a tie goes to the shorter route, and then to the first" {
+  expect choose(flat_plans(20, 11, [90, 0])) == 1
+  expect choose(flat_plans(20, 20, [90, 0])) == 0
+}
+
+test "the time is the lines and the runs between them at survey speed, and each turn" {
+  // The route is 1,700 m, and 1,852 m is an hour at one knot.
+  seconds = flat_plans(30, 50, [0])[0].seconds(Pace { speed: 2, turn_time: 90s })
+  expect (seconds - (1700.0 / 1852.0 * 1800.0 + 180.0)).abs() < 1e-6
+}
