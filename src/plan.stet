@@ -39,7 +39,7 @@ spec fn Line.suits(self, cell: Band) -> Bool {
 
 // Every centimetre across the cell is in some swath, and every swath that takes in any of the cell
 // suits it.
-spec fn surveys(lines: [Line], cell: Band) -> Bool {
+pub spec fn surveys(lines: [Line], cell: Band) -> Bool {
   (every across in cell.across.low..cell.across.high {
     any line in lines { line.track.takes_in(across) }
   })

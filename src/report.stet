@@ -1,0 +1,107 @@
+// Writes a survey out for the hydrographer.
+import unicode
+import ./chart { metres }
+import ./frame { Frame, Heading }
+import ./grid { Grid }
+import ./plan { Line, Pace, Plan }
+import ./shoals { Shoal }
+import ./survey { Survey }
+
+pub fn write(planned: Survey, model: Grid, pace: Pace) -> Text {
+  var sections = List<Text>()
+  if planned.chosen is some(chosen) {
+    sections.push(summary(chosen, pace))
+    sections.push(line_table(chosen, model))
+    sections.push(heading_table(planned.tried, pace))
+  }
+
+  sections.push(coverage(planned, model))
+  sections.join("\n")
+}
+
+fn summary(chosen: Plan, pace: Pace) -> Text {
+  lines = chosen.lines.size.with_noun("line", "lines")
+  turns = chosen.turns.size.with_noun("turn", "turns")
+  """
+    Heading {degrees(chosen.heading)}: {lines}, {turns}
+    Distance: {metres(chosen.line_distance())} m on lines, {metres(chosen.turn_distance())} m between them
+    Total time: {clock(chosen.seconds(pace))}
+
+    """
+}
+
+fn line_table(chosen: Plan, model: Grid) -> Text {
+  view = Frame(model.layout, chosen.heading)
+  var rows: List<List<Text>> = [
+    ["Line", "Course", "Start E", "Start N", "End E", "End N", "Length", "Swath"],
+  ]
+  for index, line in chosen.lines {
+    start = view.position(line.track.centre, line.start)
+    end = view.position(line.track.centre, line.end)
+    lengths = [start.east, start.north, end.east, end.north, line.length(), 2 * line.track.reach]
+    rows.push(
+      ["{index + 1}", degrees(course(chosen.heading, line))] + lengths.map(length => metres(length))
+    )
+  }
+
+  right_aligned(rows)
+}
+
+fn course(heading: Heading, line: Line) -> Heading {
+  if line.runs_ahead() { heading } else if heading < 180 { heading + 180 } else { heading - 180 }
+}
+
+fn heading_table(tried: [Plan], pace: Pace) -> Text {
+  var rows: List<List<Text>> = [["Heading", "Lines", "Turns", "Time"]]
+  for other in tried {
+    rows.push([
+      degrees(other.heading),
+      "{other.lines.size}",
+      "{other.turns.size}",
+      clock(other.seconds(pace)),
+    ])
+  }
+
+  right_aligned(rows)
+}
+
+fn coverage(planned: Survey, model: Grid) -> Text {
+  (covered, flagged) = (planned.site.targets.size, planned.site.flags.size)
+  counts = "Cells: {covered} covered, {flagged} flagged\n"
+  if flagged == 0 { return counts }
+
+  var rows: List<List<Text>> = [
+    ["Shoal", "Reason", "Cells", "Least depth", "West", "South", "East", "North"],
+  ]
+  for index, shoal in shoals.find(model, planned.site.flags) {
+    rows.push(shoal_row(index + 1, shoal))
+  }
+
+  "{counts}\n{right_aligned(rows)}"
+}
+
+fn shoal_row(number: Int, shoal: Shoal) -> List<Text> {
+  depth = shoal.least_depth.map(least => metres(least)) else "-"
+  (low, high) = (shoal.bounds.south_west, shoal.bounds.north_east)
+  sides = [low.east, low.north, high.east, high.north].map(side => metres(side))
+  ["{number}", shoal.reason.label, "{shoal.cell_count}", depth] + sides
+}
+
+fn right_aligned(rows: [List<Text>]) -> Text {
+  unicode.format_table(rows, List.filled(rows[0].size, unicode.Align.right))
+}
+
+// Writes a bearing as navigators do, with three digits.
+fn degrees(heading: Heading) -> Text {
+  zeros = if heading < 10 { "00" } else if heading < 100 { "0" } else { "" }
+  zeros + heading.text().without_trailing_zeros()
+}
+
+fn clock(seconds: F64) -> Text {
+  whole = seconds.round()
+  rest = (whole % 3600.0).to_int() else panic("a survey's time is finite")
+  "{(whole / 3600.0).floor().to_fixed(0)}:{(rest / 60).zero_pad(2)}:{(rest % 60).zero_pad(2)}"
+}
+
+expect [degrees(0), degrees(7.5), degrees(90), degrees(359.99)] == ["000", "007.5", "090", "359.99"]
+expect [clock(59.4), clock(3599.5), clock(90_061.0)] == ["0:00:59", "1:00:00", "25:01:01"]

@@ -1,0 +1,67 @@
+// Plans a whole survey, from the polygon and the depth model.
+import ./area { Area }
+import ./frame { Frame, Heading }
+import ./grid { Cell, Grid }
+import ./plan { Plan }
+import ./profile { Band }
+import ./raster
+import ./site { Requirements, Site, Target }
+import ./spacing
+
+pub type Headings = List<Heading> where it.size > 0
+
+// `tried` has a plan for each heading. If every cell is flagged, it's empty and nothing is chosen.
+pub data Survey { site: Site, tried: List<Plan>, chosen: Plan? }
+
+pub type BeyondModel {}
+
+pub BeyondModel is Shown {
+  fn text(self) -> Text { "the polygon goes beyond the depth model" }
+}
+
+pub fn make(polygon: Area, model: Grid, needs: Requirements, headings: Headings) -> Survey {
+  claim fails == not model.layout.bounds.holds(polygon.bounds)
+
+  // Every cell inside the polygon is flagged, or else is a target of the chosen plan.
+  claim if succeeds {
+    every cell in raster.cells_inside(polygon, model.layout) {
+      result.site.flags.any(flag => flag.cell == cell)
+        or (result.chosen is not none and result.site.targets.any(target => target.cell == cell))
+    }
+  }
+
+  // The plan surveys each target, with swaths that the sonar can give at that target's depth.
+  claim if succeeds {
+    every target in result.site.targets {
+      model.depth(target.cell) is some(depth) and 2 * target.reach <= needs.sonar.swath_width(depth)
+    }
+  }
+
+  claim if succeeds and result.chosen is some(chosen) {
+    every target in result.site.targets {
+      plan.surveys(chosen.lines, Band.of(Frame(model.layout, chosen.heading), target))
+    }
+  }
+
+  claim if succeeds and result.chosen is some(chosen) {
+    every i in 1..chosen.lines.size {
+      spacing.are_good_neighbours(chosen.lines[i - 1].track, chosen.lines[i].track, needs.overlap)
+    }
+  }
+
+  // Every heading is tried, and none has fewer lines than the chosen one.
+  claim if succeeds and result.chosen is some(chosen) {
+    result.tried.has(chosen)
+      and result.tried.size == headings.size
+      and every i in 0..headings.size {
+        result.tried[i].heading == headings[i] and chosen.lines.size <= result.tried[i].lines.size
+      }
+  }
+
+  if not model.layout.bounds.holds(polygon.bounds) { fail BeyondModel {} }
+  cells = site.classify(model, raster.cells_inside(polygon, model.layout), needs)
+  if cells.targets.is_empty() { return Survey { site: cells, tried: [], chosen: none } }
+
+  tried = plan.for_headings(model.layout, cells.targets, headings, needs.overlap)
+  Survey { site: cells, chosen: tried[plan.choose(tried)], tried }
+}
