@@ -9,18 +9,20 @@ import ./grid { Grid }
 import ./grid_file
 import ./plan { Knots, Pace }
 import ./report
+import ./seabed { TypicalDepth }
 import ./site { Requirements }
 import ./sonar { Overlap, Sonar, SwathAngle }
 import ./survey { Headings }
 
 // Plans sonar survey lines that cover a polygon of seabed.
 type Command =
-  | plan(area: cli.File, PlanOptions)  // plan the lines for a polygon
+  | plan(area: cli.File, PlanOptions)      // plan the lines for a polygon
+  | seabed(area: cli.File, SeabedOptions)  // print a made-up depth model for a polygon
 
 data PlanOptions {
   depths: cli.File,          // the depth model, as an Esri ASCII grid
   angle: SwathAngle,         // the sonar's whole swath angle
-  max_width: WidthLimit,     // the sonar's widest swath
+  max_width: Length,         // the sonar's widest swath
   overlap: Overlap,          // how much of each swath its neighbour covers again
   headings: HeadingList?,    // the headings to try, such as 0,45,90 (default: every 15 degrees)
   min_depth: MinDepth = 2,   // flag water that's shallower than this
@@ -38,9 +40,19 @@ PlanOptions is cli.Cli {
   speed as "--speed KNOTS"
 }
 
+data SeabedOptions {
+  seed: u64,                         // the same seed always gives the same seabed
+  cell: Length = 5,                  // the side of a cell
+  typical_depth: TypicalDepth = 20,  // the depth that the seabed rises and falls around
+}
+
+SeabedOptions is cli.Cli {
+  cell as "--cell METRES", typical_depth as "--typical-depth METRES"
+}
+
 Command is cli.Cli
 
-type WidthLimit = Metres where 0 < it <= 100_000, "must be from 0.01 to 100,000 metres"
+type Length = Metres where 0 < it <= 100_000, "must be from 0.01 to 100,000 metres"
 type MinDepth = Metres where 0 <= it <= 20_000, "must be from 0 to 20,000 metres"
 
 data HeadingList { headings: Headings }
@@ -91,9 +103,19 @@ fn print_plan(area_file: cli.File, options: PlanOptions) {
   if planned.chosen is none { fail Failure.nothing_to_survey }
 }
 
+fn print_seabed(area_file: cli.File, options: SeabedOptions) {
+  bounds = read_area(area_file).bounds
+  model = seabed.generate(bounds, options.seed, options.cell.units, options.typical_depth) catch e {
+    fail Failure.bad_input("{e}")
+  }
+
+  io.with_stdout(add => grid_file.write(model, add)) catch e { fail Failure.write_failed("{e}") }
+}
+
 fn run(command: Command) {
   match command {
     :plan(area_file, options) => print_plan(area_file, options)
+    :seabed(area_file, options) => print_seabed(area_file, options)
   }
 }
 

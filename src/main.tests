@@ -60,6 +60,17 @@ test "an area with nothing to survey has its shoals listed, and exits with 1" wi
   })
 }
 
+test "a made-up seabed can be planned" with scenarios {
+  with_tool(() => {
+    made = run_command("seabed area --seed 7 --cell 20 --typical-depth 40")
+    expect made.exit_code == 0
+    expect made.stdout.starts_with("ncols 6\nnrows 3\nxllcorner 1000.00\nyllcorner 2000.00\n")
+
+    scenarios.write_file("depths", made.stdout)
+    expect run_command(plan_it).stdout.ends_with("Cells: 18 covered, 0 flagged\n")
+  })
+}
+
 fn refusal(message: Str) -> CommandResult {
   CommandResult { exit_code: 2, stderr: "survey: {message}\n" }
 }
