@@ -98,7 +98,8 @@ fn print_plan(area_file: cli.File, options: PlanOptions) {
 
   headings = options.headings?.headings else usual_headings()
   planned = survey.make(polygon, model, needs, headings) catch e { fail Failure.bad_input("{e}") }
-  text = report.write(planned, model, Pace { speed: options.speed, turn_time: options.turn_time })
+  pace = Pace { speed: options.speed, turn_time: options.turn_time }
+  text = report.write(planned, model, needs, pace)
   io.with_stdout(add => add(text)) catch e { fail Failure.write_failed("{e}") }
   if planned.chosen is none { fail Failure.nothing_to_survey }
 }

@@ -51,6 +51,27 @@ test "a plan has its lines, its time, the other headings and the shoals" with sc
   })
 }
 
+test "a line that runs over a shoal has a warning" with scenarios {
+  warning = """
+    Warning: these lines run over shoals or unknown depths, this far from their starts
+    Line   From     To
+       5  20.00  40.00
+
+    """
+  with_tool(() => {
+    scenarios.write_file("depths", depths.replace("0.8 10", "10 0.8"))
+    expect run_command("{plan_it} --headings 90").stdout.contains("\n\n{warning}\n")
+  })
+}
+
+test "a line that leaves the depth model has a warning" with scenarios {
+  with_tool(() => {
+    // The only line runs north-east, and leaves the grid before it's abeam of the far corner.
+    outcome = run_command("{plan_it} --angle 179 --max-width 500 --headings 45")
+    expect outcome.stdout.contains("\nWarning: these lines go beyond the depth model: 1\n")
+  })
+}
+
 test "an area with nothing to survey has its shoals listed, and exits with 1" with scenarios {
   with_tool(() => {
     outcome = run_command("{plan_it} --min-depth 11")

@@ -3,15 +3,23 @@ import unicode
 import ./chart { metres }
 import ./frame { Frame, Heading }
 import ./grid { Grid }
+import ./hazards { Stretch }
 import ./plan { Line, Pace, Plan }
 import ./shoals { Shoal }
+import ./site { Requirements }
 import ./survey { Survey }
 
-pub fn write(planned: Survey, model: Grid, pace: Pace) -> Text {
+pub fn write(planned: Survey, model: Grid, needs: Requirements, pace: Pace) -> Text {
   var sections = List<Text>()
   if planned.chosen is some(chosen) {
     sections.push(summary(chosen, pace))
     sections.push(line_table(chosen, model))
+    if hazard_table(hazards.find(chosen, model, needs)) is some(table) { sections.push(table) }
+    beyond = hazards.beyond_model(chosen, model.layout).map(index => "{index + 1}")
+    if beyond.size > 0 {
+      sections.push("Warning: these lines go beyond the depth model: {beyond.join(", ")}\n")
+    }
+
     sections.push(heading_table(planned.tried, pace))
   }
 
@@ -49,6 +57,19 @@ fn line_table(chosen: Plan, model: Grid) -> Text {
 
 fn course(heading: Heading, line: Line) -> Heading {
   if line.runs_ahead() { heading } else if heading < 180 { heading + 180 } else { heading - 180 }
+}
+
+fn hazard_table(by_line: [List<Stretch>]) -> Text? {
+  if by_line.all(stretches => stretches.is_empty()) { return none }
+
+  var rows: List<List<Text>> = [["Line", "From", "To"]]
+  for index, stretches in by_line {
+    for stretch in stretches {
+      rows.push(["{index + 1}", metres(stretch.from), metres(stretch.to)])
+    }
+  }
+
+  "Warning: these lines run over shoals or unknown depths, this far from their starts\n{right_aligned(rows)}"
 }
 
 fn heading_table(tried: [Plan], pace: Pace) -> Text {
