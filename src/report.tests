@@ -1,0 +1,140 @@
+// Checks printed plans against the spec's rules, with geometry that's written apart from the
+// planner's. Lengths here are in metres.
+import ./area
+import ./seabed
+import ./sonar { Overlap, Sonar }
+
+type Place = (F64, F64)
+type PrintedLine { course: F64, start: Place, end: Place, length: F64, width: F64 }
+
+// Endpoints are printed to the nearest centimetre, which moves each by up to 0.71 cm.
+const rounding = 0.0075
+
+fn printed_lines(text: Str) -> List<PrintedLine> {
+  table = text.split_text("\n\n").get(1) else panic("a plan has a table of lines")
+  table.lines()[1..].map(row => {
+    n = row.words().map(word => word.to_float() else panic("every column is a number"))
+    PrintedLine { course: n[1], start: (n[2], n[3]), end: (n[4], n[5]), length: n[6], width: n[7] }
+  })
+}
+
+// Returns how far a place is ahead of the line's start, and how far it is to starboard.
+fn PrintedLine.locate(self, place: Place) -> (F64, F64) {
+  (sin, cos) = (@course.to_radians().sin(), @course.to_radians().cos())
+  (east, north) = (place.0 - @start.0, place.1 - @start.1)
+  (east * sin + north * cos, east * cos - north * sin)
+}
+
+// A negative `slack` asks for a place that's well inside the swath.
+fn PrintedLine.sees(self, place: Place, slack: F64) -> Bool {
+  (ahead, abeam) = @locate(place)
+  -slack <= ahead <= @length + slack and abeam.abs() <= @width / 2.0 + slack
+}
+
+fn is_inside(corners: [Place], place: Place) -> Bool {
+  var crossings = 0
+  for index, a in corners {
+    b = corners[(index + 1) % corners.size]
+    if (a.1 > place.1) != (b.1 > place.1)
+        and place.0 < a.0 + (place.1 - a.1) / (b.1 - a.1) * (b.0 - a.0) {
+      crossings += 1
+    }
+  }
+
+  crossings % 2 == 1
+}
+
+// Returns places near each corner of each cell, and one in its middle, with the cell's depth.
+fn soundings(model: Grid) -> List<(Place, F64)> {
+  layout = model.layout
+  size = F64(layout.cell_size) / 100.0
+  var found = List<(Place, F64)>()
+  for index, depth in model.depths {
+    west = F64(layout.bounds.south_west.east) / 100.0 + F64(index % layout.columns) * size
+    north = F64(layout.bounds.north_east.north) / 100.0 - F64(index / layout.columns) * size
+    metres_deep = F64(depth else panic("a made-up seabed has every depth")) / 100.0
+    for (right, down) in [
+      (0.001, 0.002),
+      (0.998, 0.001),
+      (0.002, 0.999),
+      (0.999, 0.998),
+      (0.501, 0.503),
+    ] {
+      found.push(((west + right * size, north - down * size), metres_deep))
+    }
+  }
+
+  found
+}
+
+// The sonar has 140 degrees and 150 m, and the boat needs 12 m, so that there are many shoals.
+fn check_plan(corners: [Place], seed: u64, heading: Heading, overlap: Overlap) {
+  polygon = area.parse(corners.map(((east, north)) => "{east} {north}").join("\n"))
+  model = seabed.generate(polygon.bounds, seed, 4500, 20)
+  needs = Requirements { sonar: Sonar(140, 15_000), overlap, min_depth: 1200 }
+  planned = survey.make(polygon, model, needs, [heading])
+  water = soundings(model).filter(((place, depth)) => depth >= 12.0 and is_inside(corners, place))
+  chosen = planned.chosen else {
+    expect water.is_empty()
+    return
+  }
+
+  text = write(planned, model, needs, Pace { speed: 5, turn_time: 1m })
+  lines = printed_lines(text)
+  for (place, depth) in water {
+    swath = min(2.0 * depth * (70.0).to_radians().tan(), 150.0)
+    expect lines.any(line => line.sees(place, rounding))
+    expect lines.all(line => line.width <= swath or not line.sees(place, -rounding))
+  }
+
+  for line in lines {
+    (ahead, abeam) = line.locate(line.end)
+    expect (ahead - line.length).abs() <= 2.0 * rounding and abeam.abs() <= 2.0 * rounding
+    expect line.width <= 150.0
+  }
+
+  for index in 1..lines.size {
+    (a, b) = (lines[index - 1], lines[index])
+    expect ((a.course - b.course).abs() - 180.0).abs() < 1e-9
+
+    shared = (a.width + b.width) / 2.0 - a.locate(b.start).1.abs()
+
+    // Swaths on the two sides of a bar may be a centimetre apart, which rounding can hide.
+    if chosen.lines[index - 1].track.right() < chosen.lines[index].track.left() {
+      expect shared < 2.0 * rounding
+    } else {
+      expect shared + 2.0 * rounding >= F64(overlap) / 100.0 * max(a.width, b.width)
+    }
+  }
+
+  turns = (lines.size - 1).with_noun("turn", "turns")
+  expect text.lines()[0].ends_with(": {lines.size.with_noun("line", "lines")}, {turns}")
+}
+
+type Radius = Int where 30 <= it <= 400
+
+// Larger overlaps take many more lines, so they have a test of their own.
+type UsualOverlap = Int where 0 <= it <= 75
+
+// Goes round a place on a UTM grid, in and out.
+fn star(radii: [Radius]) -> List<Place> {
+  List.filled_by(radii.size, index => {
+    angle = (360.0 * F64(index) / F64(radii.size)).to_radians()
+    radius = F64(radii[index])
+    ((412_345.0 + radius * angle.cos()).round(), (5_612_345.0 + radius * angle.sin()).round())
+  })
+}
+
+test "a printed plan keeps every rule" (
+  radii: [Radius; 7],
+  seed: u64,
+  heading: Heading,
+  overlap: UsualOverlap,
+) {
+  set_time_limit(120s)
+  check_plan(star(radii), seed, heading, overlap)
+}
+
+test "it keeps them at the largest overlap" {
+  check_plan(star([300, 100, 250, 200]), u64(each(1..4)), each(0, 33.33), 99)
+}
