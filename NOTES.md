@@ -4,7 +4,7 @@
 - **What is the overlap a percentage of?** Neighbouring swaths differ in width. We take the strictest reading: the strip that they share is at least that percentage of each of them.
 - **Which cells are inside the polygon, and what lies in a swath?** Every cell that the polygon overlaps at all is inside, and every point of such a cell has to be in a swath. A cell may be shared between two swaths.
 - **When can't coverage be reached?** When the cell has no depth, is shallower than the boat's minimum depth, or has a swath so narrow that the overlap leaves no room to move the next line over.
-- **Should a line stop at a shoal?** It doesn't, since each line has one turn after it and the next runs the other way. The plan says where a line runs over one.
+- **Should a line stop at a shoal?** It doesn't, since each line has one turn after it and the next runs the other way. The plan says where a line runs over one. The cells beside the shoal still count as covered by that line, and the time allows nothing for going round.
 
 ## Rules that must always hold
 1. Deeper water never gives a narrower swath, and no swath is wider than the sonar's limit.
@@ -13,3 +13,17 @@
 4. Where neighbouring swaths meet, they overlap by at least the percentage that I asked for.
 5. A plan has one fewer turn than it has lines, and each line runs the opposite way to the one before.
 6. None of the headings that I offered needs fewer lines than the one that's chosen.
+
+## Other rules that a user would notice
+- A line's swath is as wide as it can be without taking in an unflagged cell whose own swath is narrower. So a shallow cell off to one side narrows it, as well as one under the boat.
+- A line runs from the first unflagged cell in its swath to the last, straight across any bay in the outline. So it may go outside the polygon.
+- The first line is on the port side of the area, and runs on the heading. The last is pulled in to the middle of what's left to cover.
+- Where a bar of flagged cells runs the whole length of the area, each side has its own lines. Their swaths are only counted as far as the bar's middle, so they don't meet.
+- On a heading that's oblique to the grid, a cell counts as the rectangle around it that's square to the heading, and cells within a sixteenth of a cell of each other across the heading count as the shallowest of them. Swaths, lengths and warnings err on the safe side by that much.
+- Of plans with equally few lines, the shortest route wins, and then the heading that was listed first.
+- The total time is the lines and the straight runs between them at the boat's speed, and the turn time for each turn. Those runs aren't checked for shoals.
+- Depths are rounded toward the surface, and swaths down, to whole centimetres. Corners, the grid's origin and the printed endpoints are rounded to the nearest one.
+- A shoal is the cells that are flagged for one reason and touch by sides or corners. It's listed with the rectangle around it. A depth of 0 or less is always too shallow.
+- A polygon is refused if its outline crosses or touches itself. A grid is refused if its cell size isn't a whole number of centimetres.
+- Positions have to be within 100,000 km of 0, depths within 20,000 m, and the width limit and cell size at most 100,000 m. The overlap is a whole percentage up to 99. Other options' numbers take two decimal places.
+- A seed is one endless seabed, so areas that overlap agree. `seabed` refuses to make over 100 million cells.
