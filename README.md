@@ -55,7 +55,7 @@ Lengths and positions are in metres on a projected grid such as UTM, and heading
 
 - **The polygon** is a text file with one corner on each line, as `EASTING NORTHING` or `EASTING,NORTHING`. A `#` starts a comment.
 - **The depth model** is an Esri ASCII grid that holds the whole polygon, with depths positive downward. `seabed` prints one.
-- **The exit code** is 0 for a plan, even with shoals, 1 if every cell is flagged, 2 for a bad option or file, and 3 or 101 if the output couldn't be written.
+- **The exit code** is 0 for a plan, even with shoals, 1 if every cell is flagged, 2 for a bad option or file, and 3 if the output couldn't be written.
 
 **Lines don't go round shoals.** The plan warns where one runs over a shoal or unknown depths, and the boat has to break off there.
 

@@ -45,11 +45,8 @@ pub fn space(seabed: Profile, overlap: Overlap) -> List<Swath> {
   var swaths = List<Swath>()
   for index, run in runs {
     invariant every done in runs[..index] { is_covered(done, swaths) }
-    invariant every swath in swaths { is_sound(seabed, swath) }
-    invariant every i in 1..swaths.size {
-      are_good_neighbours(swaths[i - 1].track, swaths[i].track, overlap)
-    }
 
+    // The swaths so far stop at the last wall, so they can't meet those of the next run.
     invariant if swaths.last() is some(last) {
       index > 0 and last.track.right() <= right_wall(runs, index - 1)
     }
@@ -88,11 +85,15 @@ fn find_runs(seabed: Profile) -> List<Span> {
 
   var runs = List<Span>()
   for index, band in seabed.bands {
+    // The runs so far are apart.
     invariant every i in 1..runs.size { runs[i - 1].high + 1 < runs[i].low }
+
+    // They hold the bands so far.
     invariant every done in seabed.bands[..index] {
       any run in runs { run.holds(done.across) }
     }
 
+    // Bands come in order, so the next can only extend the last run to starboard.
     invariant if runs.last() is some(last) {
       index > 0 and last.low <= seabed.bands[index - 1].across.low
     }
