@@ -70,7 +70,7 @@ Lengths and positions are in metres on a projected grid such as UTM, and heading
 Those are proved of the plan in whole centimetres, across and along its heading, before it's printed.
 
 ## What's only tested, or checked as it runs
-- Reading the files, taking the tangent of the swath angle, finding the cells inside the polygon, and rotating them to a heading and the endpoints back.
+- Reading the files and looking up a cell's depth, taking the tangent of the swath angle, finding the cells inside the polygon, and rotating them to a heading and the endpoints back.
 - That the spacing takes no more lines than it has to. That's compared with a full search, on small seabeds with no bars.
 - The printed plan, which is checked against the rules above on generated seabeds and polygons. Its times, shoals and warnings are tested by examples, as is the made-up seabed.
 - That there's always room for the next line, and that each line has some seabed to cover. Both are tested, and checked on every run.

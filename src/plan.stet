@@ -40,12 +40,11 @@ spec fn Line.suits(self, cell: Band) -> Bool {
 // Every centimetre across the cell is in some swath, and every swath that takes in any of the cell
 // suits it.
 pub spec fn surveys(lines: [Line], cell: Band) -> Bool {
-  (every across in cell.across.low..cell.across.high {
-    any line in lines { line.track.takes_in(across) }
-  })
-    and every line in lines {
-      if cell.is_within(line.track.reach, line.track.centre) { line.suits(cell) }
+  every across in cell.across.low..cell.across.high {
+    (any line in lines { line.track.takes_in(across) }) and every line in lines {
+      if line.track.takes_in(across) { line.suits(cell) }
     }
+  }
 }
 
 pub fn for_heading(layout: Layout, targets: [Target], heading: Heading, overlap: Overlap) -> Plan {
