@@ -88,6 +88,24 @@ fn read_grid(file: cli.File) -> Grid {
 }
 
 fn print_plan(area_file: cli.File, options: PlanOptions) {
+  // The survey is planned for the user's own sonar, overlap, minimum depth and headings.
+  claim before survey.make(_, _, asked, offered) {
+    asked.sonar == Sonar(options.angle, options.max_width.units)
+      and asked.sonar.max_width == options.max_width.units
+      and asked.overlap == options.overlap
+      and asked.min_depth == options.min_depth.units
+      and if options.headings is some(list) { offered == list.headings }
+  }
+
+  // The report is of that survey, and is timed at the user's own pace.
+  claim before report.write(shown, shown_model, shown_needs, shown_pace) {
+    shown_pace.speed == options.speed
+      and shown_pace.turn_time == options.turn_time
+      and any survey.make(_, planned_model, asked, _) returned made {
+        made == shown and planned_model == shown_model and asked == shown_needs
+      }
+  }
+
   polygon = read_area(area_file)
   model = read_grid(options.depths)
   needs = Requirements {

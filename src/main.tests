@@ -51,6 +51,61 @@ test "a plan has its lines, its time, the other headings and the shoals" with sc
   })
 }
 
+// Returns one column of the table whose header starts with `title`.
+fn column(output: Str, title: Str, position: Size) -> List<Text> {
+  table = output.split_text("\n\n").first_where(section => section.starts_with(title))
+    else panic("there's no such table")
+  table.lines()[1..].map(row => "{row.words().list()[position]}")
+}
+
+fn swaths(options: Str) -> List<Text> {
+  column(run_command("{plan_it} --headings 90 {options}").stdout, "Line  Course", 7)
+}
+
+test "no printed swath is wider than --max-width" with scenarios {
+  with_tool(() => {
+    // Each line after the first adds 7.2 m, and the area is 60 m across.
+    expect swaths("--max-width 8") == List.filled<Text>(9, "8.00")
+
+    // The limit narrows the 20 m swaths of the deep water, and not the 10 m ones of the bank.
+    expect swaths("--max-width 15.01") == ["10.00", "10.00", "10.00", "15.00", "15.00", "15.00"]
+  })
+}
+
+test "the swaths follow --angle and --overlap" with scenarios {
+  with_tool(() => {
+    expect swaths("--overlap 0") == ["10.00", "10.00", "20.00", "20.00"]
+
+    // That's 17.32 m on the bank. The second line takes in the bank too.
+    expect swaths("--overlap 0 --angle 120") == ["17.32", "17.32", "34.64"]
+  })
+}
+
+test "every time follows --speed and --turn-time" with scenarios {
+  // The route is 637.25 m with 4 turns, and 1,852 m is an hour at one knot.
+  (options, time) = each(
+    ("--speed 2.5", "0:12:15"),
+    ("--turn-time 90s", "0:10:08"),
+    ("--speed 0.1 --turn-time 0s", "3:26:27"),
+  )
+
+  with_tool(() => {
+    output = run_command("{plan_it} --headings 90 {options}").stdout
+    expect output.contains("\nTotal time: {time}\n")
+    expect column(output, "Heading  Lines", 3) == [time]
+  })
+}
+
+test "by default, every 15 degrees is tried and the boat needs 2 m" with scenarios {
+  with_tool(() => {
+    scenarios.write_file("depths", depths.replace("0.8 10", "1.99 2"))
+    output = run_command(plan_it).stdout
+    expect column(output, "Heading  Lines", 0).join(" ")
+      == "000 015 030 045 060 075 090 105 120 135 150 165"
+    expect output.contains("\nCells: 17 covered, 1 flagged\n")
+  })
+}
+
 test "a line that runs over a shoal has a warning" with scenarios {
   warning = """
     Warning: these lines run over shoals or unknown depths, this far from their starts
@@ -92,6 +147,19 @@ test "a made-up seabed can be planned" with scenarios {
   })
 }
 
+test "the made-up seabed follows --seed, --cell and --typical-depth" with scenarios {
+  (options, seed, cell_size, typical) = each(
+    ("--seed 3", u64(3), 500, 20),
+    ("--seed 8 --cell 12.5 --typical-depth 90", u64(8), 1250, 90),
+  )
+
+  expected =
+    seabed.generate(area.parse(rectangle).bounds, seed, cell_size, Metres.units(100 * typical))
+  with_tool(() => {
+    expect grid_file.parse(run_command("seabed area {options}").stdout) == expected
+  })
+}
+
 fn refusal(message: Str) -> CommandResult {
   CommandResult { exit_code: 2, stderr: "survey: {message}\n" }
 }
@@ -105,8 +173,14 @@ test "a bad file is named" with scenarios {
 
     scenarios.write_file("area", "0 0\n1 0")
     expect run_command(plan_it) == refusal("area: the polygon needs at least three corners")
+  })
+}
 
-    scenarios.write_file("area", rectangle.replace("1120", "1120.01"))
+test "a polygon that's a centimetre beyond any side of the depth model is refused" with scenarios {
+  (side, moved) =
+    each(("1000", "999.99"), ("1120", "1120.01"), ("2000", "1999.99"), ("2060", "2060.01"))
+  with_tool(() => {
+    scenarios.write_file("area", rectangle.replace(side, moved))
     expect run_command(plan_it) == refusal("the polygon goes beyond the depth model")
   })
 }

@@ -32,5 +32,13 @@ expect_text out 'too shallow'
 expect_exit 2 "$PROGRAM" plan missing --depths depths $sonar
 expect_text err 'no such file or folder'
 
+# /dev/full takes no output, like a disk that has filled up.
+if [ -c /dev/full ]; then
+  to_full_disk() { "$@" > /dev/full; }
+  expect_exit 3 to_full_disk "$PROGRAM" plan area --depths depths $sonar
+  expect_text err 'the output is incomplete'
+  expect_exit 3 to_full_disk "$PROGRAM" seabed area --seed 1
+fi
+
 expect_exit 0 "$PROGRAM" --help
 expect_text out usage
