@@ -29,11 +29,39 @@ fn Requirements.judge(self, sounding: Depth?) -> Verdict {
   if reach * (100 - @overlap) < 100 { :flag(:too_narrow) } else { :survey(reach) }
 }
 
+// The boat can sail here, and the reach is half the sonar's swath, with room for the next line.
+pub spec fn Requirements.allows(self, reach: Reach, sounding: Depth?) -> Bool {
+  sounding is some(depth)
+    and depth > 0
+    and depth >= @min_depth
+    and 2 * reach <= @sonar.swath_width(depth) <= 2 * reach + 1
+    and @leaves_room(reach)
+}
+
+// The reason is true of a cell with this sounding.
+pub spec fn Requirements.justifies(self, reason: Reason, sounding: Depth?) -> Bool {
+  depth = sounding else return reason == :no_depth
+  if depth <= 0 or depth < @min_depth { return reason == :too_shallow }
+  reason == :too_narrow and not @leaves_room(@sonar.swath_width(depth) / 2)
+}
+
+// The overlap leaves a centimetre of the reach.
+pub spec fn Requirements.leaves_room(self, reach: Int) -> Bool {
+  @overlap * reach <= 100 * (reach - 1)
+}
+
 pub fn classify(model: Grid, inside: [Cell], needs: Requirements) -> Site {
-  // No cell is dropped.
+  // No cell is dropped, and none is added.
   claim every cell in inside {
     result.targets.any(target => target.cell == cell) or result.flags.any(flag => flag.cell == cell)
   }
+
+  claim result.targets.size + result.flags.size == inside.size
+  claim every target in result.targets { inside.has(target.cell) }
+  claim every flag in result.flags { inside.has(flag.cell) }
+
+  claim every target in result.targets { needs.allows(target.reach, model.depth(target.cell)) }
+  claim every flag in result.flags { needs.justifies(flag.reason, model.depth(flag.cell)) }
 
   // A target is deep enough for the boat, and its reach is within the sonar's swath at that depth.
   claim every target in result.targets {

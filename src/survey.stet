@@ -30,6 +30,34 @@ pub fn make(polygon: Area, model: Grid, needs: Requirements, headings: Headings)
     }
   }
 
+  // No other cell is counted, and there's a plan whenever there's something to survey.
+  claim if succeeds {
+    inside = raster.cells_inside(polygon, model.layout)
+    result.site.targets.size + result.site.flags.size == inside.size
+      and result.site.targets.all(target => inside.has(target.cell))
+      and result.site.flags.all(flag => inside.has(flag.cell))
+  }
+
+  claim if succeeds { (result.chosen is none) == result.site.targets.is_empty() }
+
+  // Each flag's reason is true, and each cell that has such a reason is flagged.
+  claim if succeeds {
+    every flag in result.site.flags { needs.justifies(flag.reason, model.depth(flag.cell)) }
+  }
+
+  claim if succeeds {
+    every target in result.site.targets { needs.allows(target.reach, model.depth(target.cell)) }
+  }
+
+  // Water that's deep enough, and gives a swath of 2 m, is never flagged.
+  claim if succeeds {
+    every flag in result.site.flags {
+      if model.depth(flag.cell) is some(depth) {
+        depth < needs.min_depth or needs.sonar.swath_width(depth) < 200
+      }
+    }
+  }
+
   // The plan surveys each target, with swaths that the sonar can give at that target's depth.
   claim if succeeds {
     every target in result.site.targets {
