@@ -30,6 +30,17 @@ pub type Plan {
 pub fn Plan.line_distance(self) -> Int { @lines.sum(line => line.length()) }
 pub fn Plan.turn_distance(self) -> Int { @turns.sum(turn => turn.distance) }
 
+// The length of the whole route, along the lines and between them.
+pub spec fn Plan.distance(self) -> Int {
+  @lines.sum(line => (line.end - line.start).abs()) + @turns.sum(turn => turn.distance)
+}
+
+// It has fewer lines, or as many and a shorter route.
+pub spec fn Plan.beats(self, other: Plan) -> Bool {
+  @lines.size < other.lines.size
+    or (@lines.size == other.lines.size and @distance() < other.distance())
+}
+
 // The line runs the whole length of the cell, and its swath is no wider than the cell allows.
 spec fn Line.suits(self, cell: Band) -> Bool {
   min(@start, @end) <= cell.along.low
@@ -96,6 +107,12 @@ pub fn for_headings(
     result[i] == for_heading(layout, targets, headings[i], overlap)
   }
 
+  claim every plan in result {
+    every target in targets {
+      surveys(plan.lines, Band.of(Frame(layout, plan.heading), target))
+    }
+  }
+
   parallel.map(headings, heading => for_heading(layout, targets, heading, overlap))
 }
 
@@ -107,6 +124,9 @@ pub fn choose(plans: [Plan]) -> Size {
   claim every other in plans {
     plans[result].lines.size <= other.lines.size and plans[result].turns.size <= other.turns.size
   }
+
+  claim every other in plans { not other.beats(plans[result]) }
+  claim every earlier in plans[..result] { plans[result].beats(earlier) }
 
   plans.find_min_by(plan => (plan.lines.size, plan.line_distance() + plan.turn_distance()))
     else panic("there's at least one plan")

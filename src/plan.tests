@@ -34,6 +34,24 @@ test "a tie goes to the shorter route, and then to the first" {
   expect choose(flat_plans(20, 20, [90, 0])) == 0
 }
 
+// Returns a plan whose lines have this length and are this far apart.
+fn even_plan(count: Int, length: Offset, apart: Offset) -> Plan {
+  along = frame.Span { low: 0, high: length }
+  route(0, List.filled_by(count, i => Swath {
+    track: Track { centre: i * apart, reach: 50 },
+    along,
+  }))
+}
+
+test "a route's length is its lines and the runs between them" {
+  // The first has shorter lines, and the last has shorter runs.
+  expect choose([even_plan(2, 100, 90), even_plan(2, 110, 60), even_plan(2, 140, 10)]) == 1
+}
+
+test "fewer lines win, however much longer they are" {
+  expect choose([even_plan(3, 10, 10), even_plan(2, 9000, 90)]) == 1
+}
+
 test "the time is the lines and the runs between them at survey speed, and each turn" {
   // The route is 1,700 m, and 1,852 m is an hour at one knot.
   seconds = flat_plans(30, 50, [0])[0].seconds(Pace { speed: 2, turn_time: 90s })

@@ -77,6 +77,30 @@ pub fn make(polygon: Area, model: Grid, needs: Requirements, headings: Headings)
     }
   }
 
+  // Each plan that it's compared with is that heading's own, and keeps the same rules.
+  claim if succeeds and result.chosen is not none {
+    result.tried.size == headings.size and every i in 0..headings.size {
+      result.tried[i]
+        == plan.for_heading(model.layout, result.site.targets, headings[i], needs.overlap)
+    }
+  }
+
+  claim if succeeds {
+    every other in result.tried {
+      every target in result.site.targets {
+        plan.surveys(other.lines, Band.of(Frame(model.layout, other.heading), target))
+      }
+    }
+  }
+
+  claim if succeeds {
+    every other in result.tried {
+      every i in 1..other.lines.size {
+        spacing.are_good_neighbours(other.lines[i - 1].track, other.lines[i].track, needs.overlap)
+      }
+    }
+  }
+
   // Every heading is tried, and none has fewer lines than the chosen one.
   claim if succeeds and result.chosen is some(chosen) {
     result.tried.has(chosen)
@@ -84,6 +108,13 @@ pub fn make(polygon: Area, model: Grid, needs: Requirements, headings: Headings)
       and every i in 0..headings.size {
         result.tried[i].heading == headings[i] and chosen.lines.size <= result.tried[i].lines.size
       }
+  }
+
+  // A tie goes to the shortest route, and then to the heading that was listed first.
+  claim if succeeds and result.chosen is some(chosen) {
+    result.tried.all(other => not other.beats(chosen)) and any at in 0..result.tried.size {
+      result.tried[at] == chosen and result.tried[..at].all(earlier => chosen.beats(earlier))
+    }
   }
 
   if not model.layout.bounds.holds(polygon.bounds) { fail BeyondModel {} }

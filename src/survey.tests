@@ -25,3 +25,20 @@ test "good water is never flagged, whatever the overlap" (overlap: Overlap) {
   planned = make(area.parse(whole_grid), small_grid([100, 101, 150, 200, 9000, 100]), needs, [0])
   expect planned.site.flags.is_empty() and planned.chosen is not none
 }
+
+type ShelfDepth = Int where 0 <= it <= 500
+
+test "offering more headings changes no heading's plan, and the best is chosen" (
+  depths: [ShelfDepth; 6],
+  headings: [Heading; 3],
+) {
+  needs = Requirements { sonar: Sonar(90, 600), overlap: 10, min_depth: 30 }
+  (polygon, model) = (area.parse(whole_grid), small_grid(depths.map(depth => Depth.of(depth))))
+  alone = headings.filter_map(heading => make(polygon, model, needs, [heading]).chosen)
+  together = make(polygon, model, needs, copy headings[..])
+  expect together.tried == alone
+
+  ranked =
+    alone.sorted_by(route => (route.lines.size, route.line_distance() + route.turn_distance()))
+  expect together.chosen == ranked.first().map(best => copy best)
+}
