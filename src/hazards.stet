@@ -1,37 +1,111 @@
 // Finds where a plan's lines run over water that the boat mustn't enter unwarned.
-import ./frame { Frame, Span }
+import ./frame { Footprint, Frame, Span }
 import ./grid { Cell, Grid, Layout }
 import ./plan { Line, Plan }
 import ./site { Requirements }
+import ./sonar { Depth }
 
 // A part of a line, in centimetres from its start.
 pub data Stretch { from: Int, to: Int }
 
+// The centimetre that starts this far along a line is in one of its stretches.
+pub spec fn is_warned(stretches: [Stretch], distance: Int) -> Bool {
+  any stretch in stretches { stretch.from <= distance < stretch.to }
+}
+
+// That centimetre is on the line, and is level with the span.
+pub spec fn is_abeam(line: Line, distance: Int, span: Span) -> Bool {
+  along = if line.start < line.end { line.start + distance } else { line.start - distance - 1 }
+  min(line.start, line.end) <= along < max(line.start, line.end) and span.low <= along < span.high
+}
+
+// It's over the footprint, or runs along one of its sides.
+pub spec fn is_over(line: Line, distance: Int, footprint: Footprint) -> Bool {
+  footprint.across.low <= line.track.centre <= footprint.across.high
+    and is_abeam(line, distance, footprint.along)
+}
+
+pub spec fn is_unsafe(sounding: Depth?, needs: Requirements) -> Bool {
+  depth = sounding else return true
+  depth <= 0 or depth < needs.min_depth
+}
+
+// Each line is warned of every centimetre that's over an unsafe cell, and of no other. Only the
+// cells that come before this row and column are counted.
+pub spec fn warns_up_to(
+  found: [List<Stretch>],
+  route: Plan,
+  model: Grid,
+  needs: Requirements,
+  row: Int,
+  column: Int,
+) -> Bool {
+  found.size == route.lines.size and every i, line in route.lines {
+    every distance: Int {
+      is_warned(found[i], distance) == any cell: Cell {
+        cell.column < model.layout.columns
+          and (cell.row < row or (cell.row == row and cell.column < column))
+          and is_unsafe(model.depth(cell), needs)
+          and is_over(line, distance, Frame(model.layout, route.heading).footprint(cell))
+      }
+    }
+  }
+}
+
 // Returns, for each line, the stretches that are over cells that are too shallow or have no depth.
 // That includes cells outside the polygon, since a line may cross a bay in its outline.
 pub fn find(route: Plan, model: Grid, needs: Requirements) -> List<List<Stretch>> {
+  claim warns_up_to(result, route, model, needs, model.layout.rows, 0)
+
   view = Frame(model.layout, route.heading)
   var found = List.filled(route.lines.size, List<Stretch>())
   for row in 0..model.layout.rows {
+    invariant warns_up_to(found, route, model, needs, row, 0)
+
     for column in 0..model.layout.columns {
+      invariant warns_up_to(found, route, model, needs, row, column)
+
       cell = Cell { column: u32(column), row: u32(row) }
       if model.depth(cell) is some(depth) and not needs.is_too_shallow(depth) { continue }
 
-      footprint = view.footprint(cell)
-      first = route.lines.partition_point(line => line.track.centre < footprint.across.low)
-      end = route.lines.partition_point(line => line.track.centre <= footprint.across.high)
-      for index in first..end {
-        if stretch_over(route.lines[index], footprint.along) is some(stretch) {
-          found[index].push(stretch)
-        }
-      }
+      add_warnings(edit found, route, view.footprint(cell))
     }
   }
 
   found.map(stretches => merged(stretches))
 }
 
+fn add_warnings(edit found: [List<Stretch>], route: Plan, footprint: Footprint) {
+  require found.size == route.lines.size
+  claim every i in 0..found.size {
+    every distance: Int {
+      is_warned(found[i], distance)
+        == (is_warned((old found)[i], distance) or is_over(route.lines[i], distance, footprint))
+    }
+  }
+
+  first = route.lines.partition_point(line => line.track.centre < footprint.across.low)
+  end = route.lines.partition_point(line => line.track.centre <= footprint.across.high)
+
+  // The lines are in order, so these are all that cross the footprint.
+  prove every i in 0..route.lines.size {
+    (first <= i < end)
+      == (footprint.across.low <= route.lines[i].track.centre <= footprint.across.high)
+  }
+
+  for index in first..end {
+    if stretch_over(route.lines[index], footprint.along) is some(stretch) {
+      found[index].push(stretch)
+    }
+  }
+}
+
 fn stretch_over(line: Line, along: Span) -> Stretch? {
+  claim every distance: Int {
+    (result is some(stretch) and stretch.from <= distance < stretch.to)
+      == is_abeam(line, distance, along)
+  }
+
   (from, to) = if line.runs_ahead() {
     (along.low - line.start, along.high - line.start)
   } else {
@@ -43,8 +117,20 @@ fn stretch_over(line: Line, along: Span) -> Stretch? {
 }
 
 fn merged(stretches: [Stretch]) -> List<Stretch> {
+  claim every distance: Int {
+    is_warned(result, distance) == is_warned(stretches, distance)
+  }
+
+  sorted = stretches.sorted_by(stretch => stretch.from)
   var joined = List<Stretch>()
-  for stretch in stretches.sorted_by(each_one => each_one.from) {
+  for index, stretch in sorted {
+    invariant every distance: Int {
+      is_warned(joined, distance) == is_warned(sorted[..index], distance)
+    }
+
+    // Stretches come in order, so the next can only extend the last one ahead.
+    invariant if joined.last() is some(last) { index > 0 and last.from <= sorted[index - 1].from }
+
     if edit joined.last() is some(last) and stretch.from <= last.to {
       last.to = max(last.to, stretch.to)
     } else {

@@ -1,13 +1,25 @@
 import ./area
 import ./grid_file
 import ./sonar { Sonar }
+import ./spacing
 import ./survey
 
-// Plans a line eastward along each row of 10 m cells, and one westward along the next.
-fn stretches(polygon: Str, depths: Str) -> List<List<(Int, Int)>> {
-  model = grid_file.parse("ncols 6\nnrows 2\nxllcorner 0\nyllcorner 0\ncellsize 10\n{depths}")
-  needs = Requirements { sonar: Sonar(90, 1000), overlap: 0, min_depth: 200 }
-  route = survey.make(area.parse(polygon), model, needs, [90]).chosen else panic("there's water")
+fn grid_of(depths: Str) -> Grid {
+  grid_file.parse("ncols 6\nnrows 2\nxllcorner 0\nyllcorner 0\ncellsize 10\n{depths}")
+}
+
+// By default, this plans a line eastward along each row of 10 m cells, and one westward along the
+// next.
+fn stretches(
+  polygon: Str,
+  depths: Str,
+  heading: frame.Heading = 90,
+  max_width: sonar.Width = 1000,
+) -> List<List<(Int, Int)>> {
+  model = grid_of(depths)
+  needs = Requirements { sonar: Sonar(90, max_width), overlap: 0, min_depth: 200 }
+  route =
+    survey.make(area.parse(polygon), model, needs, [heading]).chosen else panic("there's water")
   find(route, model, needs).map(line => line.map(stretch => (stretch.from / 100, stretch.to / 100)))
 }
 
@@ -24,4 +36,41 @@ test "a shoal that a line stops short of isn't a hazard" {
 test "land in a bay of the outline is a hazard" {
   horseshoe = "0 0\n60 0\n60 20\n40 20\n40 10\n20 10\n20 20\n0 20"
   expect stretches(horseshoe, "9 9 -3 -3 9 9\n9 9 9 9 9 9") == [[(20, 40)], []]
+}
+
+test "stretches are found along the plan's own heading" {
+  // One line runs down the middle, over the edges of both rows.
+  depths = "30 1 30 30 30 30\n30 30 30 30 30 30"
+  expect stretches(whole_grid, depths, 90, 2000) == [[(10, 20)]]
+  expect stretches(whole_grid, depths, 270, 2000) == [[(40, 50)]]
+
+  // Three lines run between the columns, and the first on heading 000 is in the west.
+  expect stretches(whole_grid, depths, 0, 2000) == [[(10, 20)], [], []]
+  expect stretches(whole_grid, depths, 180, 2000) == [[], [], [(0, 10)]]
+}
+
+test "a line along either side of a shoal has a warning, and one a centimetre clear has none" {
+  (north, south) = ("30 1 30 30 30 30\n30 30 30 30 30 30", "30 30 30 30 30 30\n30 1 30 30 30 30")
+  expect stretches(whole_grid, each(north, south), 90, 2000) == [[(10, 20)]]
+
+  // The first line is 9.99 m from the north side, and the second is 1 cm from the south side.
+  expect stretches(whole_grid, north, 90, 1998) == [[(10, 20)], []]
+  expect stretches(whole_grid, south, 90, 1998) == [[], [(40, 50)]]
+}
+
+test "the cells at the corners of the depth model are looked at" {
+  expect stretches(whole_grid, "30 30 30 30 30 1\n1 30 30 30 30 30", 90, 2000)
+    == [[(0, 10), (50, 60)]]
+}
+
+test "a stretch stops at the ends of its line" {
+  (start, end) = each((100, 200), (200, 100))
+  line = Line { track: spacing.Track { centre: 0, reach: 5 }, start, end }
+  expect stretch_over(line, Span { low: 90, high: 230 }) == Stretch { from: 0, to: 100 }
+  expect stretch_over(line, each(Span { low: 0, high: 100 }, Span { low: 200, high: 300 })) is none
+}
+
+test "stretches are joined in any order, and one inside another doesn't shorten it" {
+  scattered = [(41, 50), (5, 10), (0, 30), (30, 40)].map(((from, to)) => Stretch { from, to })
+  expect merged(scattered) == [Stretch { from: 0, to: 40 }, Stretch { from: 41, to: 50 }]
 }

@@ -27,6 +27,9 @@ pub type Plan {
       or (@lines[i - 1].start > @lines[i - 1].end and @lines[i].start < @lines[i].end)
   }
 
+  // The lines are in order from port to starboard.
+  claim every i in 1..@lines.size { @lines[i - 1].track.centre < @lines[i].track.centre }
+
 pub fn Plan.line_distance(self) -> Int { @lines.sum(line => line.length()) }
 pub fn Plan.turn_distance(self) -> Int { @turns.sum(turn => turn.distance) }
 
@@ -75,6 +78,7 @@ pub fn for_heading(layout: Layout, targets: [Target], heading: Heading, overlap:
 // Runs the first line on the heading, the second back again, and so on.
 fn route(heading: Heading, swaths: [Swath]) -> Plan {
   require swaths.size > 0
+  proved require every i in 1..swaths.size { swaths[i - 1].track.centre < swaths[i].track.centre }
   claim result.heading == heading and result.lines.size == swaths.size
   claim every i in 0..swaths.size { result.lines[i] == line_over(swaths[i], i % 2 == 0) }
 
