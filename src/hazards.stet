@@ -1,5 +1,5 @@
 // Finds where a plan's lines run over water that the boat mustn't enter unwarned.
-import ./frame { Footprint, Frame, Span }
+import ./frame { Footprint, Frame, Position, Span }
 import ./grid { Cell, Grid, Layout }
 import ./plan { Line, Plan }
 import ./site { Requirements }
@@ -141,9 +141,22 @@ fn merged(stretches: [Stretch]) -> List<Stretch> {
   joined
 }
 
+pub spec fn is_on_model(end: Position, layout: Layout) -> Bool {
+  (low, high) = (layout.bounds.south_west, layout.bounds.north_east)
+  low.east <= end.east <= high.east and low.north <= end.north <= high.north
+}
+
 // Returns the positions of the lines that leave the depth model, where nothing is known. A line can
 // run outside the polygon to bring a cell at the edge into its swath.
 pub fn beyond_model(route: Plan, layout: Layout) -> List<Int> {
+  // The model is a rectangle, so a line stays on it just when both of its ends do.
+  claim every index in result { 0 <= index < route.lines.size }
+  claim every index, line in route.lines {
+    start = Frame(layout, route.heading).position(line.track.centre, line.start)
+    end = Frame(layout, route.heading).position(line.track.centre, line.end)
+    result.has(index) == not (is_on_model(start, layout) and is_on_model(end, layout))
+  }
+
   view = Frame(layout, route.heading)
   (low, high) = (layout.bounds.south_west, layout.bounds.north_east)
   var found = List<Int>()

@@ -1,4 +1,5 @@
 import ./area
+import ./chart
 import ./grid_file
 import ./sonar { Sonar }
 import ./spacing
@@ -73,4 +74,25 @@ test "a stretch stops at the ends of its line" {
 test "stretches are joined in any order, and one inside another doesn't shorten it" {
   scattered = [(41, 50), (5, 10), (0, 30), (30, 40)].map(((from, to)) => Stretch { from, to })
   expect merged(scattered) == [Stretch { from: 0, to: 40 }, Stretch { from: 41, to: 50 }]
+}
+
+// Plans one line over one cell at the edge of a model of 3 by 3 cells, and asks if it leaves.
+fn leaves_model(column: u32, row: u32, heading: frame.Heading) -> Bool {
+  layout = Layout.of(chart.Point { east: -700, north: 90_000 }, 1000, 3, 3) else panic("it's small")
+  target = site.Target { cell: Cell { column, row }, reach: 5000 }
+  route = plan.for_heading(layout, [target], heading, 0)
+  beyond_model(route, layout) == [0]
+}
+
+test "a line that starts or ends beyond any side of the depth model is found" {
+  // The line runs 6.83 m each way from the middle of the cell, which is 5.92 m toward that side.
+  (column, row) = each((u32(0), u32(1)), (2, 1), (1, 0), (1, 2))
+  across_that_side: frame.Heading = if row == 1 { 60 } else { 30 }
+  expect leaves_model(column, row, across_that_side + each(0, 180))
+  expect not leaves_model(1, 1, across_that_side)
+}
+
+test "a line that stops on the edge of the depth model hasn't left it" {
+  (column, row) = each((u32(0), u32(0)), (2, 2))
+  expect not leaves_model(column, row, each(0, 90, 180, 270))
 }
