@@ -26,6 +26,7 @@ pub type Profile { pub readonly bands: List<Band>, thickest: Int }
 
 pub fn Profile.new(take bands: List<Band>) -> Profile {
   claim every band in old bands { result.bands.has(band) }
+  claim every band in result.bands { (old bands).has(band) }
 
   bands.sort_by(band => band.across.low)
   var thickest = 0
@@ -37,15 +38,47 @@ pub fn Profile.new(take bands: List<Band>) -> Profile {
 // place however many cells there are, and can only make a swath a little narrower than it need be.
 const bands_per_cell = 16
 
+// The cell's port edge is less than a sixteenth of a cell from the band's.
+pub spec fn Band.is_beside(self, cell: Band, cell_size: CellSize) -> Bool {
+  16 * (cell.across.low - @across.low).abs() < cell_size
+}
+
 pub fn gather(view: Frame, targets: [Target]) -> Profile {
   claim every target in targets {
     any band in result.bands { band.holds(Band.of(view, target)) }
+  }
+
+  // A band takes its reach and its width from cells beside it, and from none further off.
+  claim every band in result.bands {
+    any target in targets {
+      target.reach == band.reach and band.is_beside(Band.of(view, target), view.layout.cell_size)
+    }
+  }
+
+  claim every band in result.bands {
+    any target in targets {
+      cell = Band.of(view, target)
+      cell.across.high == band.across.high and band.is_beside(cell, view.layout.cell_size)
+    }
   }
 
   step = view.layout.cell_size.ceil_div(bands_per_cell)
   var bands = Map<Int, Band>()
   for index, target in targets {
     invariant every done in targets[..index] { is_filed(bands, step, Band.of(view, done)) }
+    invariant every key, band in bands { key_of(band, step) == key }
+    invariant every key, band in bands {
+      any done in targets {
+        done.reach == band.reach and key_of(Band.of(view, done), step) == key
+      }
+    }
+
+    invariant every key, band in bands {
+      any done in targets {
+        cell = Band.of(view, done)
+        cell.across.high == band.across.high and key_of(cell, step) == key
+      }
+    }
 
     file(edit bands, step, Band.of(view, target))
   }
@@ -53,8 +86,10 @@ pub fn gather(view: Frame, targets: [Target]) -> Profile {
   Profile(bands.values())
 }
 
+spec fn key_of(band: Band, step: CellSize) -> Int { band.across.low.floor_div(step) }
+
 spec fn is_filed(bands: Map<Int, Band>, step: CellSize, cell: Band) -> Bool {
-  bands.get(cell.across.low.floor_div(step)) is some(band) and band.holds(cell)
+  bands.get(key_of(cell, step)) is some(band) and band.holds(cell)
 }
 
 fn file(edit bands: Map<Int, Band>, step: CellSize, cell: Band) {
@@ -94,6 +129,13 @@ pub fn Profile.reach_at(self, centre: Offset, most: Reach) -> Reach {
   claim result <= most
   claim every band in @bands {
     if band.is_within(result, centre) { result <= band.reach }
+  }
+
+  // A centimetre more would take in a band that doesn't allow it.
+  claim result == most or any band in @bands {
+    band.reach <= result
+      and band.across.low <= centre + result
+      and centre - result <= band.across.high
   }
 
   // Starting with a band that's close by keeps the search to about the width of the swath.

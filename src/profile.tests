@@ -15,6 +15,29 @@ test "cells in line with the heading share a band, which has their least reach" 
   expect gather(Frame(layout, 0), targets).bands == [band(0, 100, 300, 300), band(100, 200, 900)]
 }
 
+test "a shallow cell narrows a swath only within a sixteenth of a cell of itself" (
+  heading: frame.Heading,
+  cell_size: CellSize,
+  shallow: u8,
+) {
+  layout = grid.Layout.of(chart.Point { east: 0, north: 0 }, cell_size, 16, 16)
+    else panic("it's on the chart")
+  view = Frame(layout, heading)
+  targets = List.filled_by(256, index => {
+    cell = grid.Cell { column: u32(index % 16), row: u32(index / 16) }
+    Target { cell, reach: if index == shallow { 100 } else { 900 } }
+  })
+
+  [narrow] = gather(view, targets).bands.filter(other => other.reach == 100)
+    else panic("there's one shallow cell")
+  own = view.footprint(targets[shallow].cell).across
+  expect narrow.across.holds(own)
+
+  // Footprints are rounded outward, so their widths can differ by a centimetre.
+  expect 16 * (own.low - narrow.across.low) < cell_size
+  expect 16 * (narrow.across.high - own.high - 1) < cell_size
+}
+
 test "a swath narrows as its line comes up to a shallow band" {
   ridge = Profile([band(0, 1000, 400), band(1000, 1100, 50, 700), band(1100, 2000, 400)])
   expect [0, 600, 700, 950, 1050, 1300].map(centre => ridge.reach_at(centre, 9999))
