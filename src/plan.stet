@@ -72,6 +72,11 @@ pub fn for_heading(layout: Layout, targets: [Target], heading: Heading, overlap:
     spacing.are_good_neighbours(result.lines[i - 1].track, result.lines[i].track, overlap)
   }
 
+  // No line is over empty seabed, where nothing would limit its swath.
+  claim every line in result.lines {
+    any target in targets { line.track.reach <= target.reach }
+  }
+
   route(heading, spacing.space(profile.gather(Frame(layout, heading), targets), overlap))
 }
 

@@ -24,6 +24,11 @@ test "no line runs down a bar, and the swaths on its two sides don't meet" {
   expect tracks([band(0, 100, 500), band(140, 200, 500)], 20) == [(50, 70), (170, 49)]
 }
 
+test "a gap of two centimetres is a bar, and one of a centimetre isn't" {
+  expect tracks([band(0, 100, 500), band(102, 200, 500)], 20) == [(50, 51), (151, 49)]
+  expect tracks([band(0, 100, 500), band(101, 200, 500)], 20) == [(100, 500)]
+}
+
 test "no seabed needs no lines" { expect tracks([], 20) == [] }
 
 type Small = Int where 0 <= it <= 12
@@ -31,15 +36,30 @@ type Small = Int where 0 <= it <= 12
 // The least reach that isn't flagged.
 fn least_reach(overlap: Overlap) -> Int { 100.ceil_div(100 - overlap) }
 
-test "there's always room for the next line" (shapes: List<(u8, Small, u8)>, overlap: Overlap) {
-  bands = shapes.map(((low, size, extra)) => {
-    band(low, Int(low) + size + 1, least_reach(overlap) + Int(extra) / 8)
+// Returns bands that may overlap, or have bars between them.
+fn scattered(shapes: [(u8, Small, u8)], overlap: Overlap, shift: Int = 0) -> List<Band> {
+  shapes.map(((low, size, extra)) => {
+    band(shift + low, shift + low + size + 1, least_reach(overlap) + Int(extra) / 8)
   })
+}
 
+test "there's always room for the next line" (shapes: List<(u8, Small, u8)>, overlap: Overlap) {
+  bands = scattered(shapes, overlap)
   placed = tracks(bands, overlap)
   for across in bands.flat_map(each_band => [each_band.across.low, each_band.across.high - 1]) {
     expect placed.any(((centre, reach)) => centre - reach <= across < centre + reach)
   }
+}
+
+// Offsets are negative on about half of the headings, where division rounds the other way.
+test "moving the seabed moves the lines by as much" (
+  shapes: List<(u8, Small, u8)>,
+  overlap: Overlap,
+  shift: i16,
+) {
+  moved =
+    tracks(scattered(shapes, overlap), overlap).map(((centre, reach)) => (centre + shift, reach))
+  expect tracks(scattered(shapes, overlap, shift), overlap) == moved
 }
 
 // Tries every position for every line. `reaches` has the reach of each centimetre.

@@ -77,6 +77,13 @@ pub fn make(polygon: Area, model: Grid, needs: Requirements, headings: Headings)
     }
   }
 
+  // No line's swath is wider than the sonar's limit.
+  claim if succeeds {
+    every other in result.tried {
+      every line in other.lines { 2 * line.track.reach <= needs.sonar.max_width }
+    }
+  }
+
   // Each plan that it's compared with is that heading's own, and keeps the same rules.
   claim if succeeds and result.chosen is not none {
     result.tried.size == headings.size and every i in 0..headings.size {
