@@ -1,6 +1,7 @@
 // Checks printed plans against the spec's rules, with geometry that's written apart from the
 // planner's. Lengths here are in metres.
 import ./area
+import ./chart
 import ./seabed
 import ./sonar { Overlap, Sonar }
 
@@ -10,10 +11,18 @@ type PrintedLine { course: F64, start: Place, end: Place, length: F64, width: F6
 // Endpoints are printed to the nearest centimetre, which moves each by up to 0.71 cm.
 const rounding = 0.0075
 
+// Returns the words of each row of the section that starts with `title`, below its headers.
+fn rows_of(text: Str, title: Str, headers: Size) -> List<List<Text>> {
+  section =
+    text.split_text("\n\n").first_where(each_one => each_one.starts_with(title)) else return []
+  section.lines()[headers..].map(row => row.words().map(word => "{word}"))
+}
+
+fn number(word: Str) -> F64 { word.to_float() else panic("it's a number") }
+
 fn printed_lines(text: Str) -> List<PrintedLine> {
-  table = text.split_text("\n\n").get(1) else panic("a plan has a table of lines")
-  table.lines()[1..].map(row => {
-    n = row.words().map(word => word.to_float() else panic("every column is a number"))
+  rows_of(text, "Line  Course", 1).map(row => {
+    n = row.map(word => number(word))
     PrintedLine { course: n[1], start: (n[2], n[3]), end: (n[4], n[5]), length: n[6], width: n[7] }
   })
 }
@@ -67,6 +76,108 @@ fn soundings(model: Grid) -> List<(Place, F64)> {
   found
 }
 
+// Returns the middle of each cell that's shallower than 12 m, inside the polygon or not.
+fn shoal_centres(model: Grid) -> List<Place> {
+  layout = model.layout
+  size = F64(layout.cell_size) / 100.0
+  var found = List<Place>()
+  for index, depth in model.depths {
+    if (depth else 0) >= 1200 { continue }
+    found.push(
+      (
+        F64(layout.bounds.south_west.east) / 100.0 + (F64(index % layout.columns) + 0.5) * size,
+        F64(layout.bounds.north_east.north) / 100.0 - (F64(index / layout.columns) + 0.5) * size,
+      )
+    )
+  }
+
+  found
+}
+
+// Returns how far from its start the line enters a square that's lined up with the grid, and how
+// far it leaves it.
+fn PrintedLine.crossing(self, centre: Place, half: F64) -> (F64, F64)? {
+  var enters = 0.0, leaves = @length
+  for (offset, rate) in [
+    (centre.0 - @start.0, @course.to_radians().sin()),
+    (centre.1 - @start.1, @course.to_radians().cos()),
+  ] {
+    (a, b) = ((offset - half) / rate, (offset + half) / rate)
+    enters = max(enters, min(a, b))
+    leaves = min(leaves, max(a, b))
+  }
+
+  if enters < leaves { (enters, leaves) } else { none }
+}
+
+fn check_shoal_warnings(text: Str, model: Grid) {
+  half = F64(model.layout.cell_size) / 200.0
+  centres = shoal_centres(model)
+  rows = rows_of(text, "Warning: these lines run over", 2)
+  for index, line in printed_lines(text) {
+    stretches =
+      rows.filter(row => row[0] == "{index + 1}").map(row => (number(row[1]), number(row[2])))
+
+    // The boat is never over a shoal outside a stretch.
+    for centre in centres {
+      (enters, leaves) = line.crossing(centre, half - rounding) else continue
+      expect stretches.any(((from, to)) => from <= enters + 1e-6 and leaves - 1e-6 <= to)
+    }
+
+    // A stretch stays within the rectangles around the shoals, which are rounded outward.
+    radians = line.course.to_radians()
+    around = half * (radians.sin().abs() + radians.cos().abs()) + 0.01 + rounding
+    for (from, to) in stretches {
+      expect 0.0 <= from < to <= line.length
+      for distance in [from, (from + to) / 2.0, to] {
+        expect centres.any(centre => {
+          (ahead, abeam) = line.locate(centre)
+          (ahead - distance).abs() <= around and abeam.abs() <= around
+        })
+      }
+    }
+  }
+}
+
+fn check_beyond_warning(text: Str, bounds: chart.Bounds) {
+  (west, south) = (F64(bounds.south_west.east) / 100.0, F64(bounds.south_west.north) / 100.0)
+  (east, north) = (F64(bounds.north_east.east) / 100.0, F64(bounds.north_east.north) / 100.0)
+  var expected = List<Text>()
+  for index, line in printed_lines(text) {
+    if [line.start, line.end].any(((x, y)) => x < west or x > east or y < south or y > north) {
+      expected.push("{index + 1}")
+    }
+  }
+
+  title = "Warning: these lines go beyond the depth model: "
+  expect (text.lines().filter_map(row => row.strip_prefix(title)).first() else "")
+    == expected.join(", ")
+}
+
+// The boat makes 7.5 knots, and takes 40 s to come about.
+fn check_totals(text: Str) {
+  lines = printed_lines(text)
+  var on_lines = 0.0, between = 0.0
+  for index, line in lines {
+    on_lines += line.length
+    if index > 0 {
+      between += (line.start.0 - lines[index - 1].end.0).hypot(
+        line.start.1 - lines[index - 1].end.1
+      )
+    }
+  }
+
+  // Each run has two rounded ends, and is rounded itself.
+  [distances, time] = rows_of(text, "Heading", 1) else panic("the summary has three lines")
+  turns = F64(lines.size - 1)
+  expect (number(distances[1]) - on_lines).abs() < 0.001
+  expect (number(distances[5]) - between).abs() <= turns * (2.0 * rounding + 0.005)
+
+  parts = time[2].split(':').map(part => number(part))
+  seconds = (number(distances[1]) + number(distances[5])) / (7.5 * 1852.0 / 3600.0) + 40.0 * turns
+  expect (3600.0 * parts[0] + 60.0 * parts[1] + parts[2] - seconds).abs() <= 0.501
+}
+
 // The sonar has 140 degrees and 150 m, and the boat needs 12 m, so that there are many shoals.
 fn check_plan(corners: [Place], seed: u64, heading: Heading, overlap: Overlap) {
   polygon = area.parse(corners.map(((east, north)) => "{east} {north}").join("\n"))
@@ -79,7 +190,11 @@ fn check_plan(corners: [Place], seed: u64, heading: Heading, overlap: Overlap) {
     return
   }
 
-  text = write(planned, model, needs, Pace { speed: 5, turn_time: 1m })
+  text = write(planned, model, needs, Pace { speed: 7.5, turn_time: 40s })
+  check_shoal_warnings(text, model)
+  check_beyond_warning(text, model.layout.bounds)
+  check_totals(text)
+
   lines = printed_lines(text)
   for (place, depth) in water {
     swath = min(2.0 * depth * (70.0).to_radians().tan(), 150.0)
@@ -137,4 +252,8 @@ test "a printed plan keeps every rule" (
 
 test "it keeps them at the largest overlap" {
   check_plan(star([300, 100, 250, 200]), u64(each(1..4)), each(0, 33.33), 99)
+}
+
+test "it keeps them on headings that run with the grid" {
+  check_plan(star([400, 150, 350, 400, 90]), u64(each(1..5)), each(0, 90, 180, 270), 20)
 }
