@@ -136,6 +136,23 @@ test "an area with nothing to survey has its shoals listed, and exits with 1" wi
   })
 }
 
+test "each kind of shoal is listed with its reason" with scenarios {
+  listing = """
+    Cells: 14 covered, 4 flagged
+
+    Shoal            Reason  Cells  Least depth     West    South     East    North
+        1       too shallow      2        -0.20  1000.00  2000.00  1040.00  2020.00
+        2          no depth      1            -  1040.00  2000.00  1060.00  2020.00
+        3  swath too narrow      1         0.09  1060.00  2000.00  1080.00  2020.00
+
+    """
+  with_tool(() => {
+    scenarios.write_file("depths", depths.replace("0.8 10 10 10", "-0.2 0 -9999 0.09"))
+    expect run_command("{plan_it} --headings 90 --min-depth 0 --overlap 90").stdout
+      .ends_with(listing)
+  })
+}
+
 test "a made-up seabed can be planned" with scenarios {
   with_tool(() => {
     made = run_command("seabed area --seed 7 --cell 20 --typical-depth 40")

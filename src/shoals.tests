@@ -28,3 +28,54 @@ test "flagged cells that touch are one shoal, if they're flagged for the same re
     north_east: chart.Point { east: 200, north: 300 },
   }
 }
+
+// The model labels each flag with its own position, and then has neighbours take the lower label
+// until none changes.
+fn labels(flags: [Flag]) -> List<Int> {
+  var found = List.filled_by(flags.size, index => index)
+  for _ in flags {
+    for i, a in flags {
+      for j, b in flags {
+        (columns, rows) = (Int(a.cell.column) - b.cell.column, Int(a.cell.row) - b.cell.row)
+        if a.reason == b.reason and columns.abs() <= 1 and rows.abs() <= 1 {
+          found[i] = min(found[i], found[j])
+        }
+      }
+    }
+  }
+
+  found
+}
+
+// The cells are 1 m square, and the grid starts at 0.
+fn described(members: [Flag], model: Grid) -> Shoal {
+  columns = members.map(flag => Int(flag.cell.column)).sorted()
+  rows = members.map(flag => Int(flag.cell.row)).sorted()
+  last = members.size - 1
+  Shoal {
+    reason: members[0].reason,
+    cell_count: members.size,
+    least_depth: members.filter_map(flag => model.depth(flag.cell)).min(),
+    bounds: Bounds {
+      south_west: chart.Point { east: 100 * columns[0], north: 100 * rows[0] },
+      north_east: chart.Point { east: 100 * (columns[last] + 1), north: 100 * (rows[last] + 1) },
+    },
+  }
+}
+
+test "every flagged cell is in one shoal, with all that it touches" (
+  cells: [(Reason?, Depth?); 20],
+) {
+  layout = Layout.of(chart.Point { east: 0, north: 0 }, 100, 5, 4) else panic("it's small")
+  model = Grid { layout, depths: cells.map(((_, depth)) => depth) }
+  var flags = List<Flag>()
+  for index, (verdict, _) in cells {
+    cell = Cell { column: u32(index % 5), row: u32(index / 5) }
+    if verdict is some(reason) { flags.push(Flag { cell, reason }) }
+  }
+
+  label_of = labels(flags)
+  groups = List.filled_by(flags.size, index => index).group_by(index => label_of[index]).values()
+  expect find(model, flags)
+    == groups.map(group => described(group.map(index => flags[index]), model))
+}
