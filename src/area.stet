@@ -3,6 +3,7 @@ import ./chart { Bounds, Point }
 
 // Its outline never touches itself, so it has an inside.
 pub type Area { pub readonly edges: List<Edge>, pub readonly bounds: Bounds }
+  claim every edge in @edges { @bounds.has(edge.start) and @bounds.has(edge.end) }
 
 pub data Edge { start: Point, end: Point }
 
@@ -44,6 +45,8 @@ fn parse_corner(text: Str) -> Point? {
 pub fn Area.new(corners: [Point]) -> Area {
   var edges = List<Edge>()
   for index, start in corners {
+    invariant every edge in edges { corners.has(edge.start) and corners.has(edge.end) }
+
     end = corners[(index + 1) % corners.size]
     if start != end { edges.push(Edge { start, end }) }
   }
@@ -52,7 +55,9 @@ pub fn Area.new(corners: [Point]) -> Area {
   if find_crossing(edges) is some(edge) { fail AreaError.crosses_itself(edge.start) }
 
   var bounds = Bounds { south_west: corners[0], north_east: corners[0] }
-  for corner in corners {
+  for index, corner in corners {
+    invariant every done in corners[..index] { bounds.has(done) }
+
     bounds = bounds.joined(Bounds { south_west: corner, north_east: corner })
   }
 

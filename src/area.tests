@@ -29,3 +29,67 @@ test "a concave outline, a corner on a straight side and the whole chart are acc
   expect parse("0 0\n5 0\n9 0\n9 9\n5 1\n0 9").edges.size == 6
   expect parse("-1e8 -1e8\n1e8 -1e8\n1e8 1e8\n-1e8 1e8").edges.size == 4
 }
+
+// The model works with points in twelfths along each edge. Corners are at most 4 apart each way, so
+// that takes in every corner that lies on an edge, and two points of any length that edges share.
+fn twelfths(a: Point, b: Point) -> List<(Int, Int)> {
+  List.filled_by(13, step => {
+    (12 * a.east + step * (b.east - a.east), 12 * a.north + step * (b.north - a.north))
+  })
+}
+
+// Solves for where the two edges' lines cross, and asks whether that's strictly inside both.
+fn cross_midway(a: Point, b: Point, c: Point, d: Point) -> Bool {
+  (run, rise) = (b.east - a.east, b.north - a.north)
+  (other_run, other_rise) = (d.east - c.east, d.north - c.north)
+  divisor = F64(run * other_rise - rise * other_run)
+  first = F64((c.east - a.east) * other_rise - (c.north - a.north) * other_run) / divisor
+  second = F64((c.east - a.east) * rise - (c.north - a.north) * run) / divisor
+  divisor != 0.0 and 0.0 < first < 1.0 and 0.0 < second < 1.0
+}
+
+fn meets_itself(corners: [Point]) -> Bool {
+  for i in 0..corners.size {
+    for j in i + 1..corners.size {
+      (a, b) = (corners[i], corners[i + 1])
+      (c, d) = (corners[j], corners[(j + 1) % corners.size])
+      theirs = twelfths(c, d)
+      shared_corners = if j == i + 1 or j == i + corners.size - 1 { 1 } else { 0 }
+      if cross_midway(a, b, c, d)
+          or twelfths(a, b).count(point => theirs.has(point)) > shared_corners {
+        return true
+      }
+    }
+  }
+
+  false
+}
+
+type Small = Int where -2 <= it <= 2
+
+test "an outline is refused just when it meets itself" (points: [(Small, Small); 6]) {
+  for count in 3..=6 {
+    var corners = points[..count].map(((east, north)) => Point { east, north })
+    corners.dedup()
+    if corners.last() == corners.first() { corners.truncate(corners.size - 1) }
+    if corners.size < 3 {
+      expect Area(corners) fails AreaError.too_few_corners
+    } else if meets_itself(corners) {
+      expect Area(corners) fails AreaError.crosses_itself(_)
+    } else {
+      expect Area(corners).edges.map(edge => edge.start) == corners
+    }
+  }
+}
+
+test "a corner that touches another edge is refused, from any side and either way round" {
+  var corners =
+    [(0, 0), (9, 0), (9, 9), (5, 0), (0, 9)].map(((east, north)) => Point { east, north })
+  for _ in 0..each(0..4) {
+    corners = corners.map(old_one => Point { east: -old_one.north, north: old_one.east })
+  }
+
+  if each(false, true) { corners.reverse() }
+  first = each(0..5)
+  expect Area(corners[first..] + corners[..first]) fails AreaError.crosses_itself(_)
+}

@@ -19,6 +19,11 @@ pub fn coordinate(metres: F64) -> Coordinate? {
 // Writes a length in metres, with two decimal places.
 pub fn metres(centimetres: Int) -> Text { Metres.units(centimetres).text() }
 
+pub spec fn Bounds.has(self, point: Point) -> Bool {
+  @south_west.east <= point.east <= @north_east.east
+    and @south_west.north <= point.north <= @north_east.north
+}
+
 pub fn Bounds.holds(self, other: Bounds) -> Bool {
   @south_west.east <= other.south_west.east
     and other.north_east.east <= @north_east.east

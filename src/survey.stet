@@ -22,6 +22,13 @@ pub BeyondModel is Shown {
 pub fn make(polygon: Area, model: Grid, needs: Requirements, headings: Headings) -> Survey {
   claim fails == not model.layout.bounds.holds(polygon.bounds)
 
+  // No part of the polygon is left off the depth model, where it would have no cells.
+  claim if succeeds {
+    every edge in polygon.edges {
+      model.layout.bounds.has(edge.start) and model.layout.bounds.has(edge.end)
+    }
+  }
+
   // Every cell inside the polygon is flagged, or else is a target of the chosen plan.
   claim if succeeds {
     every cell in raster.cells_inside(polygon, model.layout) {
