@@ -12,6 +12,14 @@ test "ahead is the heading, and across is to starboard" {
   expect frame_for(30).position(0, 200) == Position { east: 5100, north: 7173 }
 }
 
+test "a position is the nearest centimetre" (heading: Heading, across: i32, along: i32) {
+  angle = (F64(heading.units) / 100.0).to_radians()
+  east = 5000.0 + F64(along) * angle.sin() + F64(across) * angle.cos()
+  north = 7000.0 + F64(along) * angle.cos() - F64(across) * angle.sin()
+  place = frame_for(heading).position(across, along)
+  expect (F64(place.east) - east).abs() < 0.5001 and (F64(place.north) - north).abs() < 0.5001
+}
+
 test "a footprint is exact when the heading runs with the grid" {
   expect frame_for(90, 25).footprint(Cell { column: 2, row: 1 })
     == Footprint { across: Span { low: -50, high: -25 }, along: Span { low: 50, high: 75 } }

@@ -22,6 +22,22 @@ test "other programs' spellings are read" {
   expect model.layout.bounds.south_west == Point { east: 0, north: 1000 }
 }
 
+test "a grid that's placed by a cell's centre starts half a cell from there" {
+  model = parse(header.replace("corner", "center") + "1 2 3\n4 5 6\n")
+  expect model.layout.bounds.south_west == Point { east: 9875, north: -5175 }
+}
+
+test "a file's own NODATA_value replaces the usual one" {
+  model = parse("{header}NODATA_value 99\n99 -9999 99.01\n4 5 6\n")
+  expect model.depths == [none, -999_900, 9901, 400, 500, 600]
+}
+
+test "a depth is never read as deeper than it's written" (millimetres: i32) {
+  written = Int(millimetres) % 20_000_000
+  model = parse("{header}{written}e-3 2 3\n4 5 6\n")
+  expect model.depths[0] == written.floor_div(10)
+}
+
 test "a damaged header is refused" {
   depths = "1 2 3\n4 5 6\n"
   expect parse("") fails GridError.missing("ncols")

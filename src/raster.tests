@@ -73,3 +73,54 @@ test "the cells are those that share some area with the polygon" (points: [(Smal
     expect cells_inside(polygon, layout) == expected
   }
 }
+
+type SmallCell = Int where 1 <= it <= 8
+
+test "that holds for any size of cell, on an oblong grid anywhere on the chart" (
+  points: [(Small, Small); 5],
+  cell_size: SmallCell,
+  origin: (i32, i32),
+) {
+  (west, south) = (Int(origin.0), Int(origin.1))
+  (columns, rows) = (30.ceil_div(cell_size), 15.ceil_div(cell_size))
+  layout = Layout.of(Point { east: west, north: south }, cell_size, columns, rows)
+    else panic("it's on the chart")
+  for count in 3..=5 {
+    // The model measures from the grid's corner, where floats are precise enough.
+    corners = points[..count].map(((east, north)) => Point { east: 2 * east, north })
+    polygon = Area(corners.map(point => Point {
+      east: west + point.east,
+      north: south + point.north,
+    })) catch _ {
+      continue
+    }
+
+    var expected = List<Cell>()
+    for index in 0..columns * rows {
+      (column, row) = (index % columns, index / columns)
+      bounds = chart.Bounds {
+        south_west: Point { east: column * cell_size, north: row * cell_size },
+        north_east: Point { east: (column + 1) * cell_size, north: (row + 1) * cell_size },
+      }
+
+      if shared_area(corners, bounds) > 1e-9 {
+        expected.push(Cell { column: u32(column), row: u32(row) })
+      }
+    }
+
+    expect cells_inside(polygon, layout) == expected
+  }
+}
+
+test "a polygon as large as the chart is exact" {
+  layout = Layout.of(
+    Point { east: -10_000_000_000, north: -10_000_000_000 },
+    10_000_000,
+    2000,
+    2000,
+  ) else panic("it's the whole chart")
+
+  // The long side runs through the corners of the cells, until one end is moved by a centimetre.
+  expect cells_inside(area.parse("-1e8 -1e8\n1e8 -1e8\n-1e8 -99800000"), layout).size == 3000
+  expect cells_inside(area.parse("-1e8 -1e8\n1e8 -1e8\n-1e8 -99799999.99"), layout).size == 3002
+}
