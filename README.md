@@ -60,17 +60,35 @@ Lengths and positions are in metres on a projected grid such as UTM, and heading
 **Lines don't go round shoals.** The plan warns where one runs over a shoal or unknown depths, and the boat has to break off there.
 
 ## What's proved
-- A swath never narrows as the water deepens, and never exceeds the sonar's limit.
-- Every cell that's found inside the polygon is either flagged or wholly covered by the swaths. Water that's at least the minimum depth and gives a swath of 2 m is never flagged.
+Your options:
+- The survey is planned with the angle, width limit, overlap, minimum depth and headings that you gave. The report is given that survey, and your speed and turn time.
+
+The cells:
+- A polygon is planned only if it lies wholly on the depth model.
+- Every cell that's found inside the polygon is either flagged or wholly covered by the swaths.
+- A cell is flagged just when it has no depth, is too shallow, or has a swath too narrow for the overlap, and its reason is true. So water that's at least the minimum depth and gives a swath of 2 m is never flagged.
+
+The plan of every heading that's tried, and not only the chosen one:
+- A swath never narrows as the water deepens, and no line's swath exceeds the sonar's limit.
 - No line's swath is wider than the sonar gives at any unflagged cell of the polygon that it takes in.
 - The swaths of consecutive lines either don't meet, or overlap by the required percentage of each.
-- A plan has one fewer turn than it has lines, and consecutive lines run in opposite directions.
-- Every heading is tried, and none of their plans has fewer lines than the chosen one.
+- A plan has one fewer turn than it has lines. The lines go from port to starboard, and consecutive ones run in opposite directions.
+- Cells are grouped across the heading before the lines are placed. A group takes its swath and its width only from cells within a sixteenth of a cell of its port side.
 
-Those are proved of the plan in whole centimetres, across and along its heading, before it's printed.
+The choice:
+- Every heading is planned in the same way, and none of their plans has fewer lines than the chosen one.
+- A tie goes to the shortest route, counting the runs between the lines, and then to the heading that was listed first.
+
+The warnings:
+- The stretches that are found for a line are exactly where it's over a cell of the depth model that's too shallow or has no depth, or runs along its side. That includes cells outside the polygon.
+- A line is found to go beyond the depth model just when one of its ends is off it.
+
+Those are proved of the plan in whole centimetres, across and along its heading, before it's printed. A cell counts as the rectangle around it that's square to the heading. The proofs are about runs that finish, and don't rule out a crash or running out of memory.
 
 ## What's only tested, or checked as it runs
-- Reading the files and looking up a cell's depth, taking the tangent of the swath angle, finding the cells inside the polygon, and rotating them to a heading and the endpoints back.
-- That the spacing takes no more lines than it has to. That's compared with a full search, on small seabeds with no bars.
-- The printed plan, which is checked against the rules above on generated seabeds and polygons. Its times, shoals and warnings are tested by examples, as is the made-up seabed.
-- That there's always room for the next line, and that each line has some seabed to cover. Both are tested, and checked on every run.
+- **What the proofs start from:** reading the options and the files, looking up a cell's depth, taking the tangent of the swath angle, finding the cells inside the polygon, and rotating them to a heading and the endpoints back. The last three are compared with separate geometry on generated inputs, and so is refusing an outline that meets itself.
+- **That a heading takes no more lines than it has to.** That's compared with a full search, on small seabeds with no bars. The spacing at a bar is tested by examples.
+- **The runs between lines, the times, and all printing.** Printed plans, with their warnings, distances and total times, are checked against the rules on generated seabeds and polygons. Each option is followed to the output by examples.
+- **Gathering flagged cells into shoals,** which is compared with a plain model.
+- **The made-up seabed,** mostly by examples.
+- **That there's always room for the next line, and that each line has some seabed to cover.** Both are tested, and checked on every run.
