@@ -81,6 +81,18 @@ test "the swaths follow --angle and --overlap" with scenarios {
   })
 }
 
+test "a line that crosses a bank in a bay of the outline has the bank's swath" with scenarios {
+  horseshoe =
+    "1000 2000\n1120 2000\n1120 2060\n1080 2060\n1080 2040\n1040 2040\n1040 2060\n1000 2060"
+  with_tool(() => {
+    scenarios.write_file("area", horseshoe)
+    scenarios.write_file("depths", depths.replace("5   5  5  5  5  5", "10 10 5 5 10 10"))
+
+    // The bank is 5 m deep, and the first two lines run over it.
+    expect swaths("--overlap 0") == ["10.00", "10.00", "20.00", "20.00"]
+  })
+}
+
 test "every time follows --speed and --turn-time" with scenarios {
   // The route is 637.25 m with 4 turns, and 1,852 m is an hour at one knot.
   (options, time) = each(
