@@ -61,6 +61,17 @@ pub spec fn surveys(lines: [Line], cell: Band) -> Bool {
   }
 }
 
+// Every line that runs through the cell has a swath that's no wider than the cell allows.
+pub spec fn heeds(lines: [Line], cell: Band) -> Bool {
+  every line in lines {
+    if cell.across.low < line.track.centre < cell.across.high
+        and min(line.start, line.end) < cell.along.high
+        and cell.along.low < max(line.start, line.end) {
+      line.track.reach <= cell.reach
+    }
+  }
+}
+
 pub fn for_heading(layout: Layout, targets: [Target], heading: Heading, overlap: Overlap) -> Plan {
   require targets.size > 0
   claim result.heading == heading

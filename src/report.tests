@@ -76,22 +76,19 @@ fn soundings(model: Grid) -> List<(Place, F64)> {
   found
 }
 
-// Returns the middle of each cell that's shallower than 12 m, inside the polygon or not.
-fn shoal_centres(model: Grid) -> List<Place> {
+// Returns the middle of each cell, inside the polygon or not, with its depth.
+fn cell_centres(model: Grid) -> List<(Place, F64)> {
   layout = model.layout
   size = F64(layout.cell_size) / 100.0
-  var found = List<Place>()
-  for index, depth in model.depths {
-    if (depth else 0) >= 1200 { continue }
-    found.push(
-      (
-        F64(layout.bounds.south_west.east) / 100.0 + (F64(index % layout.columns) + 0.5) * size,
-        F64(layout.bounds.north_east.north) / 100.0 - (F64(index / layout.columns) + 0.5) * size,
-      )
-    )
-  }
+  List.filled_by(model.depths.size, index => {
+    east = F64(layout.bounds.south_west.east) / 100.0 + (F64(index % layout.columns) + 0.5) * size
+    north = F64(layout.bounds.north_east.north) / 100.0 - (F64(index / layout.columns) + 0.5) * size
+    ((east, north), F64(model.depths[index] else 0) / 100.0)
+  })
+}
 
-  found
+fn shoal_centres(model: Grid) -> List<Place> {
+  cell_centres(model).filter(((_, depth)) => depth < 12.0).map(((centre, _)) => centre)
 }
 
 // Returns how far from its start the line enters a square that's lined up with the grid, and how
@@ -108,6 +105,16 @@ fn PrintedLine.crossing(self, centre: Place, half: F64) -> (F64, F64)? {
   }
 
   if enters < leaves { (enters, leaves) } else { none }
+}
+
+// Wherever the boat can sail a line, the water under it gives at least the printed swath.
+fn check_water_under_lines(lines: [PrintedLine], model: Grid) {
+  half = F64(model.layout.cell_size) / 200.0
+  for (centre, depth) in cell_centres(model) {
+    if depth < 12.0 { continue }
+    swath = 2.0 * depth * (70.0).to_radians().tan()
+    expect lines.all(line => line.width <= swath or line.crossing(centre, half - rounding) is none)
+  }
 }
 
 fn check_shoal_warnings(text: Str, model: Grid) {
@@ -202,6 +209,7 @@ fn check_plan(corners: [Place], seed: u64, heading: Heading, overlap: Overlap) {
     expect lines.all(line => line.width <= swath or not line.sees(place, -rounding))
   }
 
+  check_water_under_lines(lines, model)
   for line in lines {
     (ahead, abeam) = line.locate(line.end)
     expect (ahead - line.length).abs() <= 2.0 * rounding and abeam.abs() <= 2.0 * rounding

@@ -84,6 +84,19 @@ pub fn make(polygon: Area, model: Grid, needs: Requirements, headings: Headings)
     }
   }
 
+  // No line's swath is wider than the water under it gives, inside the polygon or outside it.
+  claim if succeeds {
+    every other in result.tried {
+      every water: Target {
+        if water.cell.column < model.layout.columns
+            and water.cell.row < model.layout.rows
+            and needs.allows(water.reach, model.depth(water.cell)) {
+          plan.heeds(other.lines, Band.of(Frame(model.layout, other.heading), water))
+        }
+      }
+    }
+  }
+
   // No line's swath is wider than the sonar's limit.
   claim if succeeds {
     every other in result.tried {
