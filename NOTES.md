@@ -9,7 +9,7 @@
 ## Rules that must always hold
 1. Deeper water never gives a narrower swath, and no swath is wider than the sonar's limit.
 2. No seabed is missed: every cell inside the polygon is either flagged or in a swath.
-3. A line is never counted on for a wider swath than its shallowest surveyed cell gives.
+3. A line is never counted on for a wider swath than its shallowest surveyed cell gives, or than the water that it crosses outside the polygon.
 4. Where neighbouring swaths meet, they overlap by at least the percentage that I asked for.
 5. A plan has one fewer turn than it has lines, and each line runs the opposite way to the one before.
 6. None of the headings that I offered needs fewer lines than the one that's chosen.
@@ -17,7 +17,8 @@
 8. No line runs over a cell that's too shallow or has no depth, or leaves the depth model, without a warning.
 
 ## Other rules that a user would notice
-- A line's swath is as wide as it can be without taking in an unflagged cell whose own swath is narrower. So a shallow cell off to one side narrows it, as well as one under the boat.
+- A line's swath is as wide as it can be without taking in an unflagged cell of the polygon whose own swath is narrower. So a shallow cell off to one side narrows it, as well as one under the boat.
+- Water outside the polygon narrows a swath where a line would run over it, even with no seabed to cover abeam, unless that water would be flagged. Nearby swaths narrow toward it, so that they still overlap. That's worked out to about a cell and a sixteenth of the swath, on the safe side.
 - A line runs from the first unflagged cell in its swath to the last, straight across any bay in the outline. So it may go outside the polygon.
 - The first line is on the port side of the area, and runs on the heading. The last is pulled in to the middle of what's left to cover.
 - Where a bar of flagged cells runs the whole length of the area, each side has its own lines. Their swaths are only counted as far as the bar's middle, so they don't meet.

@@ -42,9 +42,9 @@ That prints:
 
     Heading  Lines  Turns     Time
         000     31     30  1:33:45
-        045     23     22  1:40:20
+        045     23     22  1:40:37
         075     12     11  1:25:47
-        120     27     26  1:40:30
+        120     27     26  1:42:00
 
     Cells: 10345 covered, 399 flagged
 
@@ -70,7 +70,7 @@ The cells:
 
 The plan of every heading that's tried, and not only the chosen one:
 - A swath never narrows as the water deepens, and no line's swath exceeds the sonar's limit.
-- No line's swath is wider than the sonar gives at any unflagged cell of the polygon that it takes in.
+- No line's swath is wider than the sonar gives at any unflagged cell of the polygon that it takes in, or at any cell outside the polygon that the line runs through and that could be surveyed.
 - The swaths of consecutive lines either don't meet, or overlap by the required percentage of each.
 - A plan has one fewer turn than it has lines. The lines go from port to starboard, and consecutive ones run in opposite directions.
 - Cells are grouped across the heading before the lines are placed. A group takes its swath and its width only from cells within a sixteenth of a cell of its port side.

@@ -16,6 +16,8 @@ pub data Span { low: Offset, high: Offset } where low < high
 
 pub fn Span.holds(self, other: Span) -> Bool { @low <= other.low and other.high <= @high }
 
+pub fn Span.meets(self, other: Span) -> Bool { @low < other.high and other.low < @high }
+
 pub fn Span.joined(self, other: Span) -> Span {
   Span { low: min(@low, other.low), high: max(@high, other.high) }
 }

@@ -80,7 +80,7 @@ test "stretches are joined in any order, and one inside another doesn't shorten 
 fn leaves_model(column: u32, row: u32, heading: frame.Heading) -> Bool {
   layout = Layout.of(chart.Point { east: -700, north: 90_000 }, 1000, 3, 3) else panic("it's small")
   target = site.Target { cell: Cell { column, row }, reach: 5000 }
-  route = plan.for_heading(layout, [target], heading, 0)
+  route = plan.for_heading(layout, [target], [], heading, 0)
   beyond_model(route, layout) == [0]
 }
 

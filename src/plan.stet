@@ -2,7 +2,8 @@
 import parallel
 import ./frame { Frame, Heading, Offset }
 import ./grid { Layout }
-import ./profile { Band }
+import ./outside { Limits }
+import ./profile { Band, Profile }
 import ./site { Target }
 import ./sonar { Overlap }
 import ./spacing { Swath, Track }
@@ -72,13 +73,22 @@ pub spec fn heeds(lines: [Line], cell: Band) -> Bool {
   }
 }
 
-pub fn for_heading(layout: Layout, targets: [Target], heading: Heading, overlap: Overlap) -> Plan {
+// `waters` are the cells outside the polygon that could be surveyed.
+pub fn for_heading(
+  layout: Layout,
+  targets: [Target],
+  waters: [Target],
+  heading: Heading,
+  overlap: Overlap,
+) -> Plan {
   require targets.size > 0
   claim result.heading == heading
   claim every target in targets {
     surveys(result.lines, Band.of(Frame(layout, heading), target))
   }
 
+  claim every target in targets { heeds(result.lines, Band.of(Frame(layout, heading), target)) }
+  claim every water in waters { heeds(result.lines, Band.of(Frame(layout, heading), water)) }
   claim every i in 1..result.lines.size {
     spacing.are_good_neighbours(result.lines[i - 1].track, result.lines[i].track, overlap)
   }
@@ -88,7 +98,66 @@ pub fn for_heading(layout: Layout, targets: [Target], heading: Heading, overlap:
     any target in targets { line.track.reach <= target.reach }
   }
 
-  route(heading, spacing.space(profile.gather(Frame(layout, heading), targets), overlap))
+  view = Frame(layout, heading)
+  seabed = profile.gather(view, targets)
+  limits = outside.limits(seabed, view, waters)
+  swaths = spacing.space(seabed, limits, overlap)
+  planned = route(heading, swaths)
+  prove runs_over(planned.lines, swaths)
+  prove every target in targets { surveys(planned.lines, Band.of(view, target)) } by {
+    proof sound_swaths_survey(seabed, swaths, planned.lines, Band.of(view, target))
+  }
+
+  prove every target in targets { heeds(planned.lines, Band.of(view, target)) } by {
+    proof surveyed_is_heeded(planned.lines, Band.of(view, target))
+  }
+
+  prove every water in waters { heeds(planned.lines, Band.of(view, water)) } by {
+    proof limited_swaths_heed(seabed, limits, swaths, planned.lines, Band.of(view, water))
+  }
+
+  planned
+}
+
+spec fn runs_over(lines: [Line], swaths: [Swath]) -> Bool {
+  lines.size == swaths.size and every i, line in lines {
+    line.track == swaths[i].track
+      and min(line.start, line.end) == swaths[i].along.low
+      and max(line.start, line.end) == swaths[i].along.high
+  }
+}
+
+proof fn sound_swaths_survey(seabed: Profile, swaths: [Swath], lines: [Line], cell: Band) {
+  require runs_over(lines, swaths), seabed.bands.any(band => band.holds(cell))
+  require every swath in swaths { spacing.is_sound(seabed, swath) }
+  require every band in seabed.bands {
+    every across in band.across.low..band.across.high {
+      any swath in swaths { swath.track.takes_in(across) }
+    }
+  }
+
+  claim surveys(lines, cell)
+}
+
+proof fn limited_swaths_heed(
+  seabed: Profile,
+  limits: Limits,
+  swaths: [Swath],
+  lines: [Line],
+  cell: Band,
+) {
+  require runs_over(lines, swaths), limits.heed(seabed, cell)
+  require every swath in swaths { spacing.keeps_within(seabed, limits, swath) }
+  claim heeds(lines, cell)
+}
+
+proof fn surveyed_is_heeded(lines: [Line], cell: Band) {
+  require surveys(lines, cell)
+  claim heeds(lines, cell)
+
+  prove every line in lines {
+    if line.track.reach > 0 { line.track.takes_in(line.track.centre) }
+  }
 }
 
 // Runs the first line on the heading, the second back again, and so on.
@@ -118,13 +187,14 @@ fn turn_between(before: Line, after: Line) -> Turn {
 pub fn for_headings(
   layout: Layout,
   targets: [Target],
+  waters: [Target],
   headings: [Heading],
   overlap: Overlap,
 ) -> List<Plan> {
   require targets.size > 0
   claim result.size == headings.size
   claim every i in 0..headings.size {
-    result[i] == for_heading(layout, targets, headings[i], overlap)
+    result[i] == for_heading(layout, targets, waters, headings[i], overlap)
   }
 
   claim every plan in result {
@@ -133,7 +203,19 @@ pub fn for_headings(
     }
   }
 
-  parallel.map(headings, heading => for_heading(layout, targets, heading, overlap))
+  claim every plan in result {
+    every water in waters {
+      heeds(plan.lines, Band.of(Frame(layout, plan.heading), water))
+    }
+  }
+
+  claim every plan in result {
+    every target in targets {
+      heeds(plan.lines, Band.of(Frame(layout, plan.heading), target))
+    }
+  }
+
+  parallel.map(headings, heading => for_heading(layout, targets, waters, heading, overlap))
 }
 
 // Returns the position of the plan with the fewest lines. A tie goes to the shortest route, which

@@ -11,7 +11,7 @@ fn flat_plans(columns: grid.CellCount, rows: grid.CellCount, headings: [Heading]
     }
   })
 
-  for_headings(layout, targets, headings, 0)
+  for_headings(layout, targets, [], headings, 0)
 }
 
 test "lines run there and back, with a turn between each pair" {

@@ -106,13 +106,23 @@ fn file(edit bands: Map<Int, Band>, step: CellSize, cell: Band) {
   }
 }
 
+// Returns how far the bands extend across the heading, or none if there aren't any.
+pub fn Profile.across(self) -> Span? {
+  var across = (try @bands.first()).across
+  for band in @bands { across = across.joined(band.across) }
+  across
+}
+
+// How far to look on each side of a line.
+type Distance = Offset where 0 <= it
+
 // Whether a line's swath takes in any of the band.
-pub fn Band.is_within(self, reach: Reach, centre: Offset) -> Bool {
+pub fn Band.is_within(self, reach: Distance, centre: Offset) -> Bool {
   @across.low < centre + reach and centre - reach < @across.high
 }
 
 // Returns every band that's within `reach` of a line, and perhaps a few more.
-fn Profile.near(self, centre: Offset, reach: Reach) -> [Band] {
+fn Profile.near(self, centre: Offset, reach: Distance) -> [Band] {
   claim every band in result { @bands.has(band) }
   claim every band in @bands {
     if band.is_within(reach, centre) { result.has(band) }
@@ -154,12 +164,21 @@ fn Band.limit(self, reach: Reach, centre: Offset) -> Reach {
   min(reach, max(distance, @reach))
 }
 
+// Each end of the span is an end of some band that the swath takes in.
+pub spec fn Profile.ends_at(self, along: Span, centre: Offset, reach: Distance) -> Bool {
+  @bands.any(band => band.is_within(reach, centre) and band.along.low == along.low)
+    and @bands.any(band => band.is_within(reach, centre) and band.along.high == along.high)
+}
+
 // Returns how far a line has to run to pass all that its swath takes in, or none if that's nothing.
-pub fn Profile.length_at(self, centre: Offset, reach: Reach) -> Span? {
+pub fn Profile.length_at(self, centre: Offset, reach: Distance) -> Span? {
   claim if result is not none { @bands.any(band => band.is_within(reach, centre)) }
   claim every band in @bands {
     if band.is_within(reach, centre) { result is some(along) and along.holds(band.along) }
   }
+
+  // It runs no further than it has to.
+  claim if result is some(along) { @ends_at(along, centre, reach) }
 
   var along: Span? = none
   for band in @near(centre, reach) {

@@ -77,6 +77,13 @@ pub fn classify(model: Grid, inside: [Cell], needs: Requirements) -> Site {
     }
   }
 
+  // Each cell that can be surveyed is a target.
+  claim every water: Target {
+    if inside.has(water.cell) and needs.allows(water.reach, model.depth(water.cell)) {
+      result.targets.has(water)
+    }
+  }
+
   var targets = List<Target>(), flags = List<Flag>()
   for cell in inside {
     match needs.judge(model.depth(cell)) {
@@ -86,4 +93,30 @@ pub fn classify(model: Grid, inside: [Cell], needs: Requirements) -> Site {
   }
 
   Site { targets, flags }
+}
+
+// Returns the rest of the cells that could be surveyed, which a line may run over on its way.
+// `inside` goes row by row from the south, and from the west in each row.
+pub fn waters_outside(model: Grid, inside: [Cell], needs: Requirements) -> List<Target> {
+  claim every water: Target {
+    if water.cell.column < model.layout.columns
+        and water.cell.row < model.layout.rows
+        and needs.allows(water.reach, model.depth(water.cell)) {
+      inside.has(water.cell) or result.has(water)
+    }
+  }
+
+  var waters = List<Target>(), next = 0
+  for row in 0..model.layout.rows {
+    for column in 0..model.layout.columns {
+      cell = Cell { column: u32(column), row: u32(row) }
+      if inside.get(next) == cell {
+        next += 1
+      } else if needs.judge(model.depth(cell)) is :survey(reach) {
+        waters.push(Target { cell, reach })
+      }
+    }
+  }
+
+  waters
 }

@@ -26,3 +26,13 @@ test "only the cells that are inside are sorted" {
     flags: [Flag { cell: west, reason: :too_shallow }],
   }
 }
+
+test "the waters outside are the other cells that could be surveyed" {
+  layout = grid.Layout.of(chart.Point { east: 0, north: 0 }, 100, 3, 2) else panic("it's small")
+  model = Grid { layout, depths: [900, 300, none, 50, 900, 400] }
+  inside = [Cell { column: 1, row: 0 }, Cell { column: 0, row: 1 }]
+  expect waters_outside(model, inside, needs(20, 200)) == [
+    Target { cell: Cell { column: 2, row: 0 }, reach: 400 },
+    Target { cell: Cell { column: 1, row: 1 }, reach: 300 },
+  ]
+}

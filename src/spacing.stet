@@ -1,5 +1,6 @@
 // Places the lines of one heading, from port to starboard.
 import ./frame { Offset, Span }
+import ./outside { Limits }
 import ./profile { Band, Profile }
 import ./sonar { Overlap, Reach, max_reach }
 
@@ -29,14 +30,17 @@ pub spec fn are_good_neighbours(port: Track, starboard: Track, overlap: Overlap)
     and (shared < 0 or 100 * shared >= overlap * 2 * max(port.reach, starboard.reach))
 }
 
-pub fn space(seabed: Profile, overlap: Overlap) -> List<Swath> {
+pub fn space(seabed: Profile, limits: Limits, overlap: Overlap) -> List<Swath> {
   claim every band in seabed.bands {
     every across in band.across.low..band.across.high {
       any swath in result { swath.track.takes_in(across) }
     }
   }
 
-  claim every swath in result { is_sound(seabed, swath) }
+  claim every swath in result {
+    is_sound(seabed, swath) and keeps_within(seabed, limits, swath)
+  }
+
   claim every i in 1..result.size {
     are_good_neighbours(result[i - 1].track, result[i].track, overlap)
   }
@@ -52,7 +56,9 @@ pub fn space(seabed: Profile, overlap: Overlap) -> List<Swath> {
     }
 
     left = if index == 0 { run.low - max_reach } else { right_wall(runs, index - 1) + 1 }
-    swaths.append(cover(seabed, Lane { run, left, right: right_wall(runs, index) }, overlap))
+    swaths.append(
+      cover(seabed, limits, Lane { run, left, right: right_wall(runs, index) }, overlap)
+    )
   }
 
   swaths
@@ -65,6 +71,12 @@ pub spec fn is_sound(seabed: Profile, swath: Swath) -> Bool {
     and every band in seabed.bands {
       if band.is_within(track.reach, track.centre) { swath.suits(band) }
     }
+}
+
+// The swath is one that the limits allow, and runs no further than the bands that it takes in.
+pub spec fn keeps_within(seabed: Profile, limits: Limits, swath: Swath) -> Bool {
+  track = swath.track
+  limits.allow(track.centre, track.reach) and seabed.ends_at(swath.along, track.centre, track.reach)
 }
 
 spec fn is_covered(run: Span, swaths: [Swath]) -> Bool {
@@ -119,9 +131,12 @@ data Lane { run: Span, left: Int, right: Int } where left <= run.low, run.high <
 
 // Each line goes as far to starboard as it can, which takes the fewest lines. But it goes no
 // further than the middle of what's left, which keeps the last one inside the area.
-fn cover(seabed: Profile, lane: Lane, overlap: Overlap) -> List<Swath> {
+fn cover(seabed: Profile, limits: Limits, lane: Lane, overlap: Overlap) -> List<Swath> {
   claim is_covered(lane.run, result)
-  claim every swath in result { is_sound(seabed, swath) }
+  claim every swath in result {
+    is_sound(seabed, swath) and keeps_within(seabed, limits, swath)
+  }
+
   claim every swath in result {
     lane.left <= swath.track.left() and swath.track.right() <= lane.right
   }
@@ -133,8 +148,9 @@ fn cover(seabed: Profile, lane: Lane, overlap: Overlap) -> List<Swath> {
   run = lane.run
   var track = furthest(
     seabed,
+    limits,
     lane,
-    track_at(seabed, lane, run.low),
+    track_at(seabed, limits, lane, run.low),
     run.low,
     first => first.left() <= run.low,
   )
@@ -146,8 +162,14 @@ fn cover(seabed: Profile, lane: Lane, overlap: Overlap) -> List<Swath> {
     }
 
     previous = track
-    track =
-      furthest(seabed, lane, previous, previous.right(), next => previous.overlaps(next, overlap))
+    track = furthest(
+      seabed,
+      limits,
+      lane,
+      previous,
+      previous.right(),
+      next => previous.overlaps(next, overlap),
+    )
     if track.centre == previous.centre { panic("cells that leave no room for a line are flagged") }
     swaths.push(swath_of(seabed, track))
   }
@@ -164,36 +186,42 @@ fn Track.overlaps(self, next: Track, overlap: Overlap) -> Bool {
 // changes no faster than its line moves, so once a track is unacceptable, all later ones are too.
 inline fn furthest(
   seabed: Profile,
+  limits: Limits,
   lane: Lane,
   start: Track,
   uncovered: Int,
   is_acceptable: pure fn(Track) -> Bool,
 ) -> Track {
-  proved require is_acceptable(start) and fits(seabed, lane, start)
+  proved require is_acceptable(start) and fits(seabed, limits, lane, start)
 
   var best = start, last = (uncovered + lane.run.high).ceil_div(2)
   while best.centre < last {
-    invariant is_acceptable(best) and start.centre <= best.centre and fits(seabed, lane, best)
+    invariant is_acceptable(best)
+      and start.centre <= best.centre
+      and fits(seabed, limits, lane, best)
 
-    trial = track_at(seabed, lane, (best.centre + last).ceil_div(2))
+    trial = track_at(seabed, limits, lane, (best.centre + last).ceil_div(2))
     if is_acceptable(trial) { best = trial } else { last = trial.centre - 1 }
   }
 
   best
 }
 
-spec fn fits(seabed: Profile, lane: Lane, track: Track) -> Bool {
-  lane.left <= track.left() and track.right() <= lane.right and every band in seabed.bands {
-    if band.is_within(track.reach, track.centre) { track.reach <= band.reach }
-  }
+spec fn fits(seabed: Profile, limits: Limits, lane: Lane, track: Track) -> Bool {
+  lane.left <= track.left()
+    and track.right() <= lane.right
+    and limits.allow(track.centre, track.reach)
+    and every band in seabed.bands {
+      if band.is_within(track.reach, track.centre) { track.reach <= band.reach }
+    }
 }
 
-fn track_at(seabed: Profile, lane: Lane, centre: Offset) -> Track {
+fn track_at(seabed: Profile, limits: Limits, lane: Lane, centre: Offset) -> Track {
   require lane.left <= centre <= lane.right
-  claim result.centre == centre and fits(seabed, lane, result)
+  claim result.centre == centre and fits(seabed, limits, lane, result)
 
   room = min(min(centre - lane.left, lane.right - centre), max_reach)
-  Track { centre, reach: seabed.reach_at(centre, room) }
+  Track { centre, reach: limits.reach_at(centre, seabed.reach_at(centre, room)) }
 }
 
 fn swath_of(seabed: Profile, track: Track) -> Swath {

@@ -3,7 +3,8 @@ fn band(low: Offset, high: Offset, reach: Reach) -> Band {
 }
 
 fn tracks(bands: List<Band>, overlap: Overlap) -> List<(Int, Int)> {
-  space(Profile(bands), overlap).map(swath => (swath.track.centre, swath.track.reach))
+  seabed = Profile(bands)
+  space(seabed, Limits(seabed, 10), overlap).map(swath => (swath.track.centre, swath.track.reach))
 }
 
 test "on a flat bottom, lines are a swath apart, less the overlap" {

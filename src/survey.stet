@@ -106,9 +106,10 @@ pub fn make(polygon: Area, model: Grid, needs: Requirements, headings: Headings)
 
   // Each plan that it's compared with is that heading's own, and keeps the same rules.
   claim if succeeds and result.chosen is not none {
+    waters = site.waters_outside(model, raster.cells_inside(polygon, model.layout), needs)
     result.tried.size == headings.size and every i in 0..headings.size {
       result.tried[i]
-        == plan.for_heading(model.layout, result.site.targets, headings[i], needs.overlap)
+        == plan.for_heading(model.layout, result.site.targets, waters, headings[i], needs.overlap)
     }
   }
 
@@ -145,9 +146,11 @@ pub fn make(polygon: Area, model: Grid, needs: Requirements, headings: Headings)
   }
 
   if not model.layout.bounds.holds(polygon.bounds) { fail BeyondModel {} }
-  cells = site.classify(model, raster.cells_inside(polygon, model.layout), needs)
+  inside = raster.cells_inside(polygon, model.layout)
+  cells = site.classify(model, inside, needs)
   if cells.targets.is_empty() { return Survey { site: cells, tried: [], chosen: none } }
 
-  tried = plan.for_headings(model.layout, cells.targets, headings, needs.overlap)
+  waters = site.waters_outside(model, inside, needs)
+  tried = plan.for_headings(model.layout, cells.targets, waters, headings, needs.overlap)
   Survey { site: cells, chosen: tried[plan.choose(tried)], tried }
 }

@@ -1,0 +1,161 @@
+// Holds swaths to the water outside the polygon. Lines run over it to cross a bay in the outline,
+// and to come abeam of an edge that's oblique to them.
+import ./frame { Frame, Offset, Span }
+import ./grid { CellSize }
+import ./profile { Band, Profile }
+import ./site { Target }
+import ./sonar { Reach, max_reach }
+
+// A line in this strip may have a swath of up to `reach`. With a reach of up to `measured`, it
+// runs no further than `along`.
+type Strip { across: Span, reach: Reach, measured: Reach, along: Span? }
+
+// The strips are a cell wide, and lie side by side across the whole polygon.
+pub type Limits { size: CellSize, first: Int, strips: List<Strip> }
+  claim every i, strip in @strips {
+    strip.across.low == (@first + i) * @size and strip.across.high == strip.across.low + @size
+  }
+
+// A swath from somewhere in the strip may take in the band.
+spec fn Strip.sees(self, band: Band, reach: Reach) -> Bool {
+  band.across.low < @across.high + reach and @across.low - reach < band.across.high
+}
+
+spec fn Strip.is_measured(self, seabed: Profile) -> Bool {
+  @measured * 15 / 16 <= @reach <= @measured and every band in seabed.bands {
+    if @sees(band, @measured) { @along is some(along) and along.holds(band.along) }
+  }
+}
+
+// The strip's swaths suit the cell, or else all that they take in is on one side of it.
+spec fn Strip.heeds(self, seabed: Profile, cell: Band) -> Bool {
+  @reach <= cell.reach
+    or (every band in seabed.bands {
+      if @sees(band, @reach) { band.along.high <= cell.along.low }
+    })
+    or (every band in seabed.bands {
+      if @sees(band, @reach) { cell.along.high <= band.along.low }
+    })
+}
+
+spec fn Limits.is_measured(self, seabed: Profile) -> Bool {
+  every strip in @strips { strip.is_measured(seabed) }
+}
+
+pub spec fn Limits.heed(self, seabed: Profile, cell: Band) -> Bool {
+  every strip in @strips {
+    if strip.across.meets(cell.across) { strip.heeds(seabed, cell) }
+  }
+}
+
+pub spec fn Limits.allow(self, centre: Offset, reach: Reach) -> Bool {
+  any strip in @strips {
+    strip.across.low <= centre <= strip.across.high and reach <= strip.reach
+  }
+}
+
+pub fn limits(seabed: Profile, view: Frame, waters: [Target]) -> Limits {
+  claim every water in waters { result.heed(seabed, Band.of(view, water)) }
+
+  var found = Limits(seabed, view.layout.cell_size)
+  for index, water in waters {
+    invariant found.is_measured(seabed)
+    invariant every done in waters[..index] { found.heed(seabed, Band.of(view, done)) }
+
+    found.add(seabed, Band.of(view, water))
+  }
+
+  found
+}
+
+// Starts each strip at a reach that the polygon's own cells already hold its lines to.
+pub fn Limits.new(seabed: Profile, size: CellSize) -> Limits {
+  claim result.is_measured(seabed)
+
+  across = seabed.across() else return Limits { size, first: 0, strips: [] }
+  first = across.low.floor_div(size)
+  strips = List.filled_by(across.high.ceil_div(size) - first, index => {
+    low = (first + index) * size
+    reach = min(seabed.reach_at(low, max_reach) + size, max_reach)
+    measure(seabed, Span { low, high: low + size }, reach)
+  })
+
+  Limits { size, first, strips }
+}
+
+fn measure(seabed: Profile, across: Span, reach: Reach) -> Strip {
+  claim result.across == across and result.reach == reach and result.is_measured(seabed)
+
+  half = (across.high - across.low).ceil_div(2)
+  Strip { across, reach, measured: reach, along: seabed.length_at(across.low + half, reach + half) }
+}
+
+// Returns the positions of the strips that lie between two offsets, wholly or in part.
+fn Limits.between(self, low: Int, high: Int) -> (Int, Int) {
+  claim result.0 >= 0 and result.1 <= @strips.size
+  claim every i, strip in @strips {
+    (result.0 <= i < result.1) == (low < strip.across.high and strip.across.low < high)
+  }
+
+  (max(low.floor_div(@size) - @first, 0), min(high.ceil_div(@size) - @first, @strips.size))
+}
+
+fn Limits.add(edit self, seabed: Profile, cell: Band) {
+  proved require @is_measured(seabed)
+  claim @is_measured(seabed) and @heed(seabed, cell)
+  claim every other: Band {
+    if (old self).heed(seabed, other) { @heed(seabed, other) }
+  }
+
+  (first, end) = @between(cell.across.low, cell.across.high)
+  for index in first..end {
+    invariant @strips.size == (old @strips).size and @is_measured(seabed)
+    invariant every i, strip in @strips {
+      strip.across == (old @strips)[i].across and strip.reach <= (old @strips)[i].reach
+    }
+
+    invariant every i in first..index { @strips[i].heeds(seabed, cell) }
+
+    @strips[index].narrow_for(seabed, cell)
+  }
+}
+
+// A narrower swath takes in less, so its line may stop short of the cell. Measuring a line is slow,
+// so that's only tried at each sixteenth that the swath narrows by.
+fn Strip.narrow_for(edit self, seabed: Profile, cell: Band) {
+  proved require @is_measured(seabed)
+  claim @is_measured(seabed) and @heeds(seabed, cell)
+  claim @across == old @across and min(cell.reach, old @reach) <= @reach <= old @reach
+
+  while cell.reach < @reach and @along is some(along) and along.meets(cell.along) {
+    invariant @is_measured(seabed) and @across == old @across
+    invariant min(cell.reach, old @reach) <= @reach <= old @reach
+
+    next = @measured * 15 / 16
+    if next < cell.reach { @reach = cell.reach } else { self = measure(seabed, @across, next) }
+  }
+}
+
+// Returns the widest reach that a line may have, up to `most`. It widens no faster than the line
+// moves away from a narrow strip, so that neighbouring swaths can still overlap.
+pub fn Limits.reach_at(self, centre: Offset, most: Reach) -> Reach {
+  require @first * @size <= centre <= (@first + @strips.size) * @size and @strips.size > 0
+  claim result <= most and @allow(centre, result)
+
+  var reach = most
+  (first, end) = @between(centre - most - 1, centre + most + 1)
+
+  // This is a strip that the line is in.
+  spec own = min(centre.floor_div(@size) - @first, @strips.size - 1)
+  prove @strips[own].across.low <= centre <= @strips[own].across.high and first <= own < end
+
+  for index in first..end {
+    invariant reach <= most and if own < index { reach <= @strips[own].reach }
+
+    strip = @strips[index]
+    distance = max(max(strip.across.low - centre, centre - strip.across.high), 0)
+    reach = min(reach, strip.reach + distance)
+  }
+
+  reach
+}
