@@ -131,6 +131,19 @@ test "a line that runs over a shoal has a warning" with scenarios {
   })
 }
 
+test "a run from one line to the next that crosses land has a warning" with scenarios {
+  corner = "1000 2000\n1040 2000\n1040 2040\n1120 2040\n1120 2060\n1000 2060"
+  header = depths.lines()[..5].join("\n")
+  with_tool(() => {
+    // The land is outside the polygon, so nothing is flagged, and no line runs over it.
+    scenarios.write_file("area", corner)
+    scenarios.write_file("depths", header + "\n10 10 10 10 10 10" + "\n10 10 -3 -3 -3 -3".repeat(2))
+    output = run_command("{plan_it} --headings 90 --overlap 0").stdout
+    expect output.lines().filter(row => row.starts_with("Warning"))
+      == ["Warning: the runs from these lines to the next cross shoals or unknown depths: 1"]
+  })
+}
+
 test "a line that leaves the depth model has a warning" with scenarios {
   with_tool(() => {
     // The only line runs north-east, and leaves the grid before it's abeam of the far corner.
