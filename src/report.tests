@@ -146,6 +146,34 @@ fn check_shoal_warnings(text: Str, model: Grid) {
   }
 }
 
+// Returns the numbers that follow a one-line warning, or none of them if it isn't there.
+fn warned_of(text: Str, title: Str) -> List<Text> {
+  numbers = text.lines().filter_map(row => row.strip_prefix(title)).first() else return []
+  numbers.split(',').map(word => "{word.trim()}")
+}
+
+fn check_run_warnings(text: Str, model: Grid) {
+  half = F64(model.layout.cell_size) / 200.0
+  (lines, centres) = (printed_lines(text), shoal_centres(model))
+  warned = warned_of(
+    text,
+    "Warning: the runs from these lines to the next cross shoals or unknown depths:",
+  )
+  for index in 1..lines.size {
+    (start, end) = (lines[index - 1].end, lines[index].start)
+    (east, north) = (end.0 - start.0, end.1 - start.1)
+    course = east.atan2(north).to_degrees()
+    run = PrintedLine { course, start, end, length: east.hypot(north), width: 0.0 }
+
+    // The rectangle around a cell is within a square of twice the cell's size.
+    if warned.has("{index}") {
+      expect centres.any(centre => run.crossing(centre, 2.0 * half + 0.03) is not none)
+    } else {
+      expect centres.all(centre => run.crossing(centre, half - rounding) is none)
+    }
+  }
+}
+
 fn check_beyond_warning(text: Str, bounds: chart.Bounds) {
   (west, south) = (F64(bounds.south_west.east) / 100.0, F64(bounds.south_west.north) / 100.0)
   (east, north) = (F64(bounds.north_east.east) / 100.0, F64(bounds.north_east.north) / 100.0)
@@ -156,9 +184,7 @@ fn check_beyond_warning(text: Str, bounds: chart.Bounds) {
     }
   }
 
-  title = "Warning: these lines go beyond the depth model: "
-  expect (text.lines().filter_map(row => row.strip_prefix(title)).first() else "")
-    == expected.join(", ")
+  expect warned_of(text, "Warning: these lines go beyond the depth model:") == expected
 }
 
 // The boat makes 7.5 knots, and takes 40 s to come about.
@@ -199,6 +225,7 @@ fn check_plan(corners: [Place], seed: u64, heading: Heading, overlap: Overlap) {
 
   text = write(planned, model, needs, Pace { speed: 7.5, turn_time: 40s })
   check_shoal_warnings(text, model)
+  check_run_warnings(text, model)
   check_beyond_warning(text, model.layout.bounds)
   check_totals(text)
 
