@@ -14,7 +14,7 @@
 5. A plan has one fewer turn than it has lines, and each line runs the opposite way to the one before.
 6. None of the headings that I offered needs fewer lines than the one that's chosen.
 7. A cell is flagged only if it can't be surveyed.
-8. No line runs over a cell that's too shallow or has no depth, or leaves the depth model, without a warning.
+8. No line runs over a cell that's too shallow or has no depth, or leaves the depth model, without a warning. Nor does the run from one line to the next, which only leaves the model if one of those lines does.
 
 ## Other rules that a user would notice
 - A line's swath is as wide as it can be without taking in an unflagged cell of the polygon whose own swath is narrower. So a shallow cell off to one side narrows it, as well as one under the boat.
@@ -23,9 +23,9 @@
 - The first line is on the port side of the area, and runs on the heading. The last is pulled in to the middle of what's left to cover.
 - Where a bar of flagged cells runs the whole length of the area, each side has its own lines. Their swaths are only counted as far as the bar's middle, so they don't meet.
 - On a heading that's oblique to the grid, a cell counts as the rectangle around it that's square to the heading. Cells within a sixteenth of a cell of each other across the heading may count as the shallowest of them, and cells further apart never do. Swaths, lengths and warnings err on the safe side by that much.
-- A line that runs exactly along the side of a shoal cell is warned of it. One that stops exactly on the edge of the depth model hasn't left it.
+- A line that runs exactly along the side of a shoal cell is warned of it, and so is a run between lines that only touches one. A line that stops exactly on the edge of the depth model hasn't left it.
 - Of plans with equally few lines, the shortest route wins, counting the runs between lines, and then the heading that was listed first.
-- The total time is the lines and the straight runs between them at the boat's speed, and the turn time for each turn. Those runs aren't checked for shoals.
+- The total time is the lines and the straight runs between them at the boat's speed, and the turn time for each turn.
 - Depths are rounded toward the surface, and swaths down, to whole centimetres. Corners, the grid's origin and the printed endpoints are rounded to the nearest one.
 - A shoal is the cells that are flagged for one reason and touch by sides or corners. It's listed with the rectangle around it. A depth of 0 or less is always too shallow.
 - A polygon is refused if its outline crosses or touches itself. A grid is refused if its cell size isn't a whole number of centimetres.

@@ -57,7 +57,7 @@ Lengths and positions are in metres on a projected grid such as UTM, and heading
 - **The depth model** is an Esri ASCII grid that holds the whole polygon, with depths positive downward. `seabed` prints one.
 - **The exit code** is 0 for a plan, even with shoals, 1 if every cell is flagged, 2 for a bad option or file, and 3 if the output couldn't be written.
 
-**Lines don't go round shoals.** The plan warns where one runs over a shoal or unknown depths, and the boat has to break off there.
+**Lines don't go round shoals.** The plan warns where one runs over a shoal or unknown depths, and the boat has to break off there. It also warns if the straight run from one line to the next crosses or touches them.
 
 ## What's proved
 Your options:
@@ -81,6 +81,7 @@ The choice:
 
 The warnings:
 - The stretches that are found for a line are exactly where it's over a cell of the depth model that's too shallow or has no depth, or runs along its side. That includes cells outside the polygon.
+- Each run between lines is checked against every such cell. Whether a run touches a cell is only tested.
 - A line is found to go beyond the depth model just when one of its ends is off it.
 
 Those are proved of the plan in whole centimetres, across and along its heading, before it's printed. A cell counts as the rectangle around it that's square to the heading. The proofs are about runs that finish, and don't rule out a crash or running out of memory.

@@ -1,5 +1,5 @@
-// Finds where a plan's lines run over water that the boat mustn't enter unwarned.
-import ./frame { Footprint, Frame, Position, Span }
+// Finds where a plan takes the boat over water that it mustn't enter unwarned.
+import ./frame { Footprint, Frame, Offset, Position, Span }
 import ./grid { Cell, Grid, Layout }
 import ./plan { Line, Plan }
 import ./site { Requirements }
@@ -139,6 +139,104 @@ fn merged(stretches: [Stretch]) -> List<Stretch> {
   }
 
   joined
+}
+
+// Returns, for each turn, whether the straight run to the next line crosses or touches a cell
+// that's too shallow or has no depth.
+pub fn unsafe_runs(route: Plan, model: Grid, needs: Requirements) -> List<Bool> {
+  claim marks_up_to(result, route, model, needs, model.layout.rows, 0)
+
+  view = Frame(model.layout, route.heading)
+  var found = List.filled(route.turns.size, false)
+  for row in 0..model.layout.rows {
+    invariant marks_up_to(found, route, model, needs, row, 0)
+
+    for column in 0..model.layout.columns {
+      invariant marks_up_to(found, route, model, needs, row, column)
+
+      cell = Cell { column: u32(column), row: u32(row) }
+      if model.depth(cell) is some(depth) and not needs.is_too_shallow(depth) { continue }
+
+      mark_runs(edit found, route, view.footprint(cell))
+    }
+  }
+
+  found
+}
+
+// Just the runs that touch an unsafe cell are marked. Only the cells that come before this row and
+// column are counted.
+pub spec fn marks_up_to(
+  found: [Bool],
+  route: Plan,
+  model: Grid,
+  needs: Requirements,
+  row: Int,
+  column: Int,
+) -> Bool {
+  found.size == route.turns.size and every i in 0..found.size {
+    found[i] == any cell: Cell {
+      cell.column < model.layout.columns
+        and (cell.row < row or (cell.row == row and cell.column < column))
+        and is_unsafe(model.depth(cell), needs)
+        and run_touches(
+          route.lines[i],
+          route.lines[i + 1],
+          Frame(model.layout, route.heading).footprint(cell),
+        )
+    }
+  }
+}
+
+fn mark_runs(edit found: [Bool], route: Plan, footprint: Footprint) {
+  require found.size == route.turns.size
+  claim every i in 0..found.size {
+    found[i] == ((old found)[i] or run_touches(route.lines[i], route.lines[i + 1], footprint))
+  }
+
+  first = route.lines.partition_point(line => line.track.centre < footprint.across.low)
+  end = route.lines.partition_point(line => line.track.centre <= footprint.across.high)
+
+  // The lines are in order, so the other runs are wholly to port or to starboard.
+  prove every i in 0..found.size {
+    if i < first - 1 { route.lines[i + 1].track.centre < footprint.across.low }
+  }
+
+  prove every i in end..found.size { footprint.across.high < route.lines[i].track.centre }
+
+  for index in max(first - 1, 0)..min(end, found.size) {
+    invariant every i in 0..found.size {
+      found[i]
+        == ((old found)[i]
+          or (i < index and run_touches(route.lines[i], route.lines[i + 1], footprint)))
+    }
+
+    if run_touches(route.lines[index], route.lines[index + 1], footprint) { found[index] = true }
+  }
+}
+
+// A run misses a footprint if it's wholly to port, to starboard, ahead or astern of it, or else
+// has all of its corners on one side.
+fn run_touches(before: Line, after: Line, footprint: Footprint) -> Bool {
+  Footprint { across, along } = footprint
+  if after.track.centre < across.low or across.high < before.track.centre { return false }
+  if max(before.end, after.start) < along.low or along.high < min(before.end, after.start) {
+    return false
+  }
+
+  sides = [
+    side_of_run(before, after, across.low, along.low),
+    side_of_run(before, after, across.low, along.high),
+    side_of_run(before, after, across.high, along.low),
+    side_of_run(before, after, across.high, along.high),
+  ]
+  sides.any(side => side <= 0) and sides.any(side => side >= 0)
+}
+
+// This is positive on one side of the run, negative on the other, and 0 in line with it.
+fn side_of_run(before: Line, after: Line, across: Offset, along: Offset) -> i128 {
+  i128(after.track.centre - before.track.centre) * i128(along - before.end)
+    - i128(after.start - before.end) * i128(across - before.track.centre)
 }
 
 pub spec fn is_on_model(end: Position, layout: Layout) -> Bool {

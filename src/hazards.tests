@@ -76,6 +76,28 @@ test "stretches are joined in any order, and one inside another doesn't shorten 
   expect merged(scattered) == [Stretch { from: 0, to: 40 }, Stretch { from: 41, to: 50 }]
 }
 
+type Near = Int where -4 <= it <= 4
+type Side = Int where 1 <= it <= 4
+
+// A run is at most 8 long each way, so one that touches a footprint does so at some 840th of its
+// length.
+test "a run touches a footprint just when some point of it does" (
+  ends: (Near, Near, Side),
+  corner: (Near, Near),
+  size: (Side, Side),
+) {
+  (end, start, apart) = ends
+  before = Line { track: spacing.Track { centre: 0, reach: 5 }, start: -100, end }
+  after = Line { track: spacing.Track { centre: apart, reach: 5 }, start, end: -100 }
+  across = Span { low: corner.0, high: corner.0 + size.0 }
+  along = Span { low: corner.1, high: corner.1 + size.1 }
+  expect run_touches(before, after, Footprint { across, along })
+    == List.filled_by(841, step => step).any(step => {
+      840 * across.low <= step * apart <= 840 * across.high
+        and 840 * along.low <= 840 * end + step * (start - end) <= 840 * along.high
+    })
+}
+
 // Plans one line over one cell at the edge of a model of 3 by 3 cells, and asks if it leaves.
 fn leaves_model(column: u32, row: u32, heading: frame.Heading) -> Bool {
   layout = Layout.of(chart.Point { east: -700, north: 90_000 }, 1000, 3, 3) else panic("it's small")

@@ -36,6 +36,8 @@ test "a plan has its lines, its time, the other headings and the shoals" with sc
        4     270  1120.00  2024.00  1000.00  2024.00  120.00  20.00
        5     090  1020.00  2007.00  1120.00  2007.00  100.00  20.00
 
+    Warning: the runs from these lines to the next cross shoals or unknown depths: 4
+
     Heading  Lines  Turns     Time
         000     14     13  0:19:00
         090      5      4  0:08:08

@@ -15,6 +15,17 @@ pub fn write(planned: Survey, model: Grid, needs: Requirements, pace: Pace) -> T
     sections.push(summary(chosen, pace))
     sections.push(line_table(chosen, model))
     if hazard_table(hazards.find(chosen, model, needs)) is some(table) { sections.push(table) }
+    var runs = List<Text>()
+    for index, is_unsafe in hazards.unsafe_runs(chosen, model, needs) {
+      if is_unsafe { runs.push("{index + 1}") }
+    }
+
+    if runs.size > 0 {
+      sections.push(
+        "Warning: the runs from these lines to the next cross shoals or unknown depths: {runs.join(", ")}\n"
+      )
+    }
+
     beyond = hazards.beyond_model(chosen, model.layout).map(index => "{index + 1}")
     if beyond.size > 0 {
       sections.push("Warning: these lines go beyond the depth model: {beyond.join(", ")}\n")
