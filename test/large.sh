@@ -28,3 +28,10 @@ expect_plan 4000000 square --depths depths --angle 130 --max-width 150 --overlap
 awk 'BEGIN { for (i = 0; i <= 100000; i++) print 49 - i % 2, i / 10; print 0, 10000; print 0, 0 }' > saw
 expect_plan 20000 saw --depths depths --angle 130 --max-width 150 --overlap 20 \
   --headings "$(seq -s , 0 179)"
+
+# The same outline lying east and west takes under a second too. Comparing every pair of its edges
+# would take over a minute.
+awk '{ print $2, $1 }' saw > level_saw
+timeout 20 "$PROGRAM" plan level_saw --depths depths --angle 130 --max-width 150 --overlap 20 > out ||
+  { echo "the level outline wasn't planned in 20 s"; exit 1; }
+expect_plan 20000 level_saw --depths depths --angle 130 --max-width 150 --overlap 20
