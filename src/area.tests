@@ -93,3 +93,12 @@ test "a corner that touches another edge is refused, from any side and either wa
   first = each(0..5)
   expect Area(corners[first..] + corners[..first]) fails AreaError.crosses_itself(_)
 }
+
+// Comparing every pair of these edges would take longer than a test is given.
+test "a long, detailed outline is quick to check, whichever way it lies" {
+  (east, north) = each((1, 0), (0, 1), (-1, 1), (20, 1))
+  tooth = each(0, 100)
+  shore = List.filled_by(60_000, i => (10 * i, i % 2 * tooth)) + [(600_000, -5000), (0, -5000)]
+  corners = shore.map(((x, y)) => Point { east: x * east - y * north, north: x * north + y * east })
+  expect Area(corners).edges.size == 60_002
+}
