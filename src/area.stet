@@ -1,4 +1,7 @@
 // The polygon to survey.
+import vectors { vec3 }
+import extra/space
+import extra/space/bvh
 import ./chart { Bounds, Point }
 
 // Its outline never touches itself, so it has an inside.
@@ -66,20 +69,27 @@ pub fn Area.new(corners: [Point]) -> Area {
 
 // Returns an edge that meets another, other than at the corner where one leads on to the next.
 fn find_crossing(edges: [Edge]) -> Edge? {
-  // In order from the south, an edge only has to be tried against those that start before it ends.
-  order = List.filled_by(edges.size, index => index).sorted_by(index => edges[index].south())
-  for rank, first in order {
-    a = edges[first]
-    for second in order[rank + 1..] {
+  // An edge only has to be tried against those whose boxes touch its own.
+  boxes = edges.map(edge => edge.box())
+  tree = bvh.new(boxes)
+  var near = List<Int>()
+  for first, a in edges {
+    tree.query_box(boxes[first], edit near)
+    for second in near {
+      if second <= first { continue }
       b = edges[second]
-      if b.south() > a.north() { break }
-      are_joined = (first - second).abs() == 1 or (first - second).abs() == edges.size - 1
+      are_joined = second - first == 1 or second - first == edges.size - 1
       is_crossing = if are_joined { a.doubles_back_on(b) } else { a.meets(b) }
       if is_crossing { return a }
     }
   }
 
   none
+}
+
+// A float holds any Coordinate exactly.
+fn Edge.box(self) -> space.Bounds<F64> {
+  space.Bounds.from_points([@start, @end].map(end => vec3(F64(end.east), F64(end.north), 0.0)))
 }
 
 pub fn Edge.south(self) -> Int { min(@start.north, @end.north) }
