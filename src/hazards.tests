@@ -1,3 +1,4 @@
+import tasks
 import ./area
 import ./chart
 import ./grid_file
@@ -74,6 +75,26 @@ test "a stretch stops at the ends of its line" {
 test "stretches are joined in any order, and one inside another doesn't shorten it" {
   scattered = [(41, 50), (5, 10), (0, 30), (30, 40)].map(((from, to)) => Stretch { from, to })
   expect merged(scattered) == [Stretch { from: 0, to: 40 }, Stretch { from: 41, to: 50 }]
+}
+
+// Plans close lines over a dry flat with a pool all round it, and finds the stretches in 2 MB.
+fn check_flat(heading: frame.Heading) {
+  layout = Layout.of(chart.Point { east: 0, north: 0 }, 100, 150, 150) else panic("it's small")
+  depths = List.filled_by<Depth?>(150 * 150, index => {
+    if 0 < index % 150 < 149 and 0 < index / 150 < 149 { -50 } else { 2 }
+  })
+
+  model = Grid { layout, depths }
+  needs = Requirements { sonar: Sonar(90, 1000), overlap: 0, min_depth: 0 }
+  polygon = area.parse("0 0\n150 0\n150 150\n0 150")
+  route = survey.make(polygon, model, needs, [heading]).chosen else panic("there's water")
+  found =
+    tasks.isolated(limits: tasks.Limits { memory: 2_000_000 }, () => find(route, model, needs))
+  expect found.all(line => line.size <= 1) and found.count(line => line.size == 1) > 3000
+}
+
+test "the warnings take memory for each stretch, and not for each cell under each line" {
+  check_flat(0)
 }
 
 type Near = Int where -4 <= it <= 4
