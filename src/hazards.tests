@@ -94,7 +94,7 @@ fn check_flat(heading: frame.Heading) {
 }
 
 test "the warnings take memory for each stretch, and not for each cell under each line" {
-  check_flat(0)
+  check_flat(each(0, 45, 105, 200, 330))
 }
 
 type Near = Int where -4 <= it <= 4
