@@ -95,9 +95,31 @@ fn add_warnings(edit found: [List<Stretch>], route: Plan, footprint: Footprint) 
 
   for index in first..end {
     if stretch_over(route.lines[index], footprint.along) is some(stretch) {
-      found[index].push(stretch)
+      add_stretch(edit found[index], stretch)
     }
   }
+}
+
+// Joins it to the latest stretches that it touches. The cells under a line come nearly in order, so
+// that keeps the list short, and leaves little for `merged` to do.
+fn add_stretch(edit stretches: List<Stretch>, stretch: Stretch) {
+  claim every distance: Int {
+    is_warned(stretches, distance)
+      == (is_warned(old stretches, distance) or stretch.from <= distance < stretch.to)
+  }
+
+  var joined = stretch
+  while stretches.last() is some(last) and last.from <= joined.to and joined.from <= last.to {
+    invariant every distance: Int {
+      (is_warned(stretches, distance) or joined.from <= distance < joined.to)
+        == (is_warned(old stretches, distance) or stretch.from <= distance < stretch.to)
+    }
+
+    joined = Stretch { from: min(last.from, joined.from), to: max(last.to, joined.to) }
+    stretches.truncate(stretches.size - 1)
+  }
+
+  stretches.push(joined)
 }
 
 fn stretch_over(line: Line, along: Span) -> Stretch? {
