@@ -22,6 +22,12 @@ test "other programs' spellings are read" {
   expect model.layout.bounds.south_west == Point { east: 0, north: 1000 }
 }
 
+test "NaN is a missing depth, with any sign and in any case" {
+  nan = each("", "-", "+") + each("nan", "NaN", "NAN")
+  no_data = each("", "NODATA_value nan\n", "NODATA_value {nan}\n")
+  expect parse("{header}{no_data}{nan} 2 3\n4 5 {nan}\n").depths == [none, 200, 300, 400, 500, none]
+}
+
 test "a grid that's placed by a cell's centre starts half a cell from there" {
   model = parse(header.replace("corner", "center") + "1 2 3\n4 5 6\n")
   expect model.layout.bounds.south_west == Point { east: 9875, north: -5175 }
