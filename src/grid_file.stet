@@ -66,8 +66,10 @@ fn header_key(line: [u8]) -> Key? {
   Key.from_name((try word.utf8()).lower_ascii())
 }
 
+// C's printf writes a NaN with its sign.
 fn parse_number(word: [u8]) -> F64? {
-  if word.equals_no_case_ascii("nan") { F64.nan() } else { word.to_float() }
+  unsigned = word.strip_prefix("-") else word.strip_prefix("+") else word
+  if unsigned.equals_no_case_ascii("nan") { F64.nan() } else { word.to_float() }
 }
 
 // Rounds toward the surface, which is the safe side.
