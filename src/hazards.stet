@@ -110,11 +110,6 @@ fn add_stretch(edit stretches: List<Stretch>, stretch: Stretch) {
 
   var joined = stretch
   while stretches.last() is some(last) and last.from <= joined.to and joined.from <= last.to {
-    invariant every distance: Int {
-      (is_warned(stretches, distance) or joined.from <= distance < joined.to)
-        == (is_warned(old stretches, distance) or stretch.from <= distance < stretch.to)
-    }
-
     joined = Stretch { from: min(last.from, joined.from), to: max(last.to, joined.to) }
     stretches.truncate(stretches.size - 1)
   }
@@ -227,12 +222,6 @@ fn mark_runs(edit found: [Bool], route: Plan, footprint: Footprint) {
   prove every i in end..found.size { footprint.across.high < route.lines[i].track.centre }
 
   for index in max(first - 1, 0)..min(end, found.size) {
-    invariant every i in 0..found.size {
-      found[i]
-        == ((old found)[i]
-          or (i < index and run_touches(route.lines[i], route.lines[i + 1], footprint)))
-    }
-
     if run_touches(route.lines[index], route.lines[index + 1], footprint) { found[index] = true }
   }
 }

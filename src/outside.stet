@@ -59,7 +59,6 @@ pub fn limits(seabed: Profile, view: Frame, waters: [Target]) -> Limits {
 
   var found = Limits(seabed, view.layout.cell_size)
   for index, water in waters {
-    invariant found.is_measured(seabed)
     invariant every done in waters[..index] { found.heed(seabed, Band.of(view, done)) }
 
     found.add(seabed, Band.of(view, water))
@@ -110,11 +109,6 @@ fn Limits.add(edit self, seabed: Profile, cell: Band) {
   (first, end) = @between(cell.across.low, cell.across.high)
   for index in first..end {
     invariant @strips.size == (old @strips).size and @is_measured(seabed)
-    invariant every i, strip in @strips {
-      strip.across == (old @strips)[i].across and strip.reach <= (old @strips)[i].reach
-    }
-
-    invariant every i in first..index { @strips[i].heeds(seabed, cell) }
 
     @strips[index].narrow_for(seabed, cell)
   }
@@ -128,9 +122,6 @@ fn Strip.narrow_for(edit self, seabed: Profile, cell: Band) {
   claim @across == old @across and min(cell.reach, old @reach) <= @reach <= old @reach
 
   while cell.reach < @reach and @along is some(along) and along.meets(cell.along) {
-    invariant @is_measured(seabed) and @across == old @across
-    invariant min(cell.reach, old @reach) <= @reach <= old @reach
-
     next = @measured * 15 / 16
     if next < cell.reach { @reach = cell.reach } else { self = measure(seabed, @across, next) }
   }

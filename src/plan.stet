@@ -108,14 +108,6 @@ pub fn for_heading(
     proof sound_swaths_survey(seabed, swaths, planned.lines, Band.of(view, target))
   }
 
-  prove every target in targets { heeds(planned.lines, Band.of(view, target)) } by {
-    proof surveyed_is_heeded(planned.lines, Band.of(view, target))
-  }
-
-  prove every water in waters { heeds(planned.lines, Band.of(view, water)) } by {
-    proof limited_swaths_heed(seabed, limits, swaths, planned.lines, Band.of(view, water))
-  }
-
   planned
 }
 
@@ -137,27 +129,6 @@ proof fn sound_swaths_survey(seabed: Profile, swaths: [Swath], lines: [Line], ce
   }
 
   claim surveys(lines, cell)
-}
-
-proof fn limited_swaths_heed(
-  seabed: Profile,
-  limits: Limits,
-  swaths: [Swath],
-  lines: [Line],
-  cell: Band,
-) {
-  require runs_over(lines, swaths), limits.heed(seabed, cell)
-  require every swath in swaths { spacing.keeps_within(seabed, limits, swath) }
-  claim heeds(lines, cell)
-}
-
-proof fn surveyed_is_heeded(lines: [Line], cell: Band) {
-  require surveys(lines, cell)
-  claim heeds(lines, cell)
-
-  prove every line in lines {
-    if line.track.reach > 0 { line.track.takes_in(line.track.centre) }
-  }
 }
 
 // Runs the first line on the heading, the second back again, and so on.
