@@ -51,7 +51,7 @@ That prints:
     Shoal       Reason  Cells  Least depth       West       South       East       North
         1  too shallow    399        -0.73  412285.00  5612075.00  412460.00  5612175.00
 
-Lengths and positions are in metres on a projected grid such as UTM, and headings are in degrees clockwise from grid north. "Swath" is the narrowest along that line. `plan --help` and `seabed --help` list the options and their defaults.
+Lengths and positions are in metres on a projected grid such as UTM, and headings are in degrees clockwise from grid north. "Swath" is the width that the line is counted on for, which is never more than the narrowest along it, shoals aside. `plan --help` and `seabed --help` list the options and their defaults.
 
 - **The polygon** is a text file with one corner on each line, as `EASTING NORTHING` or `EASTING,NORTHING`. A `#` starts a comment.
 - **The depth model** is an Esri ASCII grid that holds the whole polygon, with depths positive downward. `seabed` prints one.
@@ -59,19 +59,24 @@ Lengths and positions are in metres on a projected grid such as UTM, and heading
 
 **Lines don't go round shoals.** The plan warns where one runs over a shoal or unknown depths, and the boat has to break off there. It also warns if the straight run from one line to the next crosses or touches them.
 
+**Check the seabed around each shoal yourself.** It counts as covered even where the boat has to break off, or where the shoal hides it from the sonar, as a breakwater would. There's no warning of hidden seabed.
+
+**No overlap is planned across a bar,** which is a strip of flagged cells that runs the whole length of the area. The swaths on each side are only counted as far as its middle.
+
 ## What's proved
 Your options:
 - The survey is planned with the angle, width limit, overlap, minimum depth and headings that you gave. The report is given that survey, and your speed and turn time.
 
 The cells:
 - A polygon is planned only if it lies wholly on the depth model.
-- Every cell that's found inside the polygon is either flagged or wholly covered by the swaths.
+- Every cell that's found inside the polygon is either flagged or wholly within the swaths. That doesn't show that the sonar can see it past a shoal.
 - A cell is flagged just when it has no depth, is too shallow, or has a swath too narrow for the overlap, and its reason is true. So water that's at least the minimum depth and gives a swath of 2 m is never flagged.
 
 The plan of every heading that's tried, and not only the chosen one:
 - A swath never narrows as the water deepens, and no line's swath exceeds the sonar's limit.
-- No line's swath is wider than the sonar gives at any unflagged cell of the polygon that it takes in, or at any cell outside the polygon that the line runs through and that could be surveyed.
-- The swaths of consecutive lines either don't meet, or overlap by the required percentage of each.
+- No line's swath is wider than the sonar gives at any unflagged cell of the polygon that it takes in.
+- Nor is it wider than the sonar gives in the water that the line crosses outside the polygon, shoals aside.
+- The swaths of consecutive lines either don't meet, or overlap by the required percentage of each. That's of the swaths as they're counted, so at a bar the real ones may meet with less.
 - A plan has one fewer turn than it has lines. The lines go from port to starboard, and consecutive ones run in opposite directions.
 - Cells are grouped across the heading before the lines are placed. A group takes its swath and its width only from cells within a sixteenth of a cell of its port side.
 
@@ -87,9 +92,9 @@ The warnings:
 Those are proved of the plan in whole centimetres, across and along its heading, before it's printed. A cell counts as the rectangle around it that's square to the heading. The proofs are about runs that finish, and don't rule out a crash or running out of memory.
 
 ## What's only tested, or checked as it runs
-- **What the proofs start from:** reading the options and the files, looking up a cell's depth, taking the tangent of the swath angle, finding the cells inside the polygon, and rotating them to a heading and the endpoints back. The last three are compared with separate geometry on generated inputs, and so is refusing an outline that meets itself.
-- **That a heading takes no more lines than it has to.** That's compared with a full search, on small seabeds with no bars. The spacing at a bar is tested by examples.
-- **The runs between lines, the times, and all printing.** Printed plans, with their warnings, distances and total times, are checked against the rules on generated seabeds and polygons. Each option is followed to the output by examples.
+- **What the proofs start from:** reading the options and the files, looking up a cell's depth, taking the tangent of the swath angle, finding the cells inside the polygon, and rotating them to a heading and the endpoints back. The last three are compared with separate geometry on generated inputs, and so are refusing an outline that meets itself and whether a run touches a cell.
+- **That a heading takes no more lines than it has to.** That's compared with a full search, on small seabeds with no bars and no water outside the polygon. The spacing at those is tested by examples.
+- **The lengths of the runs between lines, the times, and all printing.** Printed plans, with their warnings, distances and total times, are checked against the rules on generated seabeds and polygons. Each option is followed to the output by examples.
 - **Gathering flagged cells into shoals,** which is compared with a plain model.
 - **The made-up seabed,** mostly by examples.
 - **That there's always room for the next line, and that each line has some seabed to cover.** Both are tested, and checked on every run.

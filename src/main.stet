@@ -72,7 +72,7 @@ HeadingList is Shown, FromText {
   }
 }
 
-// Turning a heading right round gives the same lines, so half the compass is enough.
+// Turning a heading right round gives nearly the same lines, so half the compass is enough.
 fn usual_headings() -> Headings { List.filled_by(12, step => sonar.Degrees.units(1500 * step)) }
 
 type Failure = nothing_to_survey | bad_input(Text) | write_failed(Text)
