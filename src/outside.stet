@@ -42,18 +42,21 @@ spec fn Limits.is_measured(self, seabed: Profile) -> Bool {
   every strip in @strips { strip.is_measured(seabed) }
 }
 
+// No line that keeps to these limits runs through the cell with too wide a swath.
 pub spec fn Limits.heed(self, seabed: Profile, cell: Band) -> Bool {
   every strip in @strips {
     if strip.across.meets(cell.across) { strip.heeds(seabed, cell) }
   }
 }
 
+// A line with this reach keeps to the limit of a strip that it's in.
 pub spec fn Limits.allow(self, centre: Offset, reach: Reach) -> Bool {
   any strip in @strips {
     strip.across.low <= centre <= strip.across.high and reach <= strip.reach
   }
 }
 
+// `waters` are the cells outside the polygon that could be surveyed.
 pub fn limits(seabed: Profile, view: Frame, waters: [Target]) -> Limits {
   claim every water in waters { result.heed(seabed, Band.of(view, water)) }
 
