@@ -256,3 +256,71 @@ test "a reader that goes away ends the tool with 141" with scenarios {
     expect process.wait_for_exit(1m) == 141
   })
 }
+
+// Plans a polygon on a grid that starts at 0, and compares the whole of what's printed.
+fn expect_plan(polygon: Str, cell_size: Int, rows: Str, options: Str, expected: Str) {
+  size = "ncols {rows.lines()[0].words().count()}\nnrows {rows.lines().size}"
+  grid = "{size}\nxllcorner 0\nyllcorner 0\ncellsize {cell_size}\nNODATA_value -9999\n{rows}"
+  scenarios.run(main, autostart: false, files: [("area", polygon), ("depths", grid)], () => {
+    expect run_command("plan area --depths depths {options}") == CommandResult { stdout: expected }
+  })
+}
+
+test "seabed behind a breakwater is unseen" with scenarios {
+  rows = "30 30 30 30 30 30 30 30 30" + "\n30 30 30 30 30 30 -1 30 30".repeat(9)
+  expected = """
+    Heading 000: 1 line, 0 turns
+    Distance: 100.00 m on lines, 0.00 m between them
+    Total time: 0:00:39
+
+    Line  Course  Start E  Start N  End E   End N  Length   Swath
+       1     000    45.00     0.00  45.00  100.00  100.00  128.66
+
+    Heading  Lines  Turns     Time
+        000      1      0  0:00:39
+
+    Cells: 63 covered, 9 flagged, 18 unseen
+
+    Shoal       Reason  Cells  Least depth   West  South   East  North
+        1  too shallow      9        -1.00  60.00   0.00  70.00  90.00
+
+    Warning: shoals or unknown depths keep the sonar from seeing these cells
+    Patch  Cells   West  South   East  North
+        1     18  70.00   0.00  90.00  90.00
+
+    """
+  options = "--angle 130 --max-width 150 --overlap 20 --headings 0"
+  expect_plan("0 0\n90 0\n90 100\n0 100", 10, rows, options, expected)
+}
+
+test "seabed beside a stretch that the boat can't run is unseen" with scenarios {
+  rows = "30 30 30 30 30 30 30 30 30" + "\n30 30 30 30 -1 30 30 30 30".repeat(9)
+  expected = """
+    Heading 000: 1 line, 0 turns
+    Distance: 100.00 m on lines, 0.00 m between them
+    Total time: 0:00:39
+
+    Line  Course  Start E  Start N  End E   End N  Length   Swath
+       1     000    45.00     0.00  45.00  100.00  100.00  128.66
+
+    Warning: these lines run over shoals or unknown depths, this far from their starts
+    Line  From     To
+       1  0.00  90.00
+
+    Heading  Lines  Turns     Time
+        000      1      0  0:00:39
+
+    Cells: 9 covered, 9 flagged, 72 unseen
+
+    Shoal       Reason  Cells  Least depth   West  South   East  North
+        1  too shallow      9        -1.00  40.00   0.00  50.00  90.00
+
+    Warning: shoals or unknown depths keep the sonar from seeing these cells
+    Patch  Cells   West  South   East  North
+        1     36   0.00   0.00  40.00  90.00
+        2     36  50.00   0.00  90.00  90.00
+
+    """
+  options = "--angle 130 --max-width 150 --overlap 20 --headings 0"
+  expect_plan("0 0\n90 0\n90 100\n0 100", 10, rows, options, expected)
+}
