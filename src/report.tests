@@ -117,14 +117,20 @@ fn check_water_under_lines(lines: [PrintedLine], model: Grid) {
   }
 }
 
+// Returns each line, with the stretches of it that are warned of.
+fn warned_lines(text: Str) -> List<(PrintedLine, List<(F64, F64)>)> {
+  rows = rows_of(text, "Warning: these lines run over", 2)
+  lines = printed_lines(text)
+  List.filled_by(lines.size, index => {
+    own = rows.filter(row => row[0] == "{index + 1}")
+    (lines[index], own.map(row => (number(row[1]), number(row[2]))))
+  })
+}
+
 fn check_shoal_warnings(text: Str, model: Grid) {
   half = F64(model.layout.cell_size) / 200.0
   centres = shoal_centres(model)
-  rows = rows_of(text, "Warning: these lines run over", 2)
-  for index, line in printed_lines(text) {
-    stretches =
-      rows.filter(row => row[0] == "{index + 1}").map(row => (number(row[1]), number(row[2])))
-
+  for (line, stretches) in warned_lines(text) {
     // The boat is never over a shoal outside a stretch.
     for centre in centres {
       (enters, leaves) = line.crossing(centre, half - rounding) else continue
@@ -144,6 +150,48 @@ fn check_shoal_warnings(text: Str, model: Grid) {
       }
     }
   }
+}
+
+// The lines of a printed plan, and the middles of the unsafe cells, which are squares.
+type Scene { lines: List<(PrintedLine, List<(F64, F64)>)>, unsafe: List<Place>, half: F64 }
+
+// Some line sees the place, or would if it were moved by up to `slack`.
+fn Scene.shows(self, place: Place, slack: F64) -> Bool {
+  @lines.any(((line, stretches)) => {
+    if not line.sees(place, slack) { return false }
+    (ahead, abeam) = line.locate(place)
+    if stretches.any(((from, to)) => from + slack < ahead < to - slack) { return false }
+
+    course = line.course + if abeam > 0.0 { -90.0 } else { 90.0 }
+    path = PrintedLine { ..line, course, start: place, length: abeam.abs() - slack }
+    @unsafe.all(centre => path.crossing(centre, @half - 1e-9) is none)
+  })
+}
+
+const unseen_title = "Warning: shoals or unknown depths keep the sonar from seeing these cells"
+
+// Returns each patch's number, its count of cells, and its west, south, east and north sides.
+fn printed_patches(text: Str) -> List<List<F64>> {
+  rows_of(text, unseen_title, 2).map(row => row.map(word => number(word)))
+}
+
+// On an oblique heading, more cells than these may be unseen, but no fewer.
+fn check_hidden_water(text: Str, model: Grid, water: [Place]) {
+  half = F64(model.layout.cell_size) / 200.0
+  scene = Scene { lines: warned_lines(text), unsafe: shoal_centres(model), half }
+  hidden = water.filter(place => not scene.shows(place, rounding))
+  patches = printed_patches(text)
+  for (east, north) in hidden {
+    expect patches.any(patch => patch[2] < east < patch[4] and patch[3] < north < patch[5])
+  }
+
+  hidden_cells = cell_centres(model).count(((centre, _)) => {
+    hidden.any(
+      ((east, north)) => (east - centre.0).abs() < half and (north - centre.1).abs() < half
+    )
+  })
+
+  expect F64(hidden_cells) <= patches.sum(patch => patch[1])
 }
 
 // Returns the numbers that follow a one-line warning, or none of them if it isn't there.
@@ -228,6 +276,7 @@ fn check_plan(corners: [Place], seed: u64, heading: Heading, overlap: Overlap) {
   check_run_warnings(text, model)
   check_beyond_warning(text, model.layout.bounds)
   check_totals(text)
+  check_hidden_water(text, model, water.map(((place, _)) => place))
 
   lines = printed_lines(text)
   for (place, depth) in water {
@@ -291,4 +340,124 @@ test "it keeps them at the largest overlap" {
 
 test "it keeps them on headings that run with the grid" {
   check_plan(star([400, 150, 350, 400, 90]), u64(each(1..5)), each(0, 90, 180, 270), 20)
+}
+
+// The rest of the tests plan a model harbour of 7 by 6 cells, which are 4 cm across so that every
+// square centimetre can be tried. The boat needs 3 cm, where a large overlap leaves no room.
+table Bottom | depth: sonar.Depth? | is_unsafe: Bool {
+  deep       | 40                  | false
+  middling   | 11                  | false
+  bank       | 5                   | false
+  least      | 3                   | false
+  shallow    | 2                   | true
+  dry        | -1                  | true
+  missing    | none                | true
+}
+
+type Column = Int where 0 <= it < 7
+type Row = Int where 0 <= it < 6
+type Feature = spot(Column, Row) | north_south(Column) | east_west(Row)
+type Features = List<(Feature, Bottom)> where it.size <= 8
+type Quarter = Int where 0 <= it < 4
+
+// Its corners are counted in cells.
+table Outline | corners: List<(Int, Int)> {
+  whole       | [(0, 0), (7, 0), (7, 6), (0, 6)]
+  inset       | [(1, 1), (6, 1), (6, 5), (1, 5)]
+  horseshoe   | [(0, 0), (7, 0), (7, 6), (5, 6), (5, 2), (3, 2), (3, 6), (0, 6)]
+}
+
+data Harbour {
+  features: Features,
+  outline: Outline,
+  quarter: Quarter,
+  overlap: Overlap,
+  has_wide_swath: Bool,
+}
+
+// The middle of a cell.
+fn middle(column: Int, row: Int) -> Place { (0.04 * F64(column) + 0.02, 0.04 * F64(row) + 0.02) }
+
+fn Harbour.bottom(self, column: Int, row: Int) -> Bottom {
+  on_top = @features.last_where(((feature, _)) => match feature {
+    :spot(its_column, its_row) => its_column == column and its_row == row
+    :north_south(its_column) => its_column == column
+    :east_west(its_row) => its_row == row
+  })
+
+  on_top?.1 else :deep
+}
+
+fn Harbour.corners(self) -> List<Place> {
+  @outline.corners.map(((column, row)) => (F64(4 * column) / 100.0, F64(4 * row) / 100.0))
+}
+
+fn Harbour.print(self) -> Text {
+  layout = grid.Layout.of(chart.Point { east: 0, north: 0 }, 4, 7, 6) else panic("it's small")
+  depths = List.filled_by(42, index => @bottom(index % 7, 5 - index / 7).depth)
+  model = Grid { layout, depths }
+  polygon = area.parse(@corners().map(((east, north)) => "{east} {north}").join("\n"))
+  max_width = if @has_wide_swath { 80 } else { 14 }
+  needs = Requirements { sonar: Sonar(90, max_width), overlap: @overlap, min_depth: 3 }
+  planned = survey.make(polygon, model, needs, [sonar.Degrees.units(9000 * @quarter)])
+  write(planned, model, needs, Pace { speed: 5, turn_time: 1m })
+}
+
+// Returns the column and row of each cell, row by row from the south.
+fn harbour_cells() -> List<(Int, Int)> { List.filled_by(42, index => (index % 7, index / 7)) }
+
+fn Harbour.inside(self) -> List<(Int, Int)> {
+  harbour_cells().filter(((column, row)) => is_inside(@corners(), middle(column, row)))
+}
+
+fn Harbour.unflagged(self) -> List<(Int, Int)> {
+  @inside().filter(((column, row)) => {
+    bottom = @bottom(column, row)
+    not bottom.is_unsafe
+      and bottom.depth is some(depth)
+      and (min(depth, if @has_wide_swath { 40 } else { 7 }) * (100 - @overlap) >= 100)
+  })
+}
+
+// Returns the rows of the table of patches, for cells that go row by row from the south.
+fn expected_patches(take cells: List<(Int, Int)>) -> List<List<F64>> {
+  var patches = List<List<F64>>()
+  while cells.size > 0 {
+    var patch: List<(Int, Int)> = [cells.remove(0)]
+    while cells.find_where(a => patch.any(b => (a.0 - b.0).abs() <= 1 and (a.1 - b.1).abs() <= 1))
+        is some(at) {
+      patch.push(cells.remove(at))
+    }
+
+    (columns, rows) = (patch.map(cell => cell.0).sorted(), patch.map(cell => cell.1).sorted())
+    sides = [columns[0], rows[0], columns[patch.size - 1] + 1, rows[patch.size - 1] + 1]
+    patches.push(
+      [F64(patches.size + 1), F64(patch.size)] + sides.map(side => F64(4 * side) / 100.0)
+    )
+  }
+
+  patches
+}
+
+test "a cell is counted as covered just when the lines see all of it" (harbour: Harbour) {
+  text = harbour.print()
+  unsafe = harbour_cells().filter(((column, row)) => harbour.bottom(column, row).is_unsafe)
+  scene = Scene {
+    lines: warned_lines(text),
+    unsafe: unsafe.map(((column, row)) => middle(column, row)),
+    half: 0.02,
+  }
+
+  unflagged = harbour.unflagged()
+  unseen = unflagged.filter(((column, row)) => {
+    (east, north) = middle(column, row)
+    steps = [-0.015, -0.005, 0.005, 0.015]
+    not steps.all(right => steps.all(up => scene.shows((east + right, north + up), 0.0)))
+  })
+
+  (covered, flagged) = (unflagged.size - unseen.size, harbour.inside().size - unflagged.size)
+  addition = if unseen.size > 0 { ", {unseen.size} unseen" } else { "" }
+  expect text.lines().has("Cells: {covered} covered, {flagged} flagged{addition}")
+  expect text.contains(unseen_title) == (unseen.size > 0)
+  expect printed_patches(text) == expected_patches(unseen)
 }
