@@ -79,3 +79,16 @@ test "every flagged cell is in one shoal, with all that it touches" (
   expect find(model, flags)
     == groups.map(group => described(group.map(index => flags[index]), model))
 }
+
+test "patches are gathered and ordered as shoals are" (is_unseen: [Bool; 20]) {
+  layout = Layout.of(chart.Point { east: 0, north: 0 }, 100, 5, 4) else panic("it's small")
+  all = List.filled_by(20, index => Cell { column: u32(index % 5), row: u32(index / 5) })
+  cells = all.filter(cell => is_unseen[layout.index(cell)])
+  shoals = find(Grid { layout, depths: List.filled<Depth?>(20, none) }, cells.map(cell => Flag {
+    cell,
+    reason: :no_depth,
+  }))
+
+  expect patches(layout, cells)
+    == shoals.map(shoal => Patch { cell_count: shoal.cell_count, bounds: shoal.bounds })
+}
