@@ -10,4 +10,4 @@ printf '0 0\n10000 0\n10000 10000\n0 10000\n' > "$folder/square"
 "$PROGRAM" plan "$folder/square" --depths "$folder/depths" \
   --angle 130 --max-width 150 --overlap 20 > "$folder/out"
 head -3 "$folder/out"
-awk '$1 == "Cells:" { counted = $2 + $4 } END { exit counted != 100000000 }' "$folder/out"
+awk '$1 == "Cells:" { counted = $2 + $4 + $6 } END { exit counted != 100000000 }' "$folder/out"

@@ -1,12 +1,12 @@
 // Writes a survey out for the hydrographer.
 import unicode
-import ./chart { metres }
+import ./chart { Bounds, metres }
 import ./frame { Frame, Heading }
 import ./grid { Grid }
 import ./hazards { Stretch }
 import ./plan { Line, Pace, Plan }
 import ./shoals { Shoal }
-import ./site { Requirements }
+import ./site { Flag, Requirements, Target }
 import ./survey { Survey }
 
 pub fn write(planned: Survey, model: Grid, needs: Requirements, pace: Pace) -> Text {
@@ -34,7 +34,9 @@ pub fn write(planned: Survey, model: Grid, needs: Requirements, pace: Pace) -> T
     sections.push(heading_table(planned.tried, pace))
   }
 
-  sections.push(coverage(planned, model))
+  sections.push(cell_counts(planned))
+  if planned.site.flags.size > 0 { sections.push(shoal_table(planned.site.flags, model)) }
+  if planned.unseen.size > 0 { sections.push(patch_table(planned.unseen, model)) }
   sections.join("\n")
 }
 
@@ -97,26 +99,38 @@ fn heading_table(tried: [Plan], pace: Pace) -> Text {
   right_aligned(rows)
 }
 
-fn coverage(planned: Survey, model: Grid) -> Text {
-  (covered, flagged) = (planned.site.targets.size, planned.site.flags.size)
-  counts = "Cells: {covered} covered, {flagged} flagged\n"
-  if flagged == 0 { return counts }
+fn cell_counts(planned: Survey) -> Text {
+  (unseen, flagged) = (planned.unseen.size, planned.site.flags.size)
+  counts = "Cells: {planned.site.targets.size - unseen} covered, {flagged} flagged"
+  if unseen == 0 { "{counts}\n" } else { "{counts}, {unseen} unseen\n" }
+}
 
+fn shoal_table(flags: [Flag], model: Grid) -> Text {
   var rows: List<List<Text>> = [
     ["Shoal", "Reason", "Cells", "Least depth", "West", "South", "East", "North"],
   ]
-  for index, shoal in shoals.find(model, planned.site.flags) {
-    rows.push(shoal_row(index + 1, shoal))
-  }
+  for index, shoal in shoals.find(model, flags) { rows.push(shoal_row(index + 1, shoal)) }
 
-  "{counts}\n{right_aligned(rows)}"
+  right_aligned(rows)
 }
 
 fn shoal_row(number: Int, shoal: Shoal) -> List<Text> {
   depth = shoal.least_depth.map(least => metres(least)) else "-"
-  (low, high) = (shoal.bounds.south_west, shoal.bounds.north_east)
-  sides = [low.east, low.north, high.east, high.north].map(side => metres(side))
-  ["{number}", shoal.reason.label, "{shoal.cell_count}", depth] + sides
+  ["{number}", shoal.reason.label, "{shoal.cell_count}", depth] + sides(shoal.bounds)
+}
+
+fn patch_table(unseen: [Target], model: Grid) -> Text {
+  var rows: List<List<Text>> = [["Patch", "Cells", "West", "South", "East", "North"]]
+  for index, patch in shoals.patches(model.layout, unseen.map(target => target.cell)) {
+    rows.push(["{index + 1}", "{patch.cell_count}"] + sides(patch.bounds))
+  }
+
+  "Warning: shoals or unknown depths keep the sonar from seeing these cells\n{right_aligned(rows)}"
+}
+
+fn sides(bounds: Bounds) -> List<Text> {
+  (low, high) = (bounds.south_west, bounds.north_east)
+  [low.east, low.north, high.east, high.north].map(side => metres(side))
 }
 
 fn right_aligned(rows: [List<Text>]) -> Text {

@@ -5,13 +5,15 @@ import ./grid { Cell, Grid }
 import ./plan { Plan }
 import ./profile { Band }
 import ./raster
+import ./sight
 import ./site { Requirements, Site, Target }
 import ./spacing
 
 pub type Headings = List<Heading> where it.size > 0
 
 // `tried` has a plan for each heading. If every cell is flagged, it's empty and nothing is chosen.
-pub data Survey { site: Site, tried: List<Plan>, chosen: Plan? }
+// `unseen` has the targets that the chosen plan doesn't see all of.
+pub data Survey { site: Site, tried: List<Plan>, chosen: Plan?, unseen: List<Target> }
 
 pub type BeyondModel {}
 
@@ -148,9 +150,13 @@ pub fn make(polygon: Area, model: Grid, needs: Requirements, headings: Headings)
   if not model.layout.bounds.holds(polygon.bounds) { fail BeyondModel {} }
   inside = raster.cells_inside(polygon, model.layout)
   cells = site.classify(model, inside, needs)
-  if cells.targets.is_empty() { return Survey { site: cells, tried: [], chosen: none } }
+  if cells.targets.is_empty() {
+    return Survey { site: cells, tried: [], chosen: none, unseen: [] }
+  }
 
   waters = site.waters_outside(model, inside, needs)
   tried = plan.for_headings(model.layout, cells.targets, waters, headings, needs.overlap)
-  Survey { site: cells, chosen: tried[plan.choose(tried)], tried }
+  chosen = tried[plan.choose(tried)]
+  unseen = sight.unseen(chosen, cells.targets, model, needs)
+  Survey { site: cells, chosen, tried, unseen }
 }

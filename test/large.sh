@@ -10,7 +10,7 @@ expect_plan() {
   awk -v cells="$cells" '
     NR == 1 { gsub(",", ""); lines = $3; turns = $5 }
     NF == 8 && $1 == rows + 1 && $2 ~ /^[0-9]/ { rows++ }
-    $1 == "Cells:" { counted = $2 + $4 }
+    $1 == "Cells:" { counted = $2 + $4 + $6 }
     END { exit !(lines > 0 && rows == lines && turns == lines - 1 && counted == cells) }
   ' out || { echo "a wrong plan for $*:"; head -3 out; grep Cells: out; exit 1; }
 }
