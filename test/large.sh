@@ -24,6 +24,20 @@ expect_plan 4000000 square --depths depths --angle 130 --max-width 150 --overlap
 expect_plan 4000000 square --depths depths --angle 130 --max-width 150 --overlap 99 \
   --min-depth 0 --headings 30
 
+# Every third row and a tenth of the rest have no depth. One line looks across all of them, on a
+# heading that's nearly square to the rows. Then thousands of lines look past them.
+awk 'BEGIN {
+  print "ncols 2000\nnrows 2000\nxllcorner 0\nyllcorner 0\ncellsize 5"
+  for (row = 0; row < 2000; row++) {
+    for (column = 0; column < 2000; column++) {
+      printf "%d ", (row % 3 == 0 || (row * 7 + column) % 10 == 0) ? -9999 : 900
+    }
+    print ""
+  }
+}' > gaps
+expect_plan 4000000 square --depths gaps --angle 170 --max-width 20000 --overlap 20 --headings 0.01
+expect_plan 4000000 square --depths gaps --angle 130 --max-width 150 --overlap 99 --headings 30
+
 # A saw-toothed outline with 100,000 corners, which runs through 20,000 cells, at every degree.
 awk 'BEGIN { for (i = 0; i <= 100000; i++) print 49 - i % 2, i / 10; print 0, 10000; print 0, 0 }' > saw
 expect_plan 20000 saw --depths depths --angle 130 --max-width 150 --overlap 20 \
