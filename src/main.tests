@@ -494,3 +494,31 @@ test "a cell whose swath is too narrow hides nothing" with scenarios {
   options = "--angle 90 --max-width 200 --overlap 20 --headings 0 --min-depth 0"
   expect_plan("0 0\n50 0\n50 40\n0 40", 10, rows, options, expected)
 }
+
+test "a bar between two lines has a warning" with scenarios {
+  rows = List.filled<Text>(4, "20 ".repeat(35) + "-9999" + " 20".repeat(35)).join("\n")
+  expected = """
+    Heading 000: 2 lines, 1 turn
+    Distance: 8.00 m on lines, 36.00 m between them
+    Total time: 0:01:17
+
+    Line  Course  Start E  Start N  End E  End N  Length  Swath
+       1     000    17.50     0.00  17.50   4.00    4.00  36.00
+       2     180    53.50     4.00  53.50   0.00    4.00  35.98
+
+    Warning: the runs from these lines to the next cross shoals or unknown depths: 1
+
+    Warning: no overlap is planned across the bar between these lines and the next: 1
+
+    Heading  Lines  Turns     Time
+        000      2      1  0:01:17
+
+    Cells: 280 covered, 4 flagged
+
+    Shoal    Reason  Cells  Least depth   West  South   East  North
+        1  no depth      4            -  35.00   0.00  36.00   4.00
+
+    """
+  options = "--angle 90 --max-width 200 --overlap 20 --headings 0"
+  expect_plan("0 0\n71 0\n71 4\n0 4", 1, rows, options, expected)
+}
