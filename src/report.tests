@@ -235,6 +235,22 @@ fn check_beyond_warning(text: Str, bounds: chart.Bounds) {
   expect warned_of(text, "Warning: these lines go beyond the depth model:") == expected
 }
 
+const bar_title = "Warning: no overlap is planned across the bar between these lines and the next:"
+
+// Consecutive swaths overlap by the percentage, or else they don't meet and the plan says so.
+fn check_overlaps(text: Str, overlap: Overlap, slack: F64) {
+  (lines, warned) = (printed_lines(text), warned_of(text, bar_title))
+  for index in 1..lines.size {
+    (a, b) = (lines[index - 1], lines[index])
+    shared = (a.width + b.width) / 2.0 - a.locate(b.start).1.abs()
+    if warned.has("{index}") {
+      expect shared < slack
+    } else {
+      expect shared + slack >= F64(overlap) / 100.0 * max(a.width, b.width)
+    }
+  }
+}
+
 // The boat makes 7.5 knots, and takes 40 s to come about.
 fn check_totals(text: Str) {
   lines = printed_lines(text)
@@ -266,7 +282,7 @@ fn check_plan(corners: [Place], seed: u64, heading: Heading, overlap: Overlap) {
   needs = Requirements { sonar: Sonar(140, 15_000), overlap, min_depth: 1200 }
   planned = survey.make(polygon, model, needs, [heading])
   water = soundings(model).filter(((place, depth)) => depth >= 12.0 and is_inside(corners, place))
-  chosen = planned.chosen else {
+  if planned.chosen is none {
     expect water.is_empty()
     return
   }
@@ -293,18 +309,10 @@ fn check_plan(corners: [Place], seed: u64, heading: Heading, overlap: Overlap) {
   }
 
   for index in 1..lines.size {
-    (a, b) = (lines[index - 1], lines[index])
-    expect ((a.course - b.course).abs() - 180.0).abs() < 1e-9
-
-    shared = (a.width + b.width) / 2.0 - a.locate(b.start).1.abs()
-
-    // Swaths on the two sides of a bar may be a centimetre apart, which rounding can hide.
-    if chosen.lines[index - 1].track.right() < chosen.lines[index].track.left() {
-      expect shared < 2.0 * rounding
-    } else {
-      expect shared + 2.0 * rounding >= F64(overlap) / 100.0 * max(a.width, b.width)
-    }
+    expect ((lines[index - 1].course - lines[index].course).abs() - 180.0).abs() < 1e-9
   }
+
+  check_overlaps(text, overlap, 2.0 * rounding)
 
   turns = (lines.size - 1).with_noun("turn", "turns")
   expect text.lines()[0].ends_with(": {lines.size.with_noun("line", "lines")}, {turns}")
@@ -460,4 +468,34 @@ test "a cell is counted as covered just when the lines see all of it" (harbour: 
   expect text.lines().has("Cells: {covered} covered, {flagged} flagged{addition}")
   expect text.contains(unseen_title) == (unseen.size > 0)
   expect printed_patches(text) == expected_patches(unseen)
+}
+
+test "just the lines that have a bar between them and the next are listed" (harbour: Harbour) {
+  text = harbour.print()
+  check_overlaps(text, harbour.overlap, 1e-9)
+
+  // A bar is a row or a column, whichever runs on the heading, with nothing to survey in it.
+  unflagged = harbour.unflagged()
+  on_bars = harbour.inside().filter(cell => {
+    not unflagged.any(other => if harbour.quarter % 2 == 0 {
+      other.0 == cell.0
+    } else {
+      other.1 == cell.1
+    })
+  })
+
+  lines = printed_lines(text)
+  var expected = List<Text>()
+  for index in 1..lines.size {
+    // The two lines run opposite ways, so what's between them is on the same hand of both.
+    if on_bars.any(((column, row)) => {
+      lines[index - 1].locate(middle(column, row)).1 * lines[index].locate(middle(column, row)).1
+        > 0.0
+    }) {
+      expected.push("{index}")
+    }
+  }
+
+  expect text.lines().filter(row => row.starts_with(bar_title)).map(row => "{row}")
+    == if expected.is_empty() { [] } else { ["{bar_title} {expected.join(", ")}"] }
 }
