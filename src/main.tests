@@ -522,3 +522,17 @@ test "a bar between two lines has a warning" with scenarios {
   options = "--angle 90 --max-width 200 --overlap 20 --headings 0"
   expect_plan("0 0\n71 0\n71 4\n0 4", 1, rows, options, expected)
 }
+
+test "bars are listed after the runs, and before the lines that leave the model" with scenarios {
+  header = depths.lines()[..5].join("\n")
+  with_tool(() => {
+    scenarios.write_file("depths", header + "\n30 -1 30 30 -9999 30".repeat(3))
+    output = run_command("{plan_it} --headings 1 --overlap {each(0, 10)}").stdout
+    expect output.lines().filter(row => row.starts_with("Warning")) == [
+      "Warning: the runs from these lines to the next cross shoals or unknown depths: 1, 2",
+      "Warning: no overlap is planned across the bar between these lines and the next: 1, 2",
+      "Warning: these lines go beyond the depth model: 1, 2, 3",
+      "Warning: shoals or unknown depths keep the sonar from seeing these cells",
+    ]
+  })
+}

@@ -34,6 +34,17 @@ pub type Plan {
 pub fn Plan.line_distance(self) -> Int { @lines.sum(line => line.length()) }
 pub fn Plan.turn_distance(self) -> Int { @turns.sum(turn => turn.distance) }
 
+// Returns the positions of the lines that have a bar between them and the next. That's the only
+// place where swaths don't meet.
+pub fn Plan.bars(self) -> List<Int> {
+  var found = List<Int>()
+  for index in 1..@lines.size {
+    if @lines[index - 1].track.right() < @lines[index].track.left() { found.push(index - 1) }
+  }
+
+  found
+}
+
 // The length of the whole route, along the lines and between them.
 pub spec fn Plan.distance(self) -> Int {
   @lines.sum(line => (line.end - line.start).abs()) + @turns.sum(turn => turn.distance)

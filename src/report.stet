@@ -26,6 +26,13 @@ pub fn write(planned: Survey, model: Grid, needs: Requirements, pace: Pace) -> T
       )
     }
 
+    bars = chosen.bars().map(index => "{index + 1}")
+    if bars.size > 0 {
+      sections.push(
+        "Warning: no overlap is planned across the bar between these lines and the next: {bars.join(", ")}\n"
+      )
+    }
+
     beyond = hazards.beyond_model(chosen, model.layout).map(index => "{index + 1}")
     if beyond.size > 0 {
       sections.push("Warning: these lines go beyond the depth model: {beyond.join(", ")}\n")
