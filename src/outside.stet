@@ -56,6 +56,16 @@ pub spec fn Limits.allow(self, centre: Offset, reach: Reach) -> Bool {
   }
 }
 
+// The widest reach that this strip leaves a line, which may be outside it.
+spec fn Strip.leaves(self, centre: Offset) -> Int {
+  @reach + max(max(@across.low - centre, centre - @across.high), 0)
+}
+
+// The reach is within what every strip leaves the line.
+pub spec fn Limits.leave(self, centre: Offset, reach: Int) -> Bool {
+  every strip in @strips { reach <= strip.leaves(centre) }
+}
+
 // `waters` are the cells outside the polygon that could be surveyed.
 pub fn limits(seabed: Profile, view: Frame, waters: [Target]) -> Limits {
   claim every water in waters { result.heed(seabed, Band.of(view, water)) }
@@ -135,6 +145,7 @@ fn Strip.narrow_for(edit self, seabed: Profile, cell: Band) {
 pub fn Limits.reach_at(self, centre: Offset, most: Reach) -> Reach {
   require @first * @size <= centre <= (@first + @strips.size) * @size and @strips.size > 0
   claim result <= most and @allow(centre, result)
+  claim @leave(centre, result) and (result == most or not @leave(centre, result + 1))
 
   var reach = most
   (first, end) = @between(centre - most - 1, centre + most + 1)
@@ -145,6 +156,8 @@ pub fn Limits.reach_at(self, centre: Offset, most: Reach) -> Reach {
 
   for index in first..end {
     invariant reach <= most and if own < index { reach <= @strips[own].reach }
+    invariant every done in first..index { reach <= @strips[done].leaves(centre) }
+    invariant reach == most or not @leave(centre, reach + 1)
 
     strip = @strips[index]
     distance = max(max(strip.across.low - centre, centre - strip.across.high), 0)

@@ -30,6 +30,7 @@ pub type Plan {
 
   // The lines are in order from port to starboard.
   claim every i in 1..@lines.size { @lines[i - 1].track.centre < @lines[i].track.centre }
+  claim every i in 1..@lines.size { spacing.are_in_order(@lines[i - 1].track, @lines[i].track) }
 
 pub fn Plan.line_distance(self) -> Int { @lines.sum(line => line.length()) }
 pub fn Plan.turn_distance(self) -> Int { @turns.sum(turn => turn.distance) }
@@ -37,6 +38,11 @@ pub fn Plan.turn_distance(self) -> Int { @turns.sum(turn => turn.distance) }
 // Returns the positions of the lines that have a bar between them and the next. That's the only
 // place where swaths don't meet.
 pub fn Plan.bars(self) -> List<Int> {
+  claim every index in result { 0 <= index < @lines.size - 1 }
+  claim every i in 1..@lines.size {
+    result.has(i - 1) == (spacing.shared_width(@lines[i - 1].track, @lines[i].track) < 0)
+  }
+
   var found = List<Int>()
   for index in 1..@lines.size {
     if @lines[index - 1].track.right() < @lines[index].track.left() { found.push(index - 1) }
@@ -146,6 +152,10 @@ proof fn sound_swaths_survey(seabed: Profile, swaths: [Swath], lines: [Line], ce
 fn route(heading: Heading, swaths: [Swath]) -> Plan {
   require swaths.size > 0
   proved require every i in 1..swaths.size { swaths[i - 1].track.centre < swaths[i].track.centre }
+  proved require every i in 1..swaths.size {
+    spacing.are_in_order(swaths[i - 1].track, swaths[i].track)
+  }
+
   claim result.heading == heading and result.lines.size == swaths.size
   claim every i in 0..swaths.size { result.lines[i] == line_over(swaths[i], i % 2 == 0) }
 

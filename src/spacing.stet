@@ -22,12 +22,26 @@ pub spec fn Track.takes_in(self, across: Int) -> Bool {
   @centre - @reach <= across < @centre + @reach
 }
 
-// The swaths don't meet, or else they share the required percentage of each one's width.
-pub spec fn are_good_neighbours(port: Track, starboard: Track, overlap: Overlap) -> Bool {
-  shared = min(port.centre + port.reach, starboard.centre + starboard.reach)
+// The width of the strip that both swaths take in. It's negative if they don't meet.
+pub spec fn shared_width(port: Track, starboard: Track) -> Int {
+  min(port.centre + port.reach, starboard.centre + starboard.reach)
     - max(port.centre - port.reach, starboard.centre - starboard.reach)
+}
+
+// The swaths share the required percentage of each one's width.
+pub spec fn share(port: Track, starboard: Track, overlap: Overlap) -> Bool {
+  100 * shared_width(port, starboard) >= overlap * 2 * max(port.reach, starboard.reach)
+}
+
+// The swaths don't meet, or else they share enough.
+pub spec fn are_good_neighbours(port: Track, starboard: Track, overlap: Overlap) -> Bool {
   port.centre < starboard.centre
-    and (shared < 0 or 100 * shared >= overlap * 2 * max(port.reach, starboard.reach))
+    and (shared_width(port, starboard) < 0 or share(port, starboard, overlap))
+}
+
+// Neither edge of the swath goes back to port.
+pub spec fn are_in_order(port: Track, starboard: Track) -> Bool {
+  port.left() <= starboard.left() and port.right() <= starboard.right()
 }
 
 pub fn space(seabed: Profile, limits: Limits, overlap: Overlap) -> List<Swath> {
@@ -44,6 +58,8 @@ pub fn space(seabed: Profile, limits: Limits, overlap: Overlap) -> List<Swath> {
   claim every i in 1..result.size {
     are_good_neighbours(result[i - 1].track, result[i].track, overlap)
   }
+
+  claim every i in 1..result.size { are_in_order(result[i - 1].track, result[i].track) }
 
   runs = find_runs(seabed)
   var swaths = List<Swath>()
@@ -145,6 +161,8 @@ fn cover(seabed: Profile, limits: Limits, lane: Lane, overlap: Overlap) -> List<
     are_good_neighbours(result[i - 1].track, result[i].track, overlap)
   }
 
+  claim every i in 1..result.size { are_in_order(result[i - 1].track, result[i].track) }
+
   run = lane.run
   var track = furthest(
     seabed,
@@ -157,6 +175,7 @@ fn cover(seabed: Profile, limits: Limits, lane: Lane, overlap: Overlap) -> List<
   var swaths: List<Swath> = [swath_of(seabed, track)]
   while track.right() < run.high {
     invariant swaths.size > 0 and swaths[swaths.size - 1].track == track
+    invariant fits(seabed, limits, lane, track) and is_widest(seabed, limits, lane, track)
     invariant every across in run.low..track.right() {
       any swath in swaths { swath.track.takes_in(across) }
     }
@@ -193,12 +212,14 @@ inline fn furthest(
   is_acceptable: pure fn(Track) -> Bool,
 ) -> Track {
   proved require is_acceptable(start) and fits(seabed, limits, lane, start)
+  proved require is_widest(seabed, limits, lane, start)
 
   var best = start, last = (uncovered + lane.run.high).ceil_div(2)
   while best.centre < last {
     invariant is_acceptable(best)
       and start.centre <= best.centre
       and fits(seabed, limits, lane, best)
+      and is_widest(seabed, limits, lane, best)
 
     trial = track_at(seabed, limits, lane, (best.centre + last).ceil_div(2))
     if is_acceptable(trial) { best = trial } else { last = trial.centre - 1 }
@@ -211,14 +232,25 @@ spec fn fits(seabed: Profile, limits: Limits, lane: Lane, track: Track) -> Bool 
   lane.left <= track.left()
     and track.right() <= lane.right
     and limits.allow(track.centre, track.reach)
+    and limits.leave(track.centre, track.reach)
     and every band in seabed.bands {
       if band.is_within(track.reach, track.centre) { track.reach <= band.reach }
     }
 }
 
+// No swath that fits goes past this one on both sides.
+spec fn is_widest(seabed: Profile, limits: Limits, lane: Lane, track: Track) -> Bool {
+  every other: Track {
+    if fits(seabed, limits, lane, other) {
+      other.reach <= track.reach + (other.centre - track.centre).abs()
+    }
+  }
+}
+
 fn track_at(seabed: Profile, limits: Limits, lane: Lane, centre: Offset) -> Track {
   require lane.left <= centre <= lane.right
   claim result.centre == centre and fits(seabed, limits, lane, result)
+  claim is_widest(seabed, limits, lane, result)
 
   room = min(min(centre - lane.left, lane.right - centre), max_reach)
   Track { centre, reach: limits.reach_at(centre, seabed.reach_at(centre, room)) }

@@ -86,6 +86,14 @@ pub fn make(polygon: Area, model: Grid, needs: Requirements, headings: Headings)
     }
   }
 
+  // Consecutive swaths overlap by the percentage, except just where a bar is listed.
+  claim if succeeds and result.chosen is some(chosen) {
+    every i in 1..chosen.lines.size {
+      spacing.share(chosen.lines[i - 1].track, chosen.lines[i].track, needs.overlap)
+        != chosen.bars().has(i - 1)
+    }
+  }
+
   // No line's swath is wider than the water under it gives, inside the polygon or outside it.
   claim if succeeds {
     every other in result.tried {
