@@ -1,18 +1,78 @@
 // Files the unsafe cells, so that it's quick to find how far ahead a strip is clear of them.
-import ./frame { Frame, Offset, Span }
+import ./frame { Footprint, Frame, Offset, Span }
 import ./grid { Cell, Grid }
+import ./hazards
 import ./site { Requirements }
 
 // The chart is cut across the heading into slices that are a cell long, and a cell is filed in each
 // slice that it meets, from port to starboard. Keeping its footprint would take four times the
-// memory. `widest` is the greatest width of any footprint.
-pub type Obstacles { view: Frame, slices: Map<Int, List<Cell>>, widest: Int }
+// memory.
+type Slices = Map<Int, List<Cell>>
 
-// Returns the cells that are too shallow or have no depth, inside the polygon or outside it.
+pub type Obstacles { pub readonly view: Frame, slices: Slices, widest: Int }
+  claim are_well_filed(@slices, @view, @widest)
+  claim every _, slice in @slices { is_in_order(slice, @view) }
+
+spec fn is_filed(slices: Slices, key: Int, cell: Cell) -> Bool {
+  slices.get(key) is some(slice) and slice.has(cell)
+}
+
+spec fn holds(slices: Slices, cell: Cell) -> Bool {
+  any key: Int { is_filed(slices, key, cell) }
+}
+
+spec fn meets_slice(view: Frame, cell: Cell, key: Int) -> Bool {
+  (along, length) = (view.footprint(cell).along, view.layout.cell_size)
+  along.low.floor_div(length) <= key < along.high.ceil_div(length)
+}
+
+// Each cell is in just the slices that it meets, and is no wider than `widest`.
+spec fn are_well_filed(slices: Slices, view: Frame, widest: Int) -> Bool {
+  every cell: Cell {
+    if holds(slices, cell) {
+      view.footprint(cell) returns _
+        and view.footprint(cell).across.high - view.footprint(cell).across.low <= widest
+        and every key: Int { is_filed(slices, key, cell) == meets_slice(view, cell, key) }
+    }
+  }
+}
+
+spec fn is_in_order(slice: [Cell], view: Frame) -> Bool {
+  every i in 0..slice.size {
+    every j in i..slice.size {
+      view.footprint(slice[i]).across.low <= view.footprint(slice[j]).across.low
+    }
+  }
+}
+
+pub spec fn Obstacles.has(self, cell: Cell) -> Bool { holds(@slices, cell) }
+
+// It's a cell of the depth model that's too shallow or has no depth.
+pub spec fn is_obstacle(cell: Cell, model: Grid, needs: Requirements) -> Bool {
+  cell.column < model.layout.columns
+    and cell.row < model.layout.rows
+    and hazards.is_unsafe(model.depth(cell), needs)
+}
+
+// That includes cells outside the polygon.
 pub fn find(model: Grid, needs: Requirements, view: Frame) -> Obstacles {
+  claim identical(result.view, view)
+  claim every cell: Cell { result.has(cell) == is_obstacle(cell, model, needs) }
+
   var slices = Map<Int, List<Cell>>(), widest = 0
   for row in 0..model.layout.rows {
+    invariant are_well_filed(slices, view, widest)
+    invariant every done: Cell {
+      holds(slices, done) == (done.row < row and is_obstacle(done, model, needs))
+    }
+
     for column in 0..model.layout.columns {
+      invariant are_well_filed(slices, view, widest)
+      invariant every done: Cell {
+        is_done = done.row < row or (done.row == row and done.column < column)
+        holds(slices, done) == (is_done and is_obstacle(done, model, needs))
+      }
+
       cell = Cell { column: u32(column), row: u32(row) }
       if model.depth(cell) is some(depth) and not needs.is_too_shallow(depth) { continue }
 
@@ -22,25 +82,77 @@ pub fn find(model: Grid, needs: Requirements, view: Frame) -> Obstacles {
     }
   }
 
-  for _, edit slice in slices { slice.sort_by_int(cell => view.footprint(cell).across.low) }
+  sort_slices(edit slices, view)
   Obstacles { view, slices, widest }
 }
 
-fn file(edit slices: Map<Int, List<Cell>>, view: Frame, cell: Cell) {
+fn file(edit slices: Slices, view: Frame, cell: Cell) {
+  claim holds(slices, cell)
+  claim every key: Int {
+    every other: Cell {
+      is_filed(slices, key, other)
+        == (is_filed(old slices, key, other) or (other == cell and meets_slice(view, cell, key)))
+    }
+  }
+
   (along, length) = (view.footprint(cell).along, view.layout.cell_size)
-  for key in along.low.floor_div(length)..along.high.ceil_div(length) {
+  first = along.low.floor_div(length)
+  for key in first..along.high.ceil_div(length) {
+    invariant every done: Int {
+      every other: Cell {
+        is_filed(slices, done, other)
+          == (is_filed(old slices, done, other) or (other == cell and first <= done < key))
+      }
+    }
+
     slices.get_or_insert(key, []).push(cell)
   }
+
+  prove is_filed(slices, first, cell)
+}
+
+fn sort_slices(edit slices: Slices, view: Frame) {
+  proved require every _, slice in slices {
+    every cell in slice { view.footprint(cell) returns _ }
+  }
+
+  claim every _, slice in slices { is_in_order(slice, view) }
+  claim every key: Int {
+    every cell: Cell {
+      is_filed(slices, key, cell) == is_filed(old slices, key, cell)
+    }
+  }
+
+  for _, edit slice in slices { slice.sort_by(cell => view.footprint(cell).across.low) }
+}
+
+// The footprint takes up some of the strip, in the centimetre that starts at `along`.
+spec fn blocks(footprint: Footprint, across: Span, along: Int) -> Bool {
+  footprint.across.low < across.high
+    and across.low < footprint.across.high
+    and footprint.along.low <= along < footprint.along.high
+}
+
+pub spec fn Obstacles.block(self, across: Span, along: Int) -> Bool {
+  any cell: Cell { @has(cell) and blocks(@view.footprint(cell), across, along) }
 }
 
 // Returns where the strip is next blocked, from `along` on. It looks at most a cell ahead.
 pub fn Obstacles.clear_to(self, across: Span, along: Offset) -> Int {
+  claim result >= along and (result == along) == @block(across, along)
+  claim every clear in along..result { not @block(across, clear) }
+
   key = along.floor_div(@view.layout.cell_size)
   var end = (key + 1) * @view.layout.cell_size
   slice = @slices.get(key) else return end
   first = slice.partition_point(cell => @view.footprint(cell).across.low + @widest <= across.low)
-  for cell in slice[first..] {
-    footprint = @view.footprint(cell)
+  for index in first..slice.size {
+    invariant along < end <= (key + 1) * @view.layout.cell_size
+    invariant every done in 0..index {
+      every clear in along..end { not blocks(@view.footprint(slice[done]), across, clear) }
+    }
+
+    footprint = @view.footprint(slice[index])
     if across.high <= footprint.across.low { break }
     if across.low < footprint.across.high and along < footprint.along.high {
       if footprint.along.low <= along { return along }

@@ -2,6 +2,7 @@
 import ./area { Area }
 import ./frame { Frame, Heading }
 import ./grid { Cell, Grid }
+import ./obstacles
 import ./plan { Plan }
 import ./profile { Band }
 import ./raster
@@ -86,6 +87,17 @@ pub fn make(polygon: Area, model: Grid, needs: Requirements, headings: Headings)
     }
   }
 
+  // A target is unseen just when no line sees some part of it, past the model's unsafe cells.
+  claim if succeeds and result.chosen is some(chosen) {
+    view = Frame(model.layout, chosen.heading)
+    unsafe = obstacles.find(model, needs, view)
+    every target in result.site.targets {
+      result.unseen.has(target) != sight.is_covered(Band.of(view, target), chosen.lines, unsafe)
+    }
+  }
+
+  claim if succeeds { result.unseen.all(target => result.site.targets.has(target)) }
+
   // Consecutive swaths overlap by the percentage, except just where a bar is listed.
   claim if succeeds and result.chosen is some(chosen) {
     every i in 1..chosen.lines.size {
@@ -165,6 +177,7 @@ pub fn make(polygon: Area, model: Grid, needs: Requirements, headings: Headings)
   waters = site.waters_outside(model, inside, needs)
   tried = plan.for_headings(model.layout, cells.targets, waters, headings, needs.overlap)
   chosen = tried[plan.choose(tried)]
-  unseen = sight.unseen(chosen, cells.targets, model, needs)
+  unsafe = obstacles.find(model, needs, Frame(model.layout, chosen.heading))
+  unseen = sight.unseen(cells.targets, chosen, unsafe)
   Survey { site: cells, chosen, tried, unseen }
 }
