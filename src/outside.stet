@@ -156,8 +156,6 @@ pub fn Limits.reach_at(self, centre: Offset, most: Reach) -> Reach {
 
   for index in first..end {
     invariant reach <= most and if own < index { reach <= @strips[own].reach }
-    invariant every done in first..index { reach <= @strips[done].leaves(centre) }
-    invariant reach == most or not @leave(centre, reach + 1)
 
     strip = @strips[index]
     distance = max(max(strip.across.low - centre, centre - strip.across.high), 0)

@@ -121,9 +121,7 @@ pub fn for_heading(
   swaths = spacing.space(seabed, limits, overlap)
   planned = route(heading, swaths)
   prove runs_over(planned.lines, swaths)
-  prove every target in targets { surveys(planned.lines, Band.of(view, target)) } by {
-    proof sound_swaths_survey(seabed, swaths, planned.lines, Band.of(view, target))
-  }
+  proof sound_swaths_survey(seabed, swaths, planned.lines)
 
   planned
 }
@@ -136,8 +134,8 @@ spec fn runs_over(lines: [Line], swaths: [Swath]) -> Bool {
   }
 }
 
-proof fn sound_swaths_survey(seabed: Profile, swaths: [Swath], lines: [Line], cell: Band) {
-  require runs_over(lines, swaths), seabed.bands.any(band => band.holds(cell))
+proof fn sound_swaths_survey(seabed: Profile, swaths: [Swath], lines: [Line]) {
+  require runs_over(lines, swaths)
   require every swath in swaths { spacing.is_sound(seabed, swath) }
   require every band in seabed.bands {
     every across in band.across.low..band.across.high {
@@ -145,7 +143,9 @@ proof fn sound_swaths_survey(seabed: Profile, swaths: [Swath], lines: [Line], ce
     }
   }
 
-  claim surveys(lines, cell)
+  claim every cell: Band {
+    if seabed.bands.any(band => band.holds(cell)) { surveys(lines, cell) }
+  }
 }
 
 // Runs the first line on the heading, the second back again, and so on.

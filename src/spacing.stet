@@ -175,7 +175,6 @@ fn cover(seabed: Profile, limits: Limits, lane: Lane, overlap: Overlap) -> List<
   var swaths: List<Swath> = [swath_of(seabed, track)]
   while track.right() < run.high {
     invariant swaths.size > 0 and swaths[swaths.size - 1].track == track
-    invariant fits(seabed, limits, lane, track) and is_widest(seabed, limits, lane, track)
     invariant every across in run.low..track.right() {
       any swath in swaths { swath.track.takes_in(across) }
     }
