@@ -1,6 +1,6 @@
 # Seabed survey line planner
 
-`survey` plans parallel sonar lines over a polygon of seabed. It tries each heading, spaces the lines by the narrowest swath along each one, and chooses the plan with the fewest lines and turns. It prints the lines and the total time, and flags the shoals that can't be covered.
+`survey` plans parallel sonar lines over a polygon of seabed. It tries each heading, spaces the lines by the narrowest swath along each one, and chooses the plan with the fewest lines and turns. It prints the lines and the total time, flags the shoals that can't be covered, and lists the seabed that they hide from the sonar.
 
 ## Running it
 Build it with `stet build`, which writes tmp/main. Then make a practice seabed from a seed, and plan it:
@@ -46,22 +46,29 @@ That prints:
         075     12     11  1:25:47
         120     27     26  1:42:00
 
-    Cells: 10345 covered, 399 flagged
+    Cells: 10275 covered, 399 flagged, 70 unseen
 
     Shoal       Reason  Cells  Least depth       West       South       East       North
         1  too shallow    399        -0.73  412285.00  5612075.00  412460.00  5612175.00
+
+    Warning: shoals or unknown depths keep the sonar from seeing these cells
+    Patch  Cells       West       South       East       North
+        1     70  412280.00  5612075.00  412465.00  5612185.00
 
 Lengths and positions are in metres on a projected grid such as UTM, and headings are in degrees clockwise from grid north. "Swath" is the width that the line is counted on for, which is never more than the narrowest along it, shoals aside. `plan --help` and `seabed --help` list the options and their defaults.
 
 - **The polygon** is a text file with one corner on each line, as `EASTING NORTHING` or `EASTING,NORTHING`. A `#` starts a comment.
 - **The depth model** is an Esri ASCII grid that holds the whole polygon, with depths positive downward. `seabed` prints one.
-- **The exit code** is 0 for a plan, even with shoals, 1 if every cell is flagged, 2 for a bad option or file, and 3 if the output couldn't be written.
+- **The exit code** is 0 for a plan, even with shoals or unseen cells, 1 if every cell is flagged, 2 for a bad option or file, and 3 if the output couldn't be written.
 
 **Lines don't go round shoals.** The plan warns where one runs over a shoal or unknown depths, and the boat has to break off there. It also warns if the straight run from one line to the next crosses or touches them.
 
-**Check the seabed around each shoal yourself.** It counts as covered even where the boat has to break off, or where the shoal hides it from the sonar, as a breakwater would. There's no warning of hidden seabed.
+**A cell is covered only if the lines see all of it,** though different lines may see different parts. Call a cell unsafe if it's too shallow or has no depth, inside the polygon or outside it. A line sees its swath, except abeam of a stretch that it's warned of, and behind an unsafe cell. An unflagged cell that isn't covered is counted as unseen, and listed in a patch. No lines are added for it, and it doesn't affect the choice of heading or the exit code. There are three limits:
+- **Deeper ridges are taken to hide nothing.** Nor does a cell whose swath is too narrow, or anything beyond the depth model.
+- **A missing depth is taken to be land.** If you know that a gap is water, fill it in the grid.
+- **On a heading that's oblique to the grid,** each cell counts as the rectangle around it. That errs on the safe side, and makes the cells that border an unsafe one unseen, as in the plan above.
 
-**No overlap is planned across a bar,** which is a strip of flagged cells that runs the whole length of the area. The swaths on each side are only counted as far as its middle.
+**No overlap is planned across a bar,** which is a strip of flagged cells that runs the whole length of the area. The swaths on each side are only counted as far as its middle. The plan warns of each line that has a bar between it and the next.
 
 ## What's proved
 Your options:
@@ -69,7 +76,8 @@ Your options:
 
 The cells:
 - A polygon is planned only if it lies wholly on the depth model.
-- Every cell that's found inside the polygon is either flagged or wholly within the swaths. That doesn't show that the sonar can see it past a shoal.
+- Every cell that's found inside the polygon is either flagged or wholly within the swaths.
+- An unflagged cell is found to be unseen just when no line of the chosen plan sees some part of it, and no other cell is. Since it's within the swaths, an unsafe cell is then in the way.
 - A cell is flagged just when it has no depth, is too shallow, or has a swath too narrow for the overlap, and its reason is true. So water that's at least the minimum depth and gives a swath of 2 m is never flagged.
 
 The plan of every heading that's tried, and not only the chosen one:
@@ -87,6 +95,7 @@ The choice:
 The warnings:
 - The stretches that are found for a line are exactly where it's over a cell of the depth model that's too shallow or has no depth, or runs along its side. That includes cells outside the polygon.
 - Each run between lines is checked against every such cell. Whether a run touches a cell is only tested.
+- Consecutive swaths of the chosen plan overlap by the required percentage, except just where a bar is found. That those are the places with a strip of flagged cells is only tested.
 - A line is found to go beyond the depth model just when one of its ends is off it.
 
 Those are proved of the plan in whole centimetres, across and along its heading, before it's printed. A cell counts as the rectangle around it that's square to the heading. The proofs are about runs that finish, and don't rule out a crash or running out of memory.
@@ -94,7 +103,7 @@ Those are proved of the plan in whole centimetres, across and along its heading,
 ## What's only tested, or checked as it runs
 - **What the proofs start from:** reading the options and the files, looking up a cell's depth, taking the tangent of the swath angle, finding the cells inside the polygon, and rotating them to a heading and the endpoints back. The last three are compared with separate geometry on generated inputs, and so are refusing an outline that meets itself and whether a run touches a cell.
 - **That a heading takes no more lines than it has to.** That's compared with a full search, on small seabeds with no bars and no water outside the polygon. The spacing at those is tested by examples.
-- **The lengths of the runs between lines, the times, and all printing.** Printed plans, with their warnings, distances and total times, are checked against the rules on generated seabeds and polygons. Each option is followed to the output by examples.
-- **Gathering flagged cells into shoals,** which is compared with a plain model.
+- **The lengths of the runs between lines, the times, the counts of cells, and all printing.** Printed plans, with their warnings, distances and total times, are checked against the rules on generated seabeds and polygons. On headings that run with the grid, the counts and patches are compared with a model that tries every square centimetre. Each option is followed to the output by examples.
+- **Gathering flagged cells into shoals, and unseen ones into patches,** which is compared with a plain model.
 - **The made-up seabed,** mostly by examples.
 - **That there's always room for the next line, and that each line has some seabed to cover.** Both are tested, and checked on every run.
