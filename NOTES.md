@@ -6,14 +6,16 @@ None.
 ## Rules that must always hold
 1. Deeper water never gives a narrower swath, and no swath is wider than the sonar's limit.
 2. No seabed is missed: every cell inside the polygon is either flagged or in a swath.
-3. A line is never counted on for a wider swath than its shallowest surveyed cell gives, or than the water that it crosses outside the polygon.
-4. Where neighbouring swaths meet, they overlap by at least the percentage that I asked for. Where they don't, the plan warns of it.
-5. A plan has one fewer turn than it has lines, and each line runs the opposite way to the one before.
-6. None of the headings that I offered needs fewer lines than the one that's chosen.
+3. A line is never counted on for a wider swath than its shallowest surveyed cell gives, or than the water that it crosses outside the polygon, or outside its block if it's an infill line. With `--infill`, a main line isn't counted on at all where it's over water shallower than the infill depth, or looks across it.
+4. Where neighbouring swaths meet, they overlap by at least the percentage that I asked for. Where they don't, the plan warns of it. With `--infill`, that's within each block and among the main lines, and main swaths may part without a warning unless there's a bar of flagged cells between them.
+5. A plan has one fewer turn than it has lines, and each line runs the opposite way to the one before, even into a new block.
+6. None of the headings that I offered needs fewer lines than the one that's chosen, counting main and infill lines together.
 7. A cell is flagged only if it can't be surveyed.
 8. No line runs over a cell that's too shallow or has no depth, or leaves the depth model, without a warning. Nor does the run from one line to the next, which only leaves the model if one of those lines does.
 9. Every part of a cell that's counted as covered is seen by some line.
 10. Each cell of the polygon is counted once, as covered, flagged or unseen, and is unseen only if a cell that's too shallow or has no depth is in the way.
+11. With `--infill`, every unflagged cell that the main lines don't cover is wholly within the swaths of its block.
+12. Infill reaches into the main coverage by the overlap percentage of its own swath, unless flagged cells or the polygon's edge stop it.
 
 ## Other rules that a user would notice
 - Every cell that the polygon overlaps at all is inside it, and every point of such a cell has to be in a swath, unless the cell is flagged.
@@ -33,6 +35,11 @@ None.
 - Depths are rounded toward the surface, and swaths down, to whole centimetres. Corners, the grid's origin and the printed endpoints are rounded to the nearest one.
 - A shoal is the cells that are flagged for one reason and touch by sides or corners. It's listed with the rectangle around it. A depth of 0 or less is always too shallow, and one written as NaN is missing.
 - A patch is the unseen cells that touch by sides or corners. Patches and shoals are each in the order of their first cells, row by row from the south-west. With no unseen cell, neither their count nor their table is printed.
+- With `--infill`, the rules above for placing lines apply to the main lines with the infill depth as the minimum depth, and to each block as if it were the polygon. A block's lines are only counted on for that block's cells.
+- A cell that the main lines cover stays covered when a block grows over it, whatever the block's lines see. Main and infill lines never cover a cell between them, each seeing a part.
+- The runs to the blocks are compared in whole centimetres, as they're timed. A block's place in the order of patches goes by its first cell once it has grown.
+- A bar is warned of between two main lines even if there are banks or blocks between them too. It isn't if all the main lines are on one side of it.
+- A bad `--infill` is refused before the files are read, so even if every cell would be flagged.
 - A polygon is refused if its outline crosses or touches itself. A grid is refused if its cell size isn't a whole number of centimetres.
 - Positions have to be within 100,000 km of 0, depths within 20,000 m, and the width limit and cell size at most 100,000 m. The overlap is a whole percentage up to 99. Other options' numbers take two decimal places.
 - A seed is one endless seabed, so areas that overlap agree. `seabed` refuses to make over 100 million cells.
