@@ -25,6 +25,10 @@ pub fn Span.joined(self, other: Span) -> Span {
 // A rectangle whose sides run across and along the heading.
 pub data Footprint { across: Span, along: Span }
 
+pub fn Footprint.meets(self, other: Footprint) -> Bool {
+  @across.meets(other.across) and @along.meets(other.along)
+}
+
 pub type Frame { pub readonly layout: Layout, rotation: space.Mat3<F64>, half_footprint: F64 }
 
 pub fn Frame.new(layout: Layout, heading: Heading) -> Frame {

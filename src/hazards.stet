@@ -1,9 +1,9 @@
 // Finds where a plan takes the boat over water that it mustn't enter unwarned.
 import ./frame { Footprint, Frame, Offset, Position, Span }
 import ./grid { Cell, Grid, Layout }
+import ./obstacles { is_unsafe }
 import ./plan { Line, Plan }
 import ./site { Requirements }
-import ./sonar { Depth }
 
 // A part of a line, in centimetres from its start.
 pub data Stretch { from: Int, to: Int }
@@ -23,11 +23,6 @@ pub spec fn is_abeam(line: Line, distance: Int, span: Span) -> Bool {
 pub spec fn is_over(line: Line, distance: Int, footprint: Footprint) -> Bool {
   footprint.across.low <= line.track.centre <= footprint.across.high
     and is_abeam(line, distance, footprint.along)
-}
-
-pub spec fn is_unsafe(sounding: Depth?, needs: Requirements) -> Bool {
-  depth = sounding else return true
-  depth <= 0 or depth < needs.min_depth
 }
 
 // Each line is warned of every centimetre that's over an unsafe cell, and of no other. Only the
@@ -161,41 +156,10 @@ fn merged(stretches: [Stretch]) -> List<Stretch> {
 // Returns, for each turn, whether the straight run to the next line crosses or touches a cell
 // that's too shallow or has no depth.
 pub fn unsafe_runs(route: Plan, model: Grid, needs: Requirements) -> List<Bool> {
-  claim marks_up_to(result, route, model, needs, model.layout.rows, 0)
-
-  view = Frame(model.layout, route.heading)
-  var found = List.filled(route.turns.size, false)
-  for row in 0..model.layout.rows {
-    invariant marks_up_to(found, route, model, needs, row, 0)
-
-    for column in 0..model.layout.columns {
-      invariant marks_up_to(found, route, model, needs, row, column)
-
-      cell = Cell { column: u32(column), row: u32(row) }
-      if model.depth(cell) is some(depth) and not needs.is_too_shallow(depth) { continue }
-
-      mark_runs(edit found, route, view.footprint(cell))
-    }
-  }
-
-  found
-}
-
-// Just the runs that touch an unsafe cell are marked. Only the cells that come before this row and
-// column are counted.
-pub spec fn marks_up_to(
-  found: [Bool],
-  route: Plan,
-  model: Grid,
-  needs: Requirements,
-  row: Int,
-  column: Int,
-) -> Bool {
-  found.size == route.turns.size and every i in 0..found.size {
-    found[i] == any cell: Cell {
-      cell.column < model.layout.columns
-        and (cell.row < row or (cell.row == row and cell.column < column))
-        and is_unsafe(model.depth(cell), needs)
+  // Just the runs that touch an unsafe cell are marked.
+  claim result.size == route.turns.size and every i in 0..result.size {
+    result[i] == any cell: Cell {
+      obstacles.is_obstacle(cell, model, needs)
         and run_touches(
           route.lines[i],
           route.lines[i + 1],
@@ -203,38 +167,34 @@ pub spec fn marks_up_to(
         )
     }
   }
+
+  view = Frame(model.layout, route.heading)
+  unsafe = obstacles.find(model, needs, view)
+  var found = List<Bool>()
+  for index in 0..route.turns.size {
+    (before, after) = (route.lines[index], route.lines[index + 1])
+    near = unsafe.within(around_run(before, after))
+    found.push(near.any(cell => run_touches(before, after, view.footprint(cell))))
+  }
+
+  found
 }
 
-fn mark_runs(edit found: [Bool], route: Plan, footprint: Footprint) {
-  require found.size == route.turns.size
-  claim every i in 0..found.size {
-    found[i] == ((old found)[i] or run_touches(route.lines[i], route.lines[i + 1], footprint))
-  }
-
-  first = route.lines.partition_point(line => line.track.centre < footprint.across.low)
-  end = route.lines.partition_point(line => line.track.centre <= footprint.across.high)
-
-  // The lines are in order, so the other runs are wholly to port or to starboard.
-  prove every i in 0..found.size {
-    if i < first - 1 { route.lines[i + 1].track.centre < footprint.across.low }
-  }
-
-  prove every i in end..found.size { footprint.across.high < route.lines[i].track.centre }
-
-  for index in max(first - 1, 0)..min(end, found.size) {
-    if run_touches(route.lines[index], route.lines[index + 1], footprint) { found[index] = true }
+// It has a centimetre to spare on each side, so that it meets whatever the run touches.
+fn around_run(before: Line, after: Line) -> Footprint {
+  (from, to) = (before.track.centre, after.track.centre)
+  Footprint {
+    across: Span { low: min(from, to) - 1, high: max(from, to) + 1 },
+    along: Span { low: min(before.end, after.start) - 1, high: max(before.end, after.start) + 1 },
   }
 }
 
 // A run misses a footprint if it's wholly to port, to starboard, ahead or astern of it, or else
 // has all of its corners on one side.
 fn run_touches(before: Line, after: Line, footprint: Footprint) -> Bool {
-  Footprint { across, along } = footprint
-  if after.track.centre < across.low or across.high < before.track.centre { return false }
-  if max(before.end, after.start) < along.low or along.high < min(before.end, after.start) {
-    return false
-  }
+  if not footprint.meets(around_run(before, after)) { return false }
 
+  Footprint { across, along } = footprint
   sides = [
     side_of_run(before, after, across.low, along.low),
     side_of_run(before, after, across.low, along.high),

@@ -2,7 +2,7 @@ import tasks
 import ./area
 import ./chart
 import ./grid_file
-import ./sonar { Sonar }
+import ./sonar { Depth, Sonar }
 import ./spacing
 import ./survey
 
@@ -103,7 +103,7 @@ type Side = Int where 1 <= it <= 4
 // A run is at most 8 long each way, so one that touches a footprint does so at some 840th of its
 // length.
 test "a run touches a footprint just when some point of it does" (
-  ends: (Near, Near, Side),
+  ends: (Near, Near, Near),
   corner: (Near, Near),
   size: (Side, Side),
 ) {

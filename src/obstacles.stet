@@ -1,8 +1,9 @@
-// Files the unsafe cells, so that it's quick to find how far ahead a strip is clear of them.
+// Files the unsafe cells, so that it's quick to find those in a rectangle, and how far ahead a
+// strip is clear of them.
 import ./frame { Footprint, Frame, Offset, Span }
 import ./grid { Cell, Grid }
-import ./hazards
 import ./site { Requirements }
+import ./sonar { Depth }
 
 // The chart is cut across the heading into slices that are a cell long, and a cell is filed in each
 // slice that it meets, from port to starboard. Keeping its footprint would take four times the
@@ -47,11 +48,16 @@ spec fn is_in_order(slice: [Cell], view: Frame) -> Bool {
 
 pub spec fn Obstacles.has(self, cell: Cell) -> Bool { holds(@slices, cell) }
 
+pub spec fn is_unsafe(sounding: Depth?, needs: Requirements) -> Bool {
+  depth = sounding else return true
+  depth <= 0 or depth < needs.min_depth
+}
+
 // It's a cell of the depth model that's too shallow or has no depth.
 pub spec fn is_obstacle(cell: Cell, model: Grid, needs: Requirements) -> Bool {
   cell.column < model.layout.columns
     and cell.row < model.layout.rows
-    and hazards.is_unsafe(model.depth(cell), needs)
+    and is_unsafe(model.depth(cell), needs)
 }
 
 // That includes cells outside the polygon.
@@ -124,6 +130,28 @@ fn sort_slices(edit slices: Slices, view: Frame) {
   }
 
   for _, edit slice in slices { slice.sort_by(cell => view.footprint(cell).across.low) }
+}
+
+// Returns the cells that take up some of the rectangle. A cell may be listed more than once.
+pub fn Obstacles.within(self, area: Footprint) -> List<Cell> {
+  claim every cell: Cell {
+    result.has(cell) == (@has(cell) and @view.footprint(cell).meets(area))
+  }
+
+  length = @view.layout.cell_size
+  var found = List<Cell>()
+  for key in area.along.low.floor_div(length)..area.along.high.ceil_div(length) {
+    slice = @slices.get(key) else continue
+    first =
+      slice.partition_point(cell => @view.footprint(cell).across.low + @widest <= area.across.low)
+    for index in first..slice.size {
+      footprint = @view.footprint(slice[index])
+      if area.across.high <= footprint.across.low { break }
+      if footprint.meets(area) { found.push(slice[index]) }
+    }
+  }
+
+  found
 }
 
 // The footprint takes up some of the strip, in the centimetre that starts at `along`.
