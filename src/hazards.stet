@@ -54,6 +54,7 @@ pub fn find(route: Plan, model: Grid, needs: Requirements) -> List<List<Stretch>
 
   view = Frame(model.layout, route.heading)
   var found = List.filled(route.lines.size, List<Stretch>())
+  order = port_to_starboard(route.lines)
   for row in 0..model.layout.rows {
     invariant warns_up_to(found, route, model, needs, row, 0)
 
@@ -63,14 +64,27 @@ pub fn find(route: Plan, model: Grid, needs: Requirements) -> List<List<Stretch>
       cell = Cell { column: u32(column), row: u32(row) }
       if model.depth(cell) is some(depth) and not needs.is_too_shallow(depth) { continue }
 
-      add_warnings(edit found, route, view.footprint(cell))
+      add_warnings(edit found, route, order, view.footprint(cell))
     }
   }
 
   found.map(stretches => merged(stretches))
 }
 
-fn add_warnings(edit found: [List<Stretch>], route: Plan, footprint: Footprint) {
+// Returns each line's centre and its position in the route, in which blocks lie across each other.
+fn port_to_starboard(lines: [Line]) -> List<(Offset, Size)> {
+  var order =
+    List.filled_by<(Offset, Size)>(lines.size, index => (lines[index].track.centre, index))
+  order.sort_by(entry => entry.0)
+  order
+}
+
+fn add_warnings(
+  edit found: [List<Stretch>],
+  route: Plan,
+  order: [(Offset, Size)],
+  footprint: Footprint,
+) {
   require found.size == route.lines.size
   claim every i in 0..found.size {
     every distance: Int {
@@ -79,16 +93,9 @@ fn add_warnings(edit found: [List<Stretch>], route: Plan, footprint: Footprint) 
     }
   }
 
-  first = route.lines.partition_point(line => line.track.centre < footprint.across.low)
-  end = route.lines.partition_point(line => line.track.centre <= footprint.across.high)
-
-  // The lines are in order, so these are all that cross the footprint.
-  prove every i in 0..route.lines.size {
-    (first <= i < end)
-      == (footprint.across.low <= route.lines[i].track.centre <= footprint.across.high)
-  }
-
-  for index in first..end {
+  first = order.partition_point(entry => entry.0 < footprint.across.low)
+  end = order.partition_point(entry => entry.0 <= footprint.across.high)
+  for (_, index) in order[first..end] {
     if stretch_over(route.lines[index], footprint.along) is some(stretch) {
       add_stretch(edit found[index], stretch)
     }

@@ -65,6 +65,21 @@ test "the cells at the corners of the depth model are looked at" {
     == [[(0, 10), (50, 60)]]
 }
 
+fn northward(centre: Offset) -> Line {
+  Line { track: spacing.Track { centre, reach: 500 }, start: 0, end: 2000 }
+}
+
+test "a block that's to port of the lines before it is warned of, and so is the run to it" {
+  model = grid_of("9 9 9 9 9 1\n1 9 9 9 9 9")
+  needs = Requirements { sonar: Sonar(90, 1000), overlap: 0, min_depth: 200 }
+  (west, middle, east) = (northward(500), northward(2500), northward(5500))
+  route = plan.join(0, [east], [[middle], [west]])
+  far_half = Stretch { from: 1000, to: 2000 }
+  expect find(route, model, needs) == [[far_half], [], [Stretch { from: 0, to: 1000 }]]
+  expect unsafe_runs(route, model, needs) == [true, true]
+  expect unsafe_runs(plan.join(0, [west], [[east], [middle]]), model, needs) == [true, false]
+}
+
 test "a stretch stops at the ends of its line" {
   (start, end) = each((100, 200), (200, 100))
   line = Line { track: spacing.Track { centre: 0, reach: 5 }, start, end }

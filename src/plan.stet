@@ -17,35 +17,53 @@ pub fn Line.runs_ahead(self) -> Bool { @start < @end }
 // `distance` is in centimetres, straight from the end of one line to the start of the next.
 pub data Turn { distance: Int }
 
+// The main lines come first, and then any blocks of infill. `block_starts` has the position of each
+// block's first line.
 pub type Plan {
   pub readonly heading: Heading,
   pub readonly lines: List<Line>,
   pub readonly turns: List<Turn>,
+  pub readonly block_starts: List<Size>,
 }
   claim @turns.size == @lines.size - 1
+  claim @lines[0].start < @lines[0].end
   claim every i in 1..@lines.size {
     (@lines[i - 1].start < @lines[i - 1].end and @lines[i].start > @lines[i].end)
       or (@lines[i - 1].start > @lines[i - 1].end and @lines[i].start < @lines[i].end)
   }
 
-  // The lines are in order from port to starboard.
-  claim every i in 1..@lines.size { @lines[i - 1].track.centre < @lines[i].track.centre }
-  claim every i in 1..@lines.size { spacing.are_in_order(@lines[i - 1].track, @lines[i].track) }
+  claim every start in @block_starts { start < @lines.size }
+  claim every k in 1..@block_starts.size { @block_starts[k - 1] < @block_starts[k] }
+
+pub fn Plan.main_lines(self) -> [Line] { @lines[..(@block_starts.first() else @lines.size)] }
+
+// Blocks count from 0 here, in the order that they're run.
+pub fn Plan.block_lines(self, block: Size) -> [Line] {
+  @lines[@block_starts[block]..(@block_starts.get(block + 1) else @lines.size)]
+}
+
+// The lines are in order from port to starboard.
+pub spec fn go_to_starboard(lines: [Line]) -> Bool {
+  every i in 1..lines.size {
+    lines[i - 1].track.centre < lines[i].track.centre
+      and spacing.are_in_order(lines[i - 1].track, lines[i].track)
+  }
+}
 
 pub fn Plan.line_distance(self) -> Int { @lines.sum(line => line.length()) }
 pub fn Plan.turn_distance(self) -> Int { @turns.sum(turn => turn.distance) }
 
-// Returns the positions of the lines that have a bar between them and the next. That's the only
-// place where swaths don't meet.
-pub fn Plan.bars(self) -> List<Int> {
-  claim every index in result { 0 <= index < @lines.size - 1 }
-  claim every i in 1..@lines.size {
-    result.has(i - 1) == (spacing.shared_width(@lines[i - 1].track, @lines[i].track) < 0)
+// Returns the positions of the lines whose swaths don't meet the next one's.
+pub fn gaps(lines: [Line]) -> List<Int> {
+  proved require go_to_starboard(lines)
+  claim every index in result { 0 <= index < lines.size - 1 }
+  claim every i in 1..lines.size {
+    result.has(i - 1) == (spacing.shared_width(lines[i - 1].track, lines[i].track) < 0)
   }
 
   var found = List<Int>()
-  for index in 1..@lines.size {
-    if @lines[index - 1].track.right() < @lines[index].track.left() { found.push(index - 1) }
+  for index in 1..lines.size {
+    if lines[index - 1].track.right() < lines[index].track.left() { found.push(index - 1) }
   }
 
   found
@@ -99,7 +117,8 @@ pub fn for_heading(
   overlap: Overlap,
 ) -> Plan {
   require targets.size > 0
-  claim result.heading == heading
+  claim result.heading == heading and result.block_starts.is_empty()
+  claim go_to_starboard(result.lines)
   claim every target in targets {
     surveys(result.lines, Band.of(Frame(layout, heading), target))
   }
@@ -151,17 +170,40 @@ proof fn sound_swaths_survey(seabed: Profile, swaths: [Swath], lines: [Line]) {
 // Runs the first line on the heading, the second back again, and so on.
 fn route(heading: Heading, swaths: [Swath]) -> Plan {
   require swaths.size > 0
-  proved require every i in 1..swaths.size { swaths[i - 1].track.centre < swaths[i].track.centre }
-  proved require every i in 1..swaths.size {
-    spacing.are_in_order(swaths[i - 1].track, swaths[i].track)
-  }
-
   claim result.heading == heading and result.lines.size == swaths.size
   claim every i in 0..swaths.size { result.lines[i] == line_over(swaths[i], i % 2 == 0) }
 
   lines = List.filled_by(swaths.size, i => line_over(swaths[i], i % 2 == 0))
-  turns = List.filled_by(lines.size - 1, i => turn_between(lines[i], lines[i + 1]))
-  Plan { heading, lines, turns }
+  Plan { heading, turns: turns_between(lines), lines, block_starts: [] }
+}
+
+// Runs the main lines and then each block, turning lines round so that each runs the opposite way
+// to the one before.
+pub fn join(heading: Heading, main: [Line], blocks: [List<Line>]) -> Plan {
+  require main.size + blocks.size > 0, blocks.all(block => block.size > 0)
+
+  var lines = List<Line>(), block_starts = List<Size>()
+  add_lines(edit lines, main)
+  for block in blocks {
+    block_starts.push(lines.size)
+    add_lines(edit lines, block)
+  }
+
+  Plan { heading, turns: turns_between(lines), lines, block_starts }
+}
+
+fn add_lines(edit lines: List<Line>, more: [Line]) {
+  for line in more { lines.push(line.at_position(lines.size)) }
+}
+
+// Returns the line as it's run when this many come before it.
+pub fn Line.at_position(self, position: Size) -> Line {
+  along = frame.Span { low: min(@start, @end), high: max(@start, @end) }
+  line_over(Swath { track: @track, along }, position % 2 == 0)
+}
+
+fn turns_between(lines: [Line]) -> List<Turn> {
+  List.filled_by(lines.size - 1, i => turn_between(lines[i], lines[i + 1]))
 }
 
 fn line_over(swath: Swath, runs_ahead: Bool) -> Line {

@@ -57,3 +57,19 @@ test "the time is the lines and the runs between them at survey speed, and each 
   seconds = flat_plans(30, 50, [0])[0].seconds(Pace { speed: 2, turn_time: 90s })
   expect (seconds - (1700.0 / 1852.0 * 1800.0 + 180.0)).abs() < 1e-6
 }
+
+test "lines run there and back, straight on into each block" {
+  (one, two) = (even_plan(1, 100, 0).lines, even_plan(2, 40, 30).lines)
+  joined = join(0, one, [two, one])
+  expect joined.lines.map(line => (line.track.centre, line.start, line.end))
+    == [(0, 0, 100), (0, 40, 0), (30, 0, 40), (0, 100, 0)]
+  expect joined.turns.map(turn => turn.distance) == [60, 30, 67]
+  expect joined.main_lines() == joined.lines[..1]
+  expect joined.block_lines(0) == joined.lines[1..3] and joined.block_lines(1) == joined.lines[3..]
+}
+
+test "a plan with no main lines starts its first block on the heading" {
+  block = even_plan(2, 40, 30).lines
+  joined = join(0, [], [block])
+  expect joined.main_lines().is_empty() and joined.block_lines(0) == block
+}

@@ -26,7 +26,7 @@ pub fn write(planned: Survey, model: Grid, needs: Requirements, pace: Pace) -> T
       )
     }
 
-    bars = chosen.bars().map(index => "{index + 1}")
+    bars = planned.bars.map(index => "{index + 1}")
     if bars.size > 0 {
       sections.push(
         "Warning: no overlap is planned across the bar between these lines and the next: {bars.join(", ")}\n"

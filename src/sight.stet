@@ -3,7 +3,7 @@ import parallel
 import ./frame { Span }
 import ./grid { Cell }
 import ./obstacles { Obstacles }
-import ./plan { Line, Plan }
+import ./plan { Line }
 import ./profile { Band }
 import ./site { Target }
 import ./spacing
@@ -43,17 +43,18 @@ pub spec fn is_covered(cell: Band, lines: [Line], unsafe: Obstacles) -> Bool {
 }
 
 // Returns the targets that aren't covered, in the same order.
-pub fn unseen(targets: [Target], route: Plan, unsafe: Obstacles) -> List<Target> {
-  proved require every target in targets { plan.surveys(route.lines, Band.of(unsafe.view, target)) }
+pub fn unseen(targets: [Target], lines: [Line], unsafe: Obstacles) -> List<Target> {
+  proved require plan.go_to_starboard(lines)
+  proved require every target in targets { plan.surveys(lines, Band.of(unsafe.view, target)) }
   claim result.size <= targets.size
   claim every target in result { targets.has(target) }
   claim every target in targets {
-    result.has(target) != is_covered(Band.of(unsafe.view, target), route.lines, unsafe)
+    result.has(target) != is_covered(Band.of(unsafe.view, target), lines, unsafe)
   }
 
-  seen = parallel.map(targets, target => is_seen(Band.of(unsafe.view, target), route, unsafe))
+  seen = parallel.map(targets, target => is_seen(Band.of(unsafe.view, target), lines, unsafe))
   prove every i, target in targets {
-    seen[i] == is_covered(Band.of(unsafe.view, target), route.lines, unsafe)
+    seen[i] == is_covered(Band.of(unsafe.view, target), lines, unsafe)
   }
 
   var found = List<Target>()
@@ -64,16 +65,16 @@ pub fn unseen(targets: [Target], route: Plan, unsafe: Obstacles) -> List<Target>
   found
 }
 
-fn is_seen(cell: Band, route: Plan, unsafe: Obstacles) -> Bool {
-  proved require plan.surveys(route.lines, cell)
-  claim result == is_covered(cell, route.lines, unsafe)
+fn is_seen(cell: Band, lines: [Line], unsafe: Obstacles) -> Bool {
+  proved require plan.go_to_starboard(lines) and plan.surveys(lines, cell)
+  claim result == is_covered(cell, lines, unsafe)
 
-  (first, second) = corridors(route, cell.across)
+  (first, second) = corridors(lines, cell.across)
   prove every along in cell.along.low..cell.along.high {
-    is_seen_across(cell.across, along, route.lines, unsafe)
+    is_seen_across(cell.across, along, lines, unsafe)
       != (unsafe.block(first, along) and unsafe.block(second, along))
   } by {
-    proof corridors_decide(first, second, cell, along, route.lines, unsafe)
+    proof corridors_decide(first, second, cell, along, lines, unsafe)
   }
 
   var along = cell.along.low
@@ -144,10 +145,10 @@ spec fn nearest(obstacle: Span, cell: Span) -> Int {
 // Returns two strips, which may be the same. A cell is seen from side to side wherever either one
 // is clear. Only the nearest line on each side of it matters, since a further one reaches no
 // further and looks past more. So the work is the same however close the lines are.
-fn corridors(route: Plan, cell: Span) -> (Span, Span) {
-  claim if is_swept(cell, route.lines) { are_corridors(result.0, result.1, cell, route.lines) }
+fn corridors(lines: [Line], cell: Span) -> (Span, Span) {
+  proved require plan.go_to_starboard(lines)
+  claim if is_swept(cell, lines) { are_corridors(result.0, result.1, cell, lines) }
 
-  lines = route.lines
   prove every i in 0..lines.size {
     every j in i..lines.size {
       lines[i].track.centre <= lines[j].track.centre

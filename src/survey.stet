@@ -13,8 +13,15 @@ import ./spacing
 pub type Headings = List<Heading> where it.size > 0
 
 // `tried` has a plan for each heading. If every cell is flagged, it's empty and nothing is chosen.
-// `unseen` has the targets that the chosen plan doesn't see all of.
-pub data Survey { site: Site, tried: List<Plan>, chosen: Plan?, unseen: List<Target> }
+// `unseen` has the targets that the chosen plan doesn't see all of, and `bars` has the positions of
+// its lines that have a bar between them and the next.
+pub data Survey {
+  site: Site,
+  tried: List<Plan>,
+  chosen: Plan?,
+  unseen: List<Target>,
+  bars: List<Int>,
+}
 
 pub type BeyondModel {}
 
@@ -102,7 +109,7 @@ pub fn make(polygon: Area, model: Grid, needs: Requirements, headings: Headings)
   claim if succeeds and result.chosen is some(chosen) {
     every i in 1..chosen.lines.size {
       spacing.share(chosen.lines[i - 1].track, chosen.lines[i].track, needs.overlap)
-        != chosen.bars().has(i - 1)
+        != result.bars.has(i - 1)
     }
   }
 
@@ -171,13 +178,13 @@ pub fn make(polygon: Area, model: Grid, needs: Requirements, headings: Headings)
   inside = raster.cells_inside(polygon, model.layout)
   cells = site.classify(model, inside, needs)
   if cells.targets.is_empty() {
-    return Survey { site: cells, tried: [], chosen: none, unseen: [] }
+    return Survey { site: cells, tried: [], chosen: none, unseen: [], bars: [] }
   }
 
   waters = site.waters_outside(model, inside, needs)
   tried = plan.for_headings(model.layout, cells.targets, waters, headings, needs.overlap)
   chosen = tried[plan.choose(tried)]
   unsafe = obstacles.find(model, needs, Frame(model.layout, chosen.heading))
-  unseen = sight.unseen(cells.targets, chosen, unsafe)
-  Survey { site: cells, chosen, tried, unseen }
+  unseen = sight.unseen(cells.targets, chosen.lines, unsafe)
+  Survey { site: cells, bars: plan.gaps(chosen.lines), chosen, tried, unseen }
 }
