@@ -49,6 +49,15 @@ pub fn Layout.bounds_of(self, cell: Cell) -> Bounds {
   }
 }
 
+// Visits the cell, and those that touch it by a side or a corner.
+pub fn Layout.for_each_around(self, cell: Cell, visit: fn(Cell)) {
+  for row in max(Int(cell.row) - 1, 0)..min(Int(cell.row) + 2, @rows) {
+    for column in max(Int(cell.column) - 1, 0)..min(Int(cell.column) + 2, @columns) {
+      visit(Cell { column: u32(column), row: u32(row) })
+    }
+  }
+}
+
 // `depths` is in reading order, with none where there's no sounding.
 pub data Grid { layout: Layout, depths: List<Depth?> }
 

@@ -55,7 +55,7 @@ fn gather<Kind: Equal + Plain>(
     cell_count += 1
     bounds = bounds.joined(layout.bounds_of(cell))
     visit(cell)
-    for_each_around(layout, cell, next => {
+    layout.for_each_around(cell, next => {
       if waiting[layout.index(next)] == kind {
         waiting[layout.index(next)] = none
         frontier.push(next)
@@ -64,12 +64,4 @@ fn gather<Kind: Equal + Plain>(
   }
 
   Patch { cell_count, bounds }
-}
-
-fn for_each_around(layout: Layout, cell: Cell, visit: fn(Cell)) {
-  for row in max(Int(cell.row) - 1, 0)..min(Int(cell.row) + 2, layout.rows) {
-    for column in max(Int(cell.column) - 1, 0)..min(Int(cell.column) + 2, layout.columns) {
-      visit(Cell { column: u32(column), row: u32(row) })
-    }
-  }
 }
