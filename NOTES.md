@@ -37,7 +37,7 @@ None.
 - A patch is the unseen cells that touch by sides or corners. Patches and shoals are each in the order of their first cells, row by row from the south-west. With no unseen cell, neither their count nor their table is printed.
 - With `--infill`, the rules above for placing lines apply to the main lines with the infill depth as the minimum depth, and to each block as if it were the polygon. A block's lines are only counted on for that block's cells.
 - A cell that the main lines cover stays covered when a block grows over it, whatever the block's lines see. Main and infill lines never cover a cell between them, each seeing a part.
-- The runs to the blocks are compared in whole centimetres, as they're timed. A block's place in the order of patches goes by its first cell once it has grown.
+- The runs to the blocks are compared before they're rounded to centimetres. A block's place in the order of patches goes by its first cell once it has grown.
 - A bar is warned of between two main lines even if there are banks or blocks between them too. It isn't if all the main lines are on one side of it.
 - A bad `--infill` is refused before the files are read, so even if every cell would be flagged.
 - A polygon is refused if its outline crosses or touches itself. A grid is refused if its cell size isn't a whole number of centimetres.
