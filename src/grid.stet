@@ -10,6 +10,9 @@ pub type CellCount = Int where 1 <= it <= 4_000_000_000
 // Columns count from the west and rows from the south.
 pub data Cell { column: u32, row: u32 }
 
+// Sorts cells row by row from the south-west.
+pub fn Cell.place(self) -> (u32, u32) { (@row, @column) }
+
 // Where the cells lie on the chart.
 pub type Layout {
   pub readonly bounds: Bounds,

@@ -1,9 +1,10 @@
 // Holds swaths to the water outside the polygon. Lines run over it to cross a bay in the outline,
 // and to come abeam of an edge that's oblique to them.
-import ./frame { Frame, Offset, Span }
-import ./grid { CellSize }
+import ./frame { Footprint, Frame, Offset, Span }
+import ./grid { Cell, CellSize, Grid }
+import ./obstacles { Obstacles }
 import ./profile { Band, Profile }
-import ./site { Target }
+import ./site { Requirements, Target }
 import ./sonar { Reach, max_reach }
 
 // A line in this strip may have a swath of up to `reach`. With a reach of up to `measured`, it
@@ -78,6 +79,35 @@ pub fn limits(seabed: Profile, view: Frame, waters: [Target]) -> Limits {
   }
 
   found
+}
+
+// The same for a block of infill, whose cells go row by row from the south-west. Only the water in
+// `shallows` can narrow its swaths. There may be thousands of blocks, so each strip just looks up
+// what's under it.
+pub fn limits_of_block(
+  seabed: Profile,
+  block: [Target],
+  shallows: Obstacles,
+  model: Grid,
+  needs: Requirements,
+) -> Limits {
+  var found = Limits(seabed, shallows.view.layout.cell_size)
+  for edit strip in found.strips {
+    along = strip.along else continue
+    for cell in shallows.within(Footprint { across: strip.across, along }) {
+      reach = needs.reach_in(model.depth(cell)) else continue
+      if reach < strip.reach and not is_in(block, cell) {
+        strip.narrow_for(seabed, Band.of(shallows.view, Target { cell, reach }))
+      }
+    }
+  }
+
+  found
+}
+
+fn is_in(block: [Target], cell: Cell) -> Bool {
+  at = block.partition_point(target => target.cell.place() < cell.place())
+  block.get(at)?.cell == cell
 }
 
 // Starts each strip at a reach that the polygon's own cells already hold its lines to.

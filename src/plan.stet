@@ -136,7 +136,11 @@ pub fn for_heading(
 
   view = Frame(layout, heading)
   seabed = profile.gather(view, targets)
-  limits = outside.limits(seabed, view, waters)
+  over(heading, seabed, outside.limits(seabed, view, waters), overlap)
+}
+
+// Plans lines from port to starboard.
+pub fn over(heading: Heading, seabed: Profile, limits: Limits, overlap: Overlap) -> Plan {
   swaths = spacing.space(seabed, limits, overlap)
   planned = route(heading, swaths)
   prove runs_over(planned.lines, swaths)

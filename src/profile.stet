@@ -106,6 +106,11 @@ fn file(edit bands: Map<Int, Band>, step: CellSize, cell: Band) {
   }
 }
 
+// Returns the same seabed for a sonar that reaches no further than `most`.
+pub fn Profile.limited_to(self, most: Reach) -> Profile {
+  Profile(@bands.map(band => Band { ..band, reach: min(band.reach, most) }))
+}
+
 // Returns how far the bands extend across the heading, or none if there aren't any.
 pub fn Profile.across(self) -> Span? {
   var across = (try @bands.first()).across

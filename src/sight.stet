@@ -65,7 +65,7 @@ pub fn unseen(targets: [Target], lines: [Line], unsafe: Obstacles) -> List<Targe
   found
 }
 
-fn is_seen(cell: Band, lines: [Line], unsafe: Obstacles) -> Bool {
+pub fn is_seen(cell: Band, lines: [Line], unsafe: Obstacles) -> Bool {
   proved require plan.go_to_starboard(lines) and plan.surveys(lines, cell)
   claim result == is_covered(cell, lines, unsafe)
 

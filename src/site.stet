@@ -29,6 +29,12 @@ fn Requirements.judge(self, sounding: Depth?) -> Verdict {
   if reach * (100 - @overlap) < 100 { :flag(:too_narrow) } else { :survey(reach) }
 }
 
+// Returns the reach in this depth of water, or none if a cell there would be flagged.
+pub fn Requirements.reach_in(self, sounding: Depth?) -> Reach? {
+  :survey(reach) = @judge(sounding) else return none
+  reach
+}
+
 // The boat can sail here, and the reach is half the sonar's swath, with room for the next line.
 pub spec fn Requirements.allows(self, reach: Reach, sounding: Depth?) -> Bool {
   sounding is some(depth)
