@@ -10,6 +10,7 @@ import ./profile { Band }
 import ./sight
 import ./site { Requirements, Target }
 import ./sonar { Depth, Width }
+import ./spacing
 import ./tour
 
 // What the plan of every heading starts from. `targets` are all the polygon's unflagged cells. The
@@ -92,4 +93,15 @@ pub fn Ground.unseen(self, draft: Draft) -> List<Target> {
 
   found.sort_by(target => target.cell.place())
   found
+}
+
+// Returns the positions of the main lines that have a bar of flagged cells between them and the
+// next. Their swaths also part at a bank, but the infill covers that.
+pub fn Ground.bars(self, route: Plan) -> List<Int> {
+  main = route.main_lines()
+  runs = spacing.find_runs(profile.gather(Frame(@model.layout, route.heading), @targets))
+  plan.gaps(main).filter(index => {
+    own = runs[runs.partition_point(run => run.high < main[index].track.centre)]
+    own.high < main[index + 1].track.centre
+  })
 }

@@ -11,7 +11,7 @@ import ./plan { Knots, Pace }
 import ./report
 import ./seabed { TypicalDepth }
 import ./site { Requirements }
-import ./sonar { Overlap, Sonar, SwathAngle }
+import ./sonar { Depth, Overlap, Sonar, SwathAngle }
 import ./survey { Headings }
 
 // Plans sonar survey lines that cover a polygon of seabed.
@@ -26,6 +26,7 @@ data PlanOptions {
   overlap: Overlap,          // how much of each swath its neighbour covers again
   headings: HeadingList?,    // the headings to try, such as 0,45,90 (default: every 15 degrees)
   min_depth: MinDepth = 2,   // flag water that's shallower than this
+  infill: InfillDepth?,      // space the main lines for this depth, and run infill over the rest
   speed: Knots = 5,          // the boat's speed
   turn_time: Duration = 1m,  // the time to come about
 }
@@ -37,6 +38,7 @@ PlanOptions is cli.Cli {
   overlap as "--overlap PERCENT",
   headings as "--headings LIST",
   min_depth as "--min-depth METRES",
+  infill as "--infill METRES",
   speed as "--speed KNOTS"
 }
 
@@ -54,6 +56,7 @@ Command is cli.Cli
 
 type Length = Metres where 0 < it <= 100_000, "must be from 0.01 to 100,000 metres"
 type MinDepth = Metres where 0 <= it <= 20_000, "must be from 0 to 20,000 metres"
+type InfillDepth = Metres where 0 < it <= 20_000, "must be from 0.01 to 20,000 metres"
 
 data HeadingList { headings: Headings }
 
@@ -88,12 +91,13 @@ fn read_grid(file: cli.File) -> Grid {
 }
 
 fn print_plan(area_file: cli.File, options: PlanOptions) {
-  // The survey is planned for the user's own sonar, overlap, minimum depth and headings.
-  claim before survey.make(_, _, asked, offered) {
+  // The survey is planned for the user's own sonar, overlap, minimum depth, headings and infill.
+  claim before survey.make(_, _, asked, offered, asked_infill) {
     asked.sonar == Sonar(options.angle, options.max_width.units)
       and asked.sonar.max_width == options.max_width.units
       and asked.overlap == options.overlap
       and asked.min_depth == options.min_depth.units
+      and asked_infill == options.infill?.units
       and if options.headings is some(list) { offered == list.headings }
   }
 
@@ -101,21 +105,31 @@ fn print_plan(area_file: cli.File, options: PlanOptions) {
   claim before report.write(shown, shown_model, shown_needs, shown_pace) {
     shown_pace.speed == options.speed
       and shown_pace.turn_time == options.turn_time
-      and any survey.make(_, planned_model, asked, _) returned made {
+      and any survey.make(_, planned_model, asked, _, _) returned made {
         made == shown and planned_model == shown_model and asked == shown_needs
       }
   }
 
-  polygon = read_area(area_file)
-  model = read_grid(options.depths)
   needs = Requirements {
     sonar: Sonar(options.angle, options.max_width.units),
     overlap: options.overlap,
     min_depth: options.min_depth.units,
   }
 
+  infill_depth: Depth? = options.infill?.units
+  if infill_depth is some(depth) and needs.reach_in(depth) is none {
+    fail Failure.bad_input(
+      "--infill must be at least the minimum depth, and give a swath that's wide enough for the overlap"
+    )
+  }
+
+  polygon = read_area(area_file)
+  model = read_grid(options.depths)
   headings = options.headings?.headings else usual_headings()
-  planned = survey.make(polygon, model, needs, headings) catch e { fail Failure.bad_input("{e}") }
+  planned = survey.make(polygon, model, needs, headings, infill_depth) catch e {
+    fail Failure.bad_input("{e}")
+  }
+
   pace = Pace { speed: options.speed, turn_time: options.turn_time }
   text = report.write(planned, model, needs, pace)
   io.with_stdout(add => add(text)) catch e { fail Failure.write_failed("{e}") }

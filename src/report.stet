@@ -12,8 +12,8 @@ import ./survey { Survey }
 pub fn write(planned: Survey, model: Grid, needs: Requirements, pace: Pace) -> Text {
   var sections = List<Text>()
   if planned.chosen is some(chosen) {
-    sections.push(summary(chosen, pace))
-    sections.push(line_table(chosen, model))
+    sections.push(summary(chosen, planned.has_infill, pace))
+    sections.push(line_table(chosen, planned.has_infill, model))
     if hazard_table(hazards.find(chosen, model, needs)) is some(table) { sections.push(table) }
     var runs = List<Text>()
     for index, is_unsafe in hazards.unsafe_runs(chosen, model, needs) {
@@ -47,18 +47,24 @@ pub fn write(planned: Survey, model: Grid, needs: Requirements, pace: Pace) -> T
   sections.join("\n")
 }
 
-fn summary(chosen: Plan, pace: Pace) -> Text {
+fn summary(chosen: Plan, has_infill: Bool, pace: Pace) -> Text {
   lines = chosen.lines.size.with_noun("line", "lines")
   turns = chosen.turns.size.with_noun("turn", "turns")
+  infill = if has_infill { "\n{infill_summary(chosen)}" } else { "" }
   """
-    Heading {degrees(chosen.heading)}: {lines}, {turns}
+    Heading {degrees(chosen.heading)}: {lines}, {turns}{infill}
     Distance: {metres(chosen.line_distance())} m on lines, {metres(chosen.turn_distance())} m between them
     Total time: {clock(chosen.seconds(pace))}
 
     """
 }
 
-fn line_table(chosen: Plan, model: Grid) -> Text {
+fn infill_summary(chosen: Plan) -> Text {
+  lines = (chosen.lines.size - chosen.main_lines().size).with_noun("line", "lines")
+  "Infill: {lines} in {chosen.block_starts.size.with_noun("block", "blocks")}"
+}
+
+fn line_table(chosen: Plan, has_infill: Bool, model: Grid) -> Text {
   view = Frame(model.layout, chosen.heading)
   var rows: List<List<Text>> = [
     ["Line", "Course", "Start E", "Start N", "End E", "End N", "Length", "Swath"],
@@ -72,7 +78,17 @@ fn line_table(chosen: Plan, model: Grid) -> Text {
     )
   }
 
+  if has_infill {
+    rows[0].push("Block")
+    for index in 0..chosen.lines.size { rows[index + 1].push(block_name(chosen, index)) }
+  }
+
   right_aligned(rows)
+}
+
+fn block_name(chosen: Plan, line: Size) -> Text {
+  number = chosen.block_starts.partition_point(start => start <= line)
+  if number == 0 { "main" } else { "{number}" }
 }
 
 fn course(heading: Heading, line: Line) -> Heading {

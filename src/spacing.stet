@@ -104,7 +104,7 @@ spec fn is_covered(run: Span, swaths: [Swath]) -> Bool {
 // Returns the unbroken stretches of seabed across the heading. There's more than one if a bar of
 // flagged cells runs the whole length of the area. A gap of one centimetre has no middle for the
 // swaths to stop at, so it doesn't count.
-fn find_runs(seabed: Profile) -> List<Span> {
+pub fn find_runs(seabed: Profile) -> List<Span> {
   claim every band in seabed.bands {
     any run in result { run.holds(band.across) }
   }

@@ -1,13 +1,16 @@
 // Plans a whole survey, from the polygon and the depth model.
+import parallel
 import ./area { Area }
 import ./frame { Frame, Heading }
 import ./grid { Cell, Grid }
+import ./infill { Ground }
 import ./obstacles
 import ./plan { Plan }
 import ./profile { Band }
 import ./raster
 import ./sight
 import ./site { Requirements, Site, Target }
+import ./sonar { Depth }
 import ./spacing
 
 pub type Headings = List<Heading> where it.size > 0
@@ -17,6 +20,7 @@ pub type Headings = List<Heading> where it.size > 0
 // its lines that have a bar between them and the next.
 pub data Survey {
   site: Site,
+  has_infill: Bool,
   tried: List<Plan>,
   chosen: Plan?,
   unseen: List<Target>,
@@ -29,7 +33,14 @@ pub BeyondModel is Shown {
   fn text(self) -> Text { "the polygon goes beyond the depth model" }
 }
 
-pub fn make(polygon: Area, model: Grid, needs: Requirements, headings: Headings) -> Survey {
+pub fn make(
+  polygon: Area,
+  model: Grid,
+  needs: Requirements,
+  headings: Headings,
+  infill_depth: Depth? = none,
+) -> Survey {
+  require if infill_depth is some(depth) { needs.reach_in(depth) is not none }
   claim fails == not model.layout.bounds.holds(polygon.bounds)
 
   // No part of the polygon is left off the depth model, where it would have no cells.
@@ -177,8 +188,20 @@ pub fn make(polygon: Area, model: Grid, needs: Requirements, headings: Headings)
   if not model.layout.bounds.holds(polygon.bounds) { fail BeyondModel {} }
   inside = raster.cells_inside(polygon, model.layout)
   cells = site.classify(model, inside, needs)
+  has_infill = infill_depth is not none
   if cells.targets.is_empty() {
-    return Survey { site: cells, tried: [], chosen: none, unseen: [], bars: [] }
+    return Survey { site: cells, has_infill, tried: [], chosen: none, unseen: [], bars: [] }
+  }
+
+  if infill_depth is some(depth) {
+    ground = Ground(model, needs, depth, inside, cells.targets)
+    tried = parallel.map(headings, heading => ground.draft(heading).route)
+    chosen = tried[plan.choose(tried)]
+
+    // Keeping every heading's blocks would take far more memory than finding the chosen ones again.
+    unseen = ground.unseen(ground.draft(chosen.heading))
+    bars = ground.bars(chosen)
+    return Survey { site: cells, has_infill, chosen, tried, unseen, bars }
   }
 
   waters = site.waters_outside(model, inside, needs)
@@ -186,5 +209,5 @@ pub fn make(polygon: Area, model: Grid, needs: Requirements, headings: Headings)
   chosen = tried[plan.choose(tried)]
   unsafe = obstacles.find(model, needs, Frame(model.layout, chosen.heading))
   unseen = sight.unseen(cells.targets, chosen.lines, unsafe)
-  Survey { site: cells, bars: plan.gaps(chosen.lines), chosen, tried, unseen }
+  Survey { site: cells, has_infill, bars: plan.gaps(chosen.lines), chosen, tried, unseen }
 }
