@@ -10,7 +10,16 @@ import ./sonar { Depth }
 // memory.
 type Slices = Map<Int, List<Cell>>
 
-pub type Obstacles { pub readonly view: Frame, slices: Slices, widest: Int }
+// Working out a footprint is too slow for each step of a search, so `signposts` has the port side
+// of every fourth cell of each slice.
+const cells_per_signpost = 4
+
+pub type Obstacles {
+  pub readonly view: Frame,
+  slices: Slices,
+  signposts: Map<Int, List<Offset>>,
+  widest: Int,
+}
   claim are_well_filed(@slices, @view, @widest)
   claim every _, slice in @slices { is_in_order(slice, @view) }
 
@@ -89,7 +98,21 @@ pub fn find(model: Grid, needs: Requirements, view: Frame) -> Obstacles {
   }
 
   sort_slices(edit slices, view)
-  Obstacles { view, slices, widest }
+  var signposts = Map<Int, List<Offset>>()
+  for key, slice in slices { signposts[key] = signposts_of(slice, view) }
+  Obstacles { view, slices, signposts, widest }
+}
+
+fn signposts_of(slice: [Cell], view: Frame) -> List<Offset> {
+  List.filled_by(slice.size / cells_per_signpost, post => {
+    view.footprint(slice[(post + 1) * cells_per_signpost - 1]).across.low
+  })
+}
+
+// Returns where to start looking in a slice. The cells before that are wholly to port of `across`.
+fn Obstacles.first_near(self, key: Int, across: Offset) -> Size {
+  posts = @signposts.get(key) else panic("every slice has signposts")
+  cells_per_signpost * posts.partition_point(port_side => port_side + @widest <= across)
 }
 
 fn file(edit slices: Slices, view: Frame, cell: Cell) {
@@ -132,7 +155,7 @@ fn sort_slices(edit slices: Slices, view: Frame) {
   for _, edit slice in slices { slice.sort_by(cell => view.footprint(cell).across.low) }
 }
 
-// Returns the cells that take up some of the rectangle. A cell may be listed more than once.
+// Returns the cells that take up some of the rectangle.
 pub fn Obstacles.within(self, area: Footprint) -> List<Cell> {
   claim every cell: Cell {
     result.has(cell) == (@has(cell) and @view.footprint(cell).meets(area))
@@ -142,12 +165,13 @@ pub fn Obstacles.within(self, area: Footprint) -> List<Cell> {
   var found = List<Cell>()
   for key in area.along.low.floor_div(length)..area.along.high.ceil_div(length) {
     slice = @slices.get(key) else continue
-    first =
-      slice.partition_point(cell => @view.footprint(cell).across.low + @widest <= area.across.low)
-    for index in first..slice.size {
+    for index in @first_near(key, area.across.low)..slice.size {
       footprint = @view.footprint(slice[index])
       if area.across.high <= footprint.across.low { break }
-      if footprint.meets(area) { found.push(slice[index]) }
+
+      // A cell may be in several slices, and is only taken from the first.
+      is_first = key * length <= max(footprint.along.low, area.along.low)
+      if is_first and footprint.meets(area) { found.push(slice[index]) }
     }
   }
 
@@ -173,8 +197,7 @@ pub fn Obstacles.clear_to(self, across: Span, along: Offset) -> Int {
   key = along.floor_div(@view.layout.cell_size)
   var end = (key + 1) * @view.layout.cell_size
   slice = @slices.get(key) else return end
-  first = slice.partition_point(cell => @view.footprint(cell).across.low + @widest <= across.low)
-  for index in first..slice.size {
+  for index in @first_near(key, across.low)..slice.size {
     invariant along < end <= (key + 1) * @view.layout.cell_size
     invariant every done in 0..index {
       every clear in along..end { not blocks(@view.footprint(slice[done]), across, clear) }

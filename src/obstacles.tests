@@ -41,6 +41,6 @@ test "the cells within a rectangle are the unsafe ones that it meets" (
     along: Span { low: corner.1, high: corner.1 + size.1 },
   }
 
-  expect Set.of(found.within(area))
-    == Set.of(dry.filter(cell => found.view.footprint(cell).meets(area)))
+  expect found.within(area).sorted_by(cell => cell.place())
+    == dry.filter(cell => found.view.footprint(cell).meets(area))
 }

@@ -82,8 +82,8 @@ pub fn limits(seabed: Profile, view: Frame, waters: [Target]) -> Limits {
 }
 
 // The same for a block of infill, whose cells go row by row from the south-west. Only the water in
-// `shallows` can narrow its swaths. There may be thousands of blocks, so each strip just looks up
-// what's under it.
+// `shallows` can narrow its swaths. There may be thousands of blocks, so each just looks up
+// what's under its lines.
 pub fn limits_of_block(
   seabed: Profile,
   block: [Target],
@@ -92,17 +92,40 @@ pub fn limits_of_block(
   needs: Requirements,
 ) -> Limits {
   var found = Limits(seabed, shallows.view.layout.cell_size)
-  for edit strip in found.strips {
-    along = strip.along else continue
-    for cell in shallows.within(Footprint { across: strip.across, along }) {
+  for area in found.areas() {
+    for cell in shallows.within(area) {
       reach = needs.reach_in(model.depth(cell)) else continue
-      if reach < strip.reach and not is_in(block, cell) {
-        strip.narrow_for(seabed, Band.of(shallows.view, Target { cell, reach }))
-      }
+      water = Band.of(shallows.view, Target { cell, reach })
+      if found.may_exceed(water) and not is_in(block, cell) { found.add(seabed, water) }
     }
   }
 
   found
+}
+
+// One rectangle round a long, slanting block would be mostly empty, and one for each strip is slow
+// to look up.
+const strips_per_area = 32
+
+// Returns rectangles that hold every line.
+fn Limits.areas(self) -> List<Footprint> {
+  var areas = List<Footprint>()
+  for index, strip in @strips {
+    along = strip.along else continue
+    if index % strips_per_area > 0 and edit areas.last() is some(area) {
+      area = Footprint { across: area.across.joined(strip.across), along: area.along.joined(along) }
+    } else {
+      areas.push(Footprint { across: strip.across, along })
+    }
+  }
+
+  areas
+}
+
+// Whether a line that's level with the cell, across the heading, may have more than its reach.
+fn Limits.may_exceed(self, cell: Band) -> Bool {
+  (first, end) = @between(cell.across.low, cell.across.high)
+  first < end and @strips[first..end].any(strip => cell.reach < strip.reach)
 }
 
 fn is_in(block: [Target], cell: Cell) -> Bool {
