@@ -22,9 +22,14 @@ fn number(word: Str) -> F64 { word.to_float() else panic("it's a number") }
 
 fn printed_lines(text: Str) -> List<PrintedLine> {
   rows_of(text, "Line  Course", 1).map(row => {
-    n = row.map(word => number(word))
+    n = row[..8].map(word => number(word))
     PrintedLine { course: n[1], start: (n[2], n[3]), end: (n[4], n[5]), length: n[6], width: n[7] }
   })
+}
+
+// Returns the Block column. Without infill there's none, and every line is a main one.
+fn printed_blocks(text: Str) -> List<Text> {
+  rows_of(text, "Line  Course", 1).map(row => row.get(8) else "main")
 }
 
 // Returns how far a place is ahead of the line's start, and how far it is to starboard.
@@ -252,7 +257,7 @@ fn check_overlaps(text: Str, overlap: Overlap, slack: F64) {
 }
 
 // The boat makes 7.5 knots, and takes 40 s to come about.
-fn check_totals(text: Str) {
+fn check_totals(text: Str, has_infill: Bool = false) {
   lines = printed_lines(text)
   var on_lines = 0.0, between = 0.0
   for index, line in lines {
@@ -265,7 +270,8 @@ fn check_totals(text: Str) {
   }
 
   // Each run has two rounded ends, and is rounded itself.
-  [distances, time] = rows_of(text, "Heading", 1) else panic("the summary has three lines")
+  [distances, time] = rows_of(text, "Heading", if has_infill { 2 } else { 1 })
+    else panic("the summary ends with the distance and the time")
   turns = F64(lines.size - 1)
   expect (number(distances[1]) - on_lines).abs() < 0.001
   expect (number(distances[5]) - between).abs() <= turns * (2.0 * rounding + 0.005)
@@ -308,11 +314,15 @@ fn check_plan(corners: [Place], seed: u64, heading: Heading, overlap: Overlap) {
     expect line.width <= 150.0
   }
 
+  check_overlaps(text, overlap, 2.0 * rounding)
+  check_turns(text)
+}
+
+fn check_turns(text: Str) {
+  lines = printed_lines(text)
   for index in 1..lines.size {
     expect ((lines[index - 1].course - lines[index].course).abs() - 180.0).abs() < 1e-9
   }
-
-  check_overlaps(text, overlap, 2.0 * rounding)
 
   turns = (lines.size - 1).with_noun("turn", "turns")
   expect text.lines()[0].ends_with(": {lines.size.with_noun("line", "lines")}, {turns}")
@@ -348,6 +358,99 @@ test "it keeps them at the largest overlap" {
 
 test "it keeps them on headings that run with the grid" {
   check_plan(star([400, 150, 350, 400, 90]), u64(each(1..5)), each(0, 90, 180, 270), 20)
+}
+
+// Swaths overlap within a block, and among main lines where they meet. The summary counts the
+// blocks, which are numbered in the order run.
+fn check_blocks(text: Str, overlap: Overlap) {
+  (lines, blocks) = (printed_lines(text), printed_blocks(text))
+  for index in 1..lines.size {
+    (a, b) = (lines[index - 1], lines[index])
+    shared = (a.width + b.width) / 2.0 - a.locate(b.start).1.abs()
+    may_part = blocks[index] == "main" and shared < 2.0 * rounding
+    if blocks[index - 1] == blocks[index] and not may_part {
+      expect shared + 2.0 * rounding >= F64(overlap) / 100.0 * max(a.width, b.width)
+    }
+  }
+
+  var names = copy blocks[blocks.count(name => name == "main")..]
+  infill = names.size.with_noun("line", "lines")
+  names.dedup()
+  expect names == List.filled_by(names.size, index => "{index + 1}")
+  expect text.lines()[1] == "Infill: {infill} in {names.size.with_noun("block", "blocks")}"
+}
+
+// As in check_plan, with main lines for 18 m of water.
+fn check_infill(corners: [Place], seed: u64, heading: Heading, overlap: Overlap) {
+  polygon = area.parse(corners.map(((east, north)) => "{east} {north}").join("\n"))
+  model = seabed.generate(polygon.bounds, seed, 4500, 20)
+  needs = Requirements { sonar: Sonar(140, 15_000), overlap, min_depth: 1200 }
+  planned = survey.make(polygon, model, needs, [heading], 1800)
+  water = soundings(model).filter(((place, depth)) => depth >= 12.0 and is_inside(corners, place))
+  if planned.chosen is none {
+    expect water.is_empty()
+    return
+  }
+
+  text = write(planned, model, needs, Pace { speed: 7.5, turn_time: 40s })
+  check_shoal_warnings(text, model)
+  check_run_warnings(text, model)
+  check_beyond_warning(text, model.layout.bounds)
+  check_totals(text, has_infill: true)
+  check_hidden_water(text, model, water.map(((place, _)) => place))
+  check_turns(text)
+  check_blocks(text, overlap)
+
+  lines = printed_lines(text)
+  main_count = printed_blocks(text).count(name => name == "main")
+  (main, infill) = (lines[..main_count], lines[main_count..])
+  spread = 2.0 * (70.0).to_radians().tan()
+  check_water_under_lines(infill, model)
+  expect infill.all(line => line.width <= 18.0 * spread)
+  expect lines[0].course == F64(heading.units) / 100.0
+
+  // What no main line sees without looking across a bank is in an infill swath that suits it.
+  banks = cell_centres(model).filter(((_, depth)) => depth < 18.0).map(((centre, _)) => centre)
+  scene = Scene { lines: main.map(line => (line, [])), unsafe: banks, half: 22.5 }
+  for (place, depth) in water {
+    swath = min(depth * spread, 150.0)
+    expect (depth >= 18.0 and scene.shows(place, rounding))
+      or infill.any(line => line.sees(place, rounding) and line.width <= swath)
+  }
+
+  // The infill reaches past each bank by the overlap, if the way is all water in the polygon.
+  margin = F64(overlap) / 100.0 * (18.0 * spread - 0.01)
+  cells =
+    cell_centres(model).filter(((centre, depth)) => depth >= 12.0 and is_inside(corners, centre))
+  for (centre, depth) in cells {
+    if depth >= 18.0 { continue }
+    for (east, north) in [(1.0, 0.0), (-1.0, 1.0), (0.0, -1.0), (1.0, 1.0)] {
+      var distance = 0.0
+      while distance < margin {
+        distance += 45.0
+        next = (centre.0 + east * distance, centre.1 + north * distance)
+        if not cells.any(((other, _)) => other == next) { break }
+        expect infill.any(
+          line => line.sees((next.0 + east * 22.4, next.1 + north * 22.4), rounding)
+        )
+      }
+    }
+  }
+}
+
+test "a printed plan with infill keeps every rule" (
+  radii: [Radius; 7],
+  seed: u64,
+  heading: Heading,
+  overlap: UsualOverlap,
+) {
+  set_time_limit(120s)
+  check_infill(star(radii), seed, heading, overlap)
+}
+
+test "infill keeps them with the grid, and at the least and largest overlaps" {
+  set_time_limit(120s)
+  check_infill(star([400, 150, 350, 400, 90]), u64(each(1..4)), each(0, 270), each(0, 99))
 }
 
 // The rest of the tests plan a model harbour of 7 by 6 cells, which are 4 cm across so that every
@@ -400,14 +503,14 @@ fn Harbour.corners(self) -> List<Place> {
   @outline.corners.map(((column, row)) => (F64(4 * column) / 100.0, F64(4 * row) / 100.0))
 }
 
-fn Harbour.print(self) -> Text {
+fn Harbour.print(self, infill_depth: sonar.Depth? = none) -> Text {
   layout = grid.Layout.of(chart.Point { east: 0, north: 0 }, 4, 7, 6) else panic("it's small")
   depths = List.filled_by(42, index => @bottom(index % 7, 5 - index / 7).depth)
   model = Grid { layout, depths }
   polygon = area.parse(@corners().map(((east, north)) => "{east} {north}").join("\n"))
   max_width = if @has_wide_swath { 80 } else { 14 }
   needs = Requirements { sonar: Sonar(90, max_width), overlap: @overlap, min_depth: 3 }
-  planned = survey.make(polygon, model, needs, [sonar.Degrees.units(9000 * @quarter)])
+  planned = survey.make(polygon, model, needs, [sonar.Degrees.units(9000 * @quarter)], infill_depth)
   write(planned, model, needs, Pace { speed: 5, turn_time: 1m })
 }
 
@@ -473,8 +576,17 @@ test "a cell is counted as covered just when the lines see all of it" (harbour: 
 test "just the lines that have a bar between them and the next are listed" (harbour: Harbour) {
   text = harbour.print()
   check_overlaps(text, harbour.overlap, 1e-9)
+  check_bars(harbour, text)
+}
 
-  // A bar is a row or a column, whichever runs on the heading, with nothing to survey in it.
+test "with infill, just the bars between two main lines are listed" (harbour: Harbour) {
+  // The narrow swath leaves no room for over 85 percent, so infill is refused there.
+  fitting = Harbour { ..harbour, overlap: min(harbour.overlap, 85) }
+  check_bars(fitting, fitting.print(each(7, 12)))
+}
+
+// A bar is a row or a column, whichever runs on the heading, with nothing to survey in it.
+fn check_bars(harbour: Harbour, text: Str) {
   unflagged = harbour.unflagged()
   on_bars = harbour.inside().filter(cell => {
     not unflagged.any(other => if harbour.quarter % 2 == 0 {
@@ -486,7 +598,7 @@ test "just the lines that have a bar between them and the next are listed" (harb
 
   lines = printed_lines(text)
   var expected = List<Text>()
-  for index in 1..lines.size {
+  for index in 1..printed_blocks(text).count(name => name == "main") {
     // The two lines run opposite ways, so what's between them is on the same hand of both.
     if on_bars.any(((column, row)) => {
       lines[index - 1].locate(middle(column, row)).1 * lines[index].locate(middle(column, row)).1
