@@ -71,8 +71,23 @@ pub fn find(route: Plan, model: Grid, needs: Requirements) -> List<List<Stretch>
   found.map(stretches => merged(stretches))
 }
 
+// The entries are in order, and are the centres and positions of just these lines.
+spec fn is_order_of(order: [(Offset, Size)], lines: [Line]) -> Bool {
+  (every i in 0..order.size {
+    every j in i..order.size { order[i].0 <= order[j].0 }
+  })
+    and (every entry in order {
+      entry.1 < lines.size and entry.0 == lines[entry.1].track.centre
+    })
+    and every index in 0..lines.size {
+      any entry in order { entry.1 == index }
+    }
+}
+
 // Returns each line's centre and its position in the route, in which blocks lie across each other.
 fn port_to_starboard(lines: [Line]) -> List<(Offset, Size)> {
+  claim is_order_of(result, lines)
+
   var order =
     List.filled_by<(Offset, Size)>(lines.size, index => (lines[index].track.centre, index))
   order.sort_by(entry => entry.0)
@@ -86,6 +101,7 @@ fn add_warnings(
   footprint: Footprint,
 ) {
   require found.size == route.lines.size
+  proved require is_order_of(order, route.lines)
   claim every i in 0..found.size {
     every distance: Int {
       is_warned(found[i], distance)
@@ -95,7 +111,23 @@ fn add_warnings(
 
   first = order.partition_point(entry => entry.0 < footprint.across.low)
   end = order.partition_point(entry => entry.0 <= footprint.across.high)
-  for (_, index) in order[first..end] {
+
+  // These are all the lines that cross the footprint.
+  prove every at in 0..order.size {
+    (first <= at < end) == (footprint.across.low <= order[at].0 <= footprint.across.high)
+  }
+
+  for at in first..end {
+    invariant found.size == route.lines.size and every i in 0..found.size {
+      every distance: Int {
+        is_done = any done in first..at { order[done].1 == i }
+        is_warned(found[i], distance)
+          == (is_warned((old found)[i], distance)
+            or (is_done and is_over(route.lines[i], distance, footprint)))
+      }
+    }
+
+    index = order[at].1
     if stretch_over(route.lines[index], footprint.along) is some(stretch) {
       add_stretch(edit found[index], stretch)
     }

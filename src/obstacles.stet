@@ -22,6 +22,15 @@ pub type Obstacles {
 }
   claim are_well_filed(@slices, @view, @widest)
   claim every _, slice in @slices { is_in_order(slice, @view) }
+  claim every key, slice in @slices {
+    @signposts.get(key) is some(posts) and are_signposts(posts, slice, @view)
+  }
+
+spec fn are_signposts(posts: [Offset], slice: [Cell], view: Frame) -> Bool {
+  posts.size == slice.size / cells_per_signpost and every i, post in posts {
+    post == view.footprint(slice[(i + 1) * cells_per_signpost - 1]).across.low
+  }
+}
 
 spec fn is_filed(slices: Slices, key: Int, cell: Cell) -> Bool {
   slices.get(key) is some(slice) and slice.has(cell)
@@ -104,6 +113,8 @@ pub fn find(model: Grid, needs: Requirements, view: Frame) -> Obstacles {
 }
 
 fn signposts_of(slice: [Cell], view: Frame) -> List<Offset> {
+  claim are_signposts(result, slice, view)
+
   List.filled_by(slice.size / cells_per_signpost, post => {
     view.footprint(slice[(post + 1) * cells_per_signpost - 1]).across.low
   })
@@ -111,6 +122,11 @@ fn signposts_of(slice: [Cell], view: Frame) -> List<Offset> {
 
 // Returns where to start looking in a slice. The cells before that are wholly to port of `across`.
 fn Obstacles.first_near(self, key: Int, across: Offset) -> Size {
+  claim if @slices.get(key) is some(slice) {
+    result <= slice.size
+      and every done in 0..result { @view.footprint(slice[done]).across.high <= across }
+  }
+
   posts = @signposts.get(key) else panic("every slice has signposts")
   cells_per_signpost * posts.partition_point(port_side => port_side + @widest <= across)
 }
@@ -164,8 +180,25 @@ pub fn Obstacles.within(self, area: Footprint) -> List<Cell> {
   length = @view.layout.cell_size
   var found = List<Cell>()
   for key in area.along.low.floor_div(length)..area.along.high.ceil_div(length) {
+    invariant every cell in found { @has(cell) and @view.footprint(cell).meets(area) }
+    invariant every cell: Cell {
+      if @has(cell) and @view.footprint(cell).meets(area) and first_key(@view, cell, area) < key {
+        found.has(cell)
+      }
+    }
+
     slice = @slices.get(key) else continue
+    spec before = found
     for index in @first_near(key, area.across.low)..slice.size {
+      invariant every cell in found { @has(cell) and @view.footprint(cell).meets(area) }
+      invariant every cell in before { found.has(cell) }
+      invariant every done in 0..index {
+        if @view.footprint(slice[done]).meets(area) and first_key(@view, slice[done], area) == key {
+          found.has(slice[done])
+        }
+      }
+
+      prove is_filed(@slices, key, slice[index])
       footprint = @view.footprint(slice[index])
       if area.across.high <= footprint.across.low { break }
 
@@ -173,9 +206,20 @@ pub fn Obstacles.within(self, area: Footprint) -> List<Cell> {
       is_first = key * length <= max(footprint.along.low, area.along.low)
       if is_first and footprint.meets(area) { found.push(slice[index]) }
     }
+
+    prove every cell: Cell {
+      if @has(cell) and @view.footprint(cell).meets(area) and first_key(@view, cell, area) == key {
+        is_filed(@slices, key, cell)
+      }
+    }
   }
 
   found
+}
+
+// The first slice that both the cell and the rectangle are in.
+spec fn first_key(view: Frame, cell: Cell, area: Footprint) -> Int {
+  max(view.footprint(cell).along.low, area.along.low).floor_div(view.layout.cell_size)
 }
 
 // The footprint takes up some of the strip, in the centimetre that starts at `along`.

@@ -91,16 +91,89 @@ pub fn limits_of_block(
   model: Grid,
   needs: Requirements,
 ) -> Limits {
-  var found = Limits(seabed, shallows.view.layout.cell_size)
-  for area in found.areas() {
-    for cell in shallows.within(area) {
-      reach = needs.reach_in(model.depth(cell)) else continue
-      water = Band.of(shallows.view, Target { cell, reach })
-      if found.may_exceed(water) and not is_in(block, cell) { found.add(seabed, water) }
+  claim every water: Target {
+    if is_water(water, block, shallows, model, needs) {
+      result.heed(seabed, Band.of(shallows.view, water))
     }
   }
 
+  var found = Limits(seabed, shallows.view.layout.cell_size)
+  areas = found.areas()
+  for index, area in areas {
+    invariant found.is_measured(seabed)
+    invariant every cell: Band {
+      if areas.all(
+        other => not (other.across.meets(cell.across) and other.along.meets(cell.along))
+      ) {
+        found.heed(seabed, cell)
+      }
+    }
+
+    invariant every water: Target {
+      if is_water(water, block, shallows, model, needs)
+          and areas[..index].any(done => shallows.view.footprint(water.cell).meets(done)) {
+        found.heed(seabed, Band.of(shallows.view, water))
+      }
+    }
+
+    found.add_area(seabed, area, block, shallows, model, needs)
+  }
+
   found
+}
+
+// It's a shallow cell outside the block, where the boat can sail.
+pub spec fn is_water(
+  water: Target,
+  block: [Target],
+  shallows: Obstacles,
+  model: Grid,
+  needs: Requirements,
+) -> Bool {
+  shallows.has(water.cell)
+    and needs.allows(water.reach, model.depth(water.cell))
+    and block.all(target => target.cell != water.cell)
+}
+
+fn Limits.add_area(
+  edit self,
+  seabed: Profile,
+  area: Footprint,
+  block: [Target],
+  shallows: Obstacles,
+  model: Grid,
+  needs: Requirements,
+) {
+  proved require @is_measured(seabed)
+  claim @is_measured(seabed)
+  claim every other: Band {
+    if (old self).heed(seabed, other) { @heed(seabed, other) }
+  }
+
+  claim every water: Target {
+    if is_water(water, block, shallows, model, needs)
+        and shallows.view.footprint(water.cell).meets(area) {
+      @heed(seabed, Band.of(shallows.view, water))
+    }
+  }
+
+  cells = shallows.within(area)
+  for index, cell in cells {
+    invariant @is_measured(seabed)
+    invariant every other: Band {
+      if (old self).heed(seabed, other) { @heed(seabed, other) }
+    }
+
+    invariant every done: Target {
+      if is_water(done, block, shallows, model, needs) and cells[..index].has(done.cell) {
+        @heed(seabed, Band.of(shallows.view, done))
+      }
+    }
+
+    reach = needs.reach_in(model.depth(cell)) else continue
+    water = Band.of(shallows.view, Target { cell, reach })
+    if @may_exceed(water) and not is_in(block, cell) { @add(seabed, water) }
+  }
 }
 
 // One rectangle round a long, slanting block would be mostly empty, and one for each strip is slow
@@ -109,6 +182,12 @@ const strips_per_area = 32
 
 // Returns rectangles that hold every line.
 fn Limits.areas(self) -> List<Footprint> {
+  claim every strip in @strips {
+    if strip.along is some(along) {
+      any area in result { area.across.holds(strip.across) and area.along.holds(along) }
+    }
+  }
+
   var areas = List<Footprint>()
   for index, strip in @strips {
     along = strip.along else continue
@@ -124,11 +203,16 @@ fn Limits.areas(self) -> List<Footprint> {
 
 // Whether a line that's level with the cell, across the heading, may have more than its reach.
 fn Limits.may_exceed(self, cell: Band) -> Bool {
+  claim result
+    == any strip in @strips { strip.across.meets(cell.across) and cell.reach < strip.reach }
+
   (first, end) = @between(cell.across.low, cell.across.high)
   first < end and @strips[first..end].any(strip => cell.reach < strip.reach)
 }
 
 fn is_in(block: [Target], cell: Cell) -> Bool {
+  claim if result { block.any(target => target.cell == cell) }
+
   at = block.partition_point(target => target.cell.place() < cell.place())
   block.get(at)?.cell == cell
 }

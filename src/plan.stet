@@ -26,7 +26,7 @@ pub type Plan {
   pub readonly block_starts: List<Size>,
 }
   claim @turns.size == @lines.size - 1
-  claim @lines[0].start < @lines[0].end
+  claim go_there_and_back(@lines)
   claim every i in 1..@lines.size {
     (@lines[i - 1].start < @lines[i - 1].end and @lines[i].start > @lines[i].end)
       or (@lines[i - 1].start > @lines[i - 1].end and @lines[i].start < @lines[i].end)
@@ -40,6 +40,13 @@ pub fn Plan.main_lines(self) -> [Line] { @lines[..(@block_starts.first() else @l
 // Blocks count from 0 here, in the order that they're run.
 pub fn Plan.block_lines(self, block: Size) -> [Line] {
   @lines[@block_starts[block]..(@block_starts.get(block + 1) else @lines.size)]
+}
+
+// The first line runs on the heading, the second back again, and so on.
+pub spec fn go_there_and_back(lines: [Line]) -> Bool {
+  every i, line in lines {
+    if i % 2 == 0 { line.start < line.end } else { line.start > line.end }
+  }
 }
 
 // The lines are in order from port to starboard.
@@ -141,6 +148,26 @@ pub fn for_heading(
 
 // Plans lines from port to starboard.
 pub fn over(heading: Heading, seabed: Profile, limits: Limits, overlap: Overlap) -> Plan {
+  claim result.heading == heading and result.block_starts.is_empty()
+  claim go_to_starboard(result.lines)
+  claim every cell: Band {
+    if seabed.bands.any(band => band.holds(cell)) {
+      surveys(result.lines, cell) and heeds(result.lines, cell)
+    }
+  }
+
+  claim every cell: Band {
+    if limits.heed(seabed, cell) { heeds(result.lines, cell) }
+  }
+
+  claim every i in 1..result.lines.size {
+    spacing.are_good_neighbours(result.lines[i - 1].track, result.lines[i].track, overlap)
+  }
+
+  claim every line in result.lines {
+    any band in seabed.bands { line.track.reach <= band.reach }
+  }
+
   swaths = spacing.space(seabed, limits, overlap)
   planned = route(heading, swaths)
   prove runs_over(planned.lines, swaths)
@@ -175,6 +202,7 @@ proof fn sound_swaths_survey(seabed: Profile, swaths: [Swath], lines: [Line]) {
 fn route(heading: Heading, swaths: [Swath]) -> Plan {
   require swaths.size > 0
   claim result.heading == heading and result.lines.size == swaths.size
+  claim result.block_starts.is_empty()
   claim every i in 0..swaths.size { result.lines[i] == line_over(swaths[i], i % 2 == 0) }
 
   lines = List.filled_by(swaths.size, i => line_over(swaths[i], i % 2 == 0))
@@ -185,10 +213,23 @@ fn route(heading: Heading, swaths: [Swath]) -> Plan {
 // to the one before.
 pub fn join(heading: Heading, main: [Line], blocks: [List<Line>]) -> Plan {
   require main.size + blocks.size > 0, blocks.all(block => block.size > 0)
+  claim result.heading == heading and result.block_starts.size == blocks.size
+  claim if go_there_and_back(main) { result.main_lines() == main }
+  claim every k in 0..blocks.size { are_alike(result.block_lines(k), blocks[k]) }
+  claim every line in result.lines { comes_from(line, main, blocks) }
 
   var lines = List<Line>(), block_starts = List<Size>()
   add_lines(edit lines, main)
-  for block in blocks {
+  for index, block in blocks {
+    invariant go_there_and_back(lines) and block_starts.size == index
+    invariant every line in lines { comes_from(line, main, blocks) }
+    invariant main.size <= lines.size and are_alike(lines[..main.size], main)
+    invariant (block_starts.first() else lines.size) == main.size
+    invariant every k in 0..index {
+      (start, end) = (block_starts[k], block_starts.get(k + 1) else lines.size)
+      start < end <= lines.size and are_alike(lines[start..end], blocks[k])
+    }
+
     block_starts.push(lines.size)
     add_lines(edit lines, block)
   }
@@ -196,8 +237,38 @@ pub fn join(heading: Heading, main: [Line], blocks: [List<Line>]) -> Plan {
   Plan { heading, turns: turns_between(lines), lines, block_starts }
 }
 
+pub spec fn comes_from(line: Line, main: [Line], blocks: [List<Line>]) -> Bool {
+  main.any(other => other.track == line.track)
+    or blocks.any(block => block.any(other => other.track == line.track))
+}
+
 fn add_lines(edit lines: List<Line>, more: [Line]) {
+  proved require go_there_and_back(lines)
+  claim go_there_and_back(lines) and lines.size == old lines.size + more.size
+  claim lines[..old lines.size] == old lines and are_alike(lines[old lines.size..], more)
+
   for line in more { lines.push(line.at_position(lines.size)) }
+}
+
+// They're the same lines, whichever way each is run.
+pub spec fn are_alike(lines: [Line], others: [Line]) -> Bool {
+  lines.size == others.size and every i in 0..lines.size {
+    (line, other) = (lines[i], others[i])
+    line.track == other.track
+      and min(line.start, line.end) == min(other.start, other.end)
+      and max(line.start, line.end) == max(other.start, other.end)
+  }
+}
+
+pub proof fn alike_lines_do_the_same(lines: [Line], others: [Line]) {
+  require are_alike(lines, others)
+  claim every cell: Band {
+    if surveys(others, cell) { surveys(lines, cell) }
+  }
+
+  claim every cell: Band {
+    if heeds(others, cell) { heeds(lines, cell) }
+  }
 }
 
 // Returns the line as it's run when this many come before it.

@@ -108,6 +108,11 @@ fn file(edit bands: Map<Int, Band>, step: CellSize, cell: Band) {
 
 // Returns the same seabed for a sonar that reaches no further than `most`.
 pub fn Profile.limited_to(self, most: Reach) -> Profile {
+  claim every band in result.bands { band.reach <= most }
+  claim every band in @bands {
+    any limited in result.bands { limited.holds(band) }
+  }
+
   Profile(@bands.map(band => Band { ..band, reach: min(band.reach, most) }))
 }
 

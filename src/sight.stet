@@ -45,8 +45,12 @@ pub spec fn is_covered(cell: Band, lines: [Line], unsafe: Obstacles) -> Bool {
 // Returns the targets that aren't covered, in the same order.
 pub fn unseen(targets: [Target], lines: [Line], unsafe: Obstacles) -> List<Target> {
   proved require plan.go_to_starboard(lines)
-  proved require every target in targets { plan.surveys(lines, Band.of(unsafe.view, target)) }
+  proved require every target in targets {
+    if Band.of(unsafe.view, target) returns band { plan.surveys(lines, band) }
+  }
+
   claim result.size <= targets.size
+  claim every target in targets { Band.of(unsafe.view, target) returns _ }
   claim every target in result { targets.has(target) }
   claim every target in targets {
     result.has(target) != is_covered(Band.of(unsafe.view, target), lines, unsafe)

@@ -31,6 +31,8 @@ fn Requirements.judge(self, sounding: Depth?) -> Verdict {
 
 // Returns the reach in this depth of water, or none if a cell there would be flagged.
 pub fn Requirements.reach_in(self, sounding: Depth?) -> Reach? {
+  claim every reach: Reach { (result == reach) == @allows(reach, sounding) }
+
   :survey(reach) = @judge(sounding) else return none
   reach
 }

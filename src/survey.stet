@@ -1,5 +1,4 @@
 // Plans a whole survey, from the polygon and the depth model.
-import parallel
 import ./area { Area }
 import ./frame { Frame, Heading }
 import ./grid { Cell, Grid }
@@ -93,20 +92,20 @@ pub fn make(
     }
   }
 
-  claim if succeeds and result.chosen is some(chosen) {
+  claim if succeeds and infill_depth is none and result.chosen is some(chosen) {
     every target in result.site.targets {
       plan.surveys(chosen.lines, Band.of(Frame(model.layout, chosen.heading), target))
     }
   }
 
-  claim if succeeds and result.chosen is some(chosen) {
+  claim if succeeds and infill_depth is none and result.chosen is some(chosen) {
     every i in 1..chosen.lines.size {
       spacing.are_good_neighbours(chosen.lines[i - 1].track, chosen.lines[i].track, needs.overlap)
     }
   }
 
   // A target is unseen just when no line sees some part of it, past the model's unsafe cells.
-  claim if succeeds and result.chosen is some(chosen) {
+  claim if succeeds and infill_depth is none and result.chosen is some(chosen) {
     view = Frame(model.layout, chosen.heading)
     unsafe = obstacles.find(model, needs, view)
     every target in result.site.targets {
@@ -117,7 +116,7 @@ pub fn make(
   claim if succeeds { result.unseen.all(target => result.site.targets.has(target)) }
 
   // Consecutive swaths overlap by the percentage, except just where a bar is listed.
-  claim if succeeds and result.chosen is some(chosen) {
+  claim if succeeds and infill_depth is none and result.chosen is some(chosen) {
     every i in 1..chosen.lines.size {
       spacing.share(chosen.lines[i - 1].track, chosen.lines[i].track, needs.overlap)
         != result.bars.has(i - 1)
@@ -125,7 +124,7 @@ pub fn make(
   }
 
   // No line's swath is wider than the water under it gives, inside the polygon or outside it.
-  claim if succeeds {
+  claim if succeeds and infill_depth is none {
     every other in result.tried {
       every water: Target {
         if water.cell.column < model.layout.columns
@@ -145,7 +144,7 @@ pub fn make(
   }
 
   // Each plan that it's compared with is that heading's own, and keeps the same rules.
-  claim if succeeds and result.chosen is not none {
+  claim if succeeds and infill_depth is none and result.chosen is not none {
     waters = site.waters_outside(model, raster.cells_inside(polygon, model.layout), needs)
     result.tried.size == headings.size and every i in 0..headings.size {
       result.tried[i]
@@ -153,7 +152,7 @@ pub fn make(
     }
   }
 
-  claim if succeeds {
+  claim if succeeds and infill_depth is none {
     every other in result.tried {
       every target in result.site.targets {
         plan.surveys(other.lines, Band.of(Frame(model.layout, other.heading), target))
@@ -161,13 +160,24 @@ pub fn make(
     }
   }
 
-  claim if succeeds {
+  claim if succeeds and infill_depth is none {
     every other in result.tried {
       every i in 1..other.lines.size {
         spacing.are_good_neighbours(other.lines[i - 1].track, other.lines[i].track, needs.overlap)
       }
     }
   }
+
+  // With infill, each plan is that heading's own draft, whose claims are the rules for its lines.
+  claim if succeeds and infill_depth is some(depth) and result.chosen is some(chosen) {
+    inside = raster.cells_inside(polygon, model.layout)
+    ground = Ground(model, needs, depth, inside, result.site.targets)
+    (every other in result.tried { other == ground.draft(other.heading).route })
+      and result.unseen == ground.unseen(ground.draft(chosen.heading))
+      and result.bars == ground.bars(chosen)
+  }
+
+  claim if succeeds { result.has_infill == (infill_depth is not none) }
 
   // Every heading is tried, and none has fewer lines than the chosen one.
   claim if succeeds and result.chosen is some(chosen) {
@@ -195,7 +205,7 @@ pub fn make(
 
   if infill_depth is some(depth) {
     ground = Ground(model, needs, depth, inside, cells.targets)
-    tried = parallel.map(headings, heading => ground.draft(heading).route)
+    tried = ground.routes(headings)
     chosen = tried[plan.choose(tried)]
 
     // Keeping every heading's blocks would take far more memory than finding the chosen ones again.

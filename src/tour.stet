@@ -9,11 +9,31 @@ import ./plan { Line }
 // starts nearest to the boat. A tie goes to the earliest, and so does the start of a plan with no
 // main lines.
 pub fn order(main: [Line], blocks: [List<Line>]) -> List<Size> {
+  // Each block is run just once.
+  claim result.size == blocks.size and every block in result { block < blocks.size }
+  claim every block in 0..blocks.size {
+    any at in 0..result.size { result[at] == block }
+  }
+
+  claim every a in 0..result.size {
+    every b in 0..a { result[a] != result[b] }
+  }
+
   // Where a block starts depends on whether an even or an odd number of lines come before it.
   entrances = [Entrances(blocks, 0), Entrances(blocks, 1)]
   var found = List<Size>(), is_run = List.filled(blocks.size, false)
   var line_count = main.size, boat = end_of(main, line_count)
   while found.size < blocks.size {
+    invariant is_run.size == blocks.size and is_run.count(has_run => has_run) == found.size
+    invariant every block in found { block < blocks.size and is_run[block] }
+    invariant every block in 0..blocks.size {
+      if is_run[block] {
+        any at in 0..found.size { found[at] == block }
+      }
+    }
+
+    invariant if boat is none { found.is_empty() }
+
     next = if boat is some(from) { entrances[line_count % 2].nearest(from, is_run) } else { 0 }
     is_run[next] = true
     found.push(next)
