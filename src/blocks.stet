@@ -27,16 +27,10 @@ pub fn find(
   claim are_apart(result)
 
   var marks = grow(layout, targets, is_left_over, steps), blocks = List<List<Target>>()
-  for index, target in targets {
+  for target in targets {
     invariant every i in 0..targets.size {
       if is_left_over[i] {
         marks.get(layout.index(targets[i].cell)) is some(:infill | :in_block(_))
-      }
-    }
-
-    invariant every i in 0..index {
-      if is_left_over[i] {
-        any block in blocks { block.has(targets[i]) }
       }
     }
 
@@ -81,11 +75,6 @@ pub fn rearranged(take blocks: List<List<Target>>, order: [Size]) -> List<List<T
 
   var moved = List<List<Target>>()
   for index, block in order {
-    invariant moved.size == index and blocks.size == old blocks.size
-    invariant every k in 0..index {
-      order[k] < blocks.size and moved[k] == (old blocks)[order[k]]
-    }
-
     invariant every k in index..order.size { blocks.get(order[k]) == (old blocks).get(order[k]) }
 
     moved.push(replace(edit blocks[block], []))

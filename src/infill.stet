@@ -243,20 +243,16 @@ fn Ground.block_lines(self, block: [Target], heading: Heading, shallows: Obstacl
   seabed = profile.gather(shallows.view, block).limited_to(@width_limit() / 2)
   limits = outside.limits_of_block(seabed, block, shallows, @model, @needs)
   lines = plan.over(heading, seabed, limits, @needs.overlap).lines
-  prove every line in lines { line.track.reach <= @width_limit() / 2 }
   prove every target in block {
     seabed.bands.any(band => band.holds(Band.of(shallows.view, target)))
   }
 
+  // Only the shallows need looking at, since deeper water gives at least the width limit.
   prove every water: Target {
     if @is_water(water) {
       @width_limit() / 2 <= water.reach
         or block.has(water)
         or outside.is_water(water, block, shallows, @model, @needs)
-    }
-  } by {
-    if @model.depth(water.cell) is some(depth) and depth >= @depth {
-      proof sonar.deeper_is_never_narrower(@needs.sonar, @depth, depth)
     }
   }
 

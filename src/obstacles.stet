@@ -240,6 +240,13 @@ pub fn Obstacles.clear_to(self, across: Span, along: Offset) -> Int {
 
   key = along.floor_div(@view.layout.cell_size)
   var end = (key + 1) * @view.layout.cell_size
+
+  // Whatever is in the way before the end of this slice is filed in it.
+  prove every cell: Cell {
+    span = @view.footprint(cell).along
+    if @has(cell) and span.low < end and along < span.high { is_filed(@slices, key, cell) }
+  }
+
   slice = @slices.get(key) else return end
   for index in @first_near(key, across.low)..slice.size {
     invariant along < end <= (key + 1) * @view.layout.cell_size

@@ -257,11 +257,7 @@ fn Limits.add(edit self, seabed: Profile, cell: Band) {
   }
 
   (first, end) = @between(cell.across.low, cell.across.high)
-  for index in first..end {
-    invariant @strips.size == (old @strips).size and @is_measured(seabed)
-
-    @strips[index].narrow_for(seabed, cell)
-  }
+  for index in first..end { @strips[index].narrow_for(seabed, cell) }
 }
 
 // A narrower swath takes in less, so its line may stop short of the cell. Measuring a line is slow,

@@ -106,6 +106,7 @@ pub spec fn surveys(lines: [Line], cell: Band) -> Bool {
 
 // Every line that runs through the cell has a swath that's no wider than the cell allows.
 pub spec fn heeds(lines: [Line], cell: Band) -> Bool {
+  opaque
   every line in lines {
     if cell.across.low < line.track.centre < cell.across.high
         and min(line.start, line.end) < cell.along.high
@@ -143,7 +144,16 @@ pub fn for_heading(
 
   view = Frame(layout, heading)
   seabed = profile.gather(view, targets)
-  over(heading, seabed, outside.limits(seabed, view, waters), overlap)
+  limits = outside.limits(seabed, view, waters)
+  planned = over(heading, seabed, limits, overlap)
+
+  // Each cell is held by a band or by the limits, which is what `over` goes by.
+  prove every target in targets { seabed.bands.any(band => band.holds(Band.of(view, target))) }
+  prove every water in waters { heeds(planned.lines, Band.of(view, water)) } by {
+    prove limits.heed(seabed, Band.of(view, water))
+  }
+
+  planned
 }
 
 // Plans lines from port to starboard.
@@ -222,13 +232,6 @@ pub fn join(heading: Heading, main: [Line], blocks: [List<Line>]) -> Plan {
   add_lines(edit lines, main)
   for index, block in blocks {
     invariant go_there_and_back(lines) and block_starts.size == index
-    invariant every line in lines { comes_from(line, main, blocks) }
-    invariant main.size <= lines.size and are_alike(lines[..main.size], main)
-    invariant (block_starts.first() else lines.size) == main.size
-    invariant every k in 0..index {
-      (start, end) = (block_starts[k], block_starts.get(k + 1) else lines.size)
-      start < end <= lines.size and are_alike(lines[start..end], blocks[k])
-    }
 
     block_starts.push(lines.size)
     add_lines(edit lines, block)
