@@ -1,6 +1,6 @@
 # Seabed survey line planner
 
-`survey` plans parallel sonar lines over a polygon of seabed. It tries each heading, spaces the lines by the narrowest swath along each one, and chooses the plan with the fewest lines and turns. It prints the lines and the total time, flags the shoals that can't be covered, and lists the seabed that they hide from the sonar.
+`survey` plans parallel sonar lines over a polygon of seabed. It tries each heading, spaces the lines by the narrowest swath along each one, and chooses the plan with the fewest lines and turns. It can space the main lines for deep water, and go back over the banks with short infill lines. It prints the lines and the total time, flags the shoals that can't be covered, and lists the seabed that they hide from the sonar.
 
 ## Running it
 Build it with `stet build`, which writes tmp/main. Then make a practice seabed from a seed, and plan it:
@@ -70,17 +70,44 @@ Lengths and positions are in metres on a projected grid such as UTM, and heading
 
 **No overlap is planned across a bar,** which is a strip of flagged cells that runs the whole length of the area. The swaths on each side are only counted as far as its middle. The plan warns of each line that has a bar between it and the next.
 
+## Infill
+One bank tightens every line that passes it, from end to end. With `--infill METRES`, the main lines are spaced for water of at least that depth, and short lines go back over the rest. Adding `--infill 15` to the plan above takes it from 1:25:47 to 1:17:57, which saves 7 minutes 50 seconds:
+
+    Heading 075: 15 lines, 14 turns
+    Infill: 9 lines in 1 block
+    Distance: 9144.58 m on lines, 724.86 m between them
+    Total time: 1:17:57
+
+    Line  Course    Start E     Start N      End E       End N  Length  Swath  Block
+       1     075  411947.11  5612289.43  412818.50  5612522.92  902.13  86.54   main
+     ...
+       6     255  412905.60  5612254.13  411992.46  5612009.45  945.35  64.62   main
+       7     075  412197.68  5612187.31  412463.69  5612258.58  275.39  47.46      1
+     ...
+      15     075  412194.28  5612052.67  412553.01  5612148.79  371.38  17.28      1
+
+- **The main lines** are those that the heading would have if `--min-depth` were the infill depth, and there may be none. They aren't counted on over shallower water, abeam of it or behind it. Flags and warnings still go by your real minimum depth.
+- **The blocks** are the unflagged cells that the main lines don't cover, grown by the overlap percentage of the swath at the infill depth, in whole cells. Each is planned on the same heading as if it were the whole polygon, with that swath as its width limit. A cell that the main lines don't cover is unseen unless its own block's lines see all of it.
+- **The route** runs the main lines, and then whichever block starts nearest, until all are done. A run to a block is a turn like any other. The bar warning is only given between two main lines, for a bar of flagged cells.
+- **The infill depth** can be up to 20,000 m, and is refused if a cell of that depth would be flagged.
+
+It has these limits:
+- **Infill can be slower,** as it is where banks run the whole length and are run twice, or where many small ones each add turns. `--infill 18` takes the plan above to 1:31:52. Compare a few depths, and a plan without it.
+- **The heading is still chosen by its number of lines,** however short they are. So look at the times in the table of headings.
+- **Infill lines may also cross shoals,** and so may the runs to the blocks. They're warned of, and don't go round.
+- **Planning takes longer.** On four cores, 4 million cells take 5 to 10 seconds on the default headings, and 100 million take about 7 minutes and 7 GB or more.
+
 ## What's proved
 Your options:
-- The survey is planned with the angle, width limit, overlap, minimum depth and headings that you gave. The report is given that survey, and your speed and turn time.
+- The survey is planned with the angle, width limit, overlap, minimum depth, headings and infill depth that you gave. The report is given that survey, and your speed and turn time.
 
 The cells:
 - A polygon is planned only if it lies wholly on the depth model.
 - Every cell that's found inside the polygon is either flagged or wholly within the swaths.
-- An unflagged cell is found to be unseen just when no line of the chosen plan sees some part of it, and no other cell is. Since it's within the swaths, an unsafe cell is then in the way.
+- Without infill, an unflagged cell is found to be unseen just when no line of the chosen plan sees some part of it, and no other cell is. Since it's within the swaths, an unsafe cell is then in the way.
 - A cell is flagged just when it has no depth, is too shallow, or has a swath too narrow for the overlap, and its reason is true. So water that's at least the minimum depth and gives a swath of 2 m is never flagged.
 
-The plan of every heading that's tried, and not only the chosen one:
+The plan of every heading that's tried without infill, and not only the chosen one:
 - A swath never narrows as the water deepens, and no line's swath exceeds the sonar's limit.
 - No line's swath is wider than the sonar gives at any unflagged cell of the polygon that it takes in.
 - Nor is it wider than the sonar gives in the water that the line crosses outside the polygon, shoals aside.
@@ -88,14 +115,22 @@ The plan of every heading that's tried, and not only the chosen one:
 - A plan has one fewer turn than it has lines. The lines go from port to starboard, and consecutive ones run in opposite directions.
 - Cells are grouped across the heading before the lines are placed. A group takes its swath and its width only from cells within a sixteenth of a cell of its port side.
 
-The choice:
+The plan of every heading that's tried with infill:
+- The main lines are those of a plan whose minimum depth is the infill depth, so the rules above hold of them for water that deep.
+- The main lines are only counted on for a cell that's at least the infill depth, and that they see all of without being over anything shallower or looking across it. Every other unflagged cell is in just one block, and is wholly within that block's swaths.
+- No infill swath is wider than the sonar gives at the infill depth, at any cell of its block that it takes in, or in any water that its line crosses, shoals aside.
+- Each block's lines go from port to starboard, and consecutive swaths either don't meet or overlap by the required percentage. That they always meet is only tested.
+- The whole route has one fewer turn than it has lines. The first line runs on the heading, and consecutive ones run in opposite directions.
+- In the chosen plan, a cell is found to be unseen just when the main lines don't cover it and its own block's lines don't see all of it.
+
+The choice, with infill or without:
 - Every heading is planned in the same way, and none of their plans has fewer lines than the chosen one.
 - A tie goes to the shortest route, counting the runs between the lines, and then to the heading that was listed first.
 
 The warnings:
 - The stretches that are found for a line are exactly where it's over a cell of the depth model that's too shallow or has no depth, or runs along its side. That includes cells outside the polygon.
 - Each run between lines is checked against every such cell. Whether a run touches a cell is only tested.
-- Consecutive swaths of the chosen plan overlap by the required percentage, except just where a bar is found. That those are the places with a strip of flagged cells is only tested.
+- Without infill, consecutive swaths of the chosen plan overlap by the required percentage, except just where a bar is found. That those are the places with a strip of flagged cells is only tested.
 - A line is found to go beyond the depth model just when one of its ends is off it.
 
 Those are proved of the plan in whole centimetres, across and along its heading, before it's printed. A cell counts as the rectangle around it that's square to the heading. The proofs are about runs that finish, and don't rule out a crash or running out of memory.
@@ -105,5 +140,7 @@ Those are proved of the plan in whole centimetres, across and along its heading,
 - **That a heading takes no more lines than it has to.** That's compared with a full search, on small seabeds with no bars and no water outside the polygon. The spacing at those is tested by examples.
 - **The lengths of the runs between lines, the times, the counts of cells, and all printing.** Printed plans, with their warnings, distances and total times, are checked against the rules on generated seabeds and polygons. On headings that run with the grid, the counts and patches are compared with a model that tries every square centimetre. Each option is followed to the output by examples.
 - **Gathering flagged cells into shoals, and unseen ones into patches,** which is compared with a plain model.
+- **How far infill reaches into the main coverage, which cells make a block, and that a block gets just the lines that it would as a polygon.** Those are compared with a slow model, and printed plans are checked against the rules on generated seabeds.
+- **That the nearest block is run next,** which is compared with trying every block, **and the bar warnings with infill,** which are checked on generated harbours.
 - **The made-up seabed,** mostly by examples.
 - **That there's always room for the next line, and that each line has some seabed to cover.** Both are tested, and checked on every run.
