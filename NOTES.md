@@ -11,11 +11,13 @@ None.
 5. A plan has one fewer turn than it has lines, and each line runs the opposite way to the one before, even into a new block.
 6. None of the headings that I offered needs fewer lines than the one that's chosen, counting main and infill lines together.
 7. A cell is flagged only if it can't be surveyed.
-8. No line runs over a cell that's too shallow or has no depth, or leaves the depth model, without a warning. Nor does the run from one line to the next, which only leaves the model if one of those lines does.
+8. No line runs over a cell that's too shallow or has no depth, or leaves the depth model, without a warning. Nor does a run-in. Nor does the run from one line to the next, which only leaves the model if one of those lines or the run-in between them does.
 9. Every part of a cell that's counted as covered is seen by some line.
 10. Each cell of the polygon is counted once, as covered, flagged or unseen, and is unseen only if a cell that's too shallow or has no depth is in the way.
 11. With `--infill`, every unflagged cell that the main lines don't cover is wholly within the swaths of its block.
 12. Infill reaches into the main coverage by the overlap percentage of its own swath, unless flagged cells or the polygon's edge stop it.
+13. With `--run-in`, every line has a run-in of just the length that I asked for, in line with it and ending at its start. That includes the first line and every infill line.
+14. A run-in never changes a heading's lines, or the cells that they cover.
 
 ## Other rules that a user would notice
 - Every cell that the polygon overlaps at all is inside it, and every point of such a cell has to be in a swath, unless the cell is flagged.
@@ -27,11 +29,11 @@ None.
 - Water outside the polygon narrows a swath where a line would run over it, even with no seabed to cover abeam, unless that water would be flagged. Nearby swaths narrow toward it, so that they still overlap. That's worked out to about a cell and a sixteenth of the swath, on the safe side.
 - A line runs from the first unflagged cell in its swath to the last, straight across any bay in the outline. So it may go outside the polygon.
 - The first line is on the port side of the area, and runs on the heading. The last is pulled in to the middle of what's left to cover.
-- Where a bar of flagged cells runs the whole length of the area, each side has its own lines, and the warning is given even at an overlap of 0. It comes after any warning about runs, and before any about the depth model. A strip that leaves under 2 cm between the cells on its two sides isn't a bar, so the overlap is planned across it. On an oblique heading, that's between the rectangles around them.
+- Where a bar of flagged cells runs the whole length of the area, each side has its own lines, and the warning is given even at an overlap of 0. It comes after any warning about runs or run-ins that cross shoals, and before any about the depth model. A strip that leaves under 2 cm between the cells on its two sides isn't a bar, so the overlap is planned across it. On an oblique heading, that's between the rectangles around them.
 - On a heading that's oblique to the grid, a cell counts as the rectangle around it that's square to the heading. Cells within a sixteenth of a cell of each other across the heading may count as the shallowest of them, and cells further apart never do. Swaths, lengths and warnings err on the safe side by that much. Unseen cells are found from each cell's own rectangle.
 - A line that runs exactly along the side of a shoal cell is warned of it, and so is a run between lines that only touches one. A line that stops exactly on the edge of the depth model hasn't left it.
-- Of plans with equally few lines, the shortest route wins, counting the runs between lines, and then the heading that was listed first.
-- The total time is the lines and the straight runs between them at the boat's speed, and the turn time for each turn.
+- Of plans with equally few lines, the shortest route wins, counting the runs between lines and any run-ins, and then the heading that was listed first.
+- The total time is the lines, the straight runs between them and any run-ins at the boat's speed, and the turn time for each turn.
 - Depths are rounded toward the surface, and swaths down, to whole centimetres. Corners, the grid's origin and the printed endpoints are rounded to the nearest one.
 - A shoal is the cells that are flagged for one reason and touch by sides or corners. It's listed with the rectangle around it. A depth of 0 or less is always too shallow, and one written as NaN is missing.
 - A patch is the unseen cells that touch by sides or corners. Patches and shoals are each in the order of their first cells, row by row from the south-west. With no unseen cell, neither their count nor their table is printed.
@@ -39,7 +41,10 @@ None.
 - A cell that the main lines cover stays covered when a block grows over it, whatever the block's lines see. Main and infill lines never cover a cell between them, each seeing a part.
 - The runs to the blocks are compared before they're rounded to centimetres. A block's place in the order of patches goes by its first cell once it has grown.
 - A bar is warned of between two main lines even if there are banks or blocks between them too. It isn't if all the main lines are on one side of it.
-- A bad `--infill` is refused before the files are read, so even if every cell would be flagged.
+- A bad `--infill` or `--run-in` is refused before the files are read, so even if every cell would be flagged.
+- With `--run-in`, a run goes from a line's end to where the next run-in begins, and that's the run that's measured and warned of. The next block is still the one whose first line starts nearest, wherever its run-in begins.
+- Run-ins have two warnings of their own, which list the lines that they lead to. One is for crossing or touching a cell that's too shallow or has no depth, and follows the warning about runs. The other is for having either end off the depth model, and follows the one about lines. A run-in of 0 is never warned of.
+- A run-in isn't shortened or moved for a shoal or the edge of the depth model, and its warnings don't affect the choice of heading or the exit code.
 - A polygon is refused if its outline crosses or touches itself. A grid is refused if its cell size isn't a whole number of centimetres.
 - Positions have to be within 100,000 km of 0, depths within 20,000 m, and the width limit and cell size at most 100,000 m. The overlap is a whole percentage up to 99. Other options' numbers take two decimal places.
 - A seed is one endless seabed, so areas that overlap agree. `seabed` refuses to make over 100 million cells.
