@@ -14,16 +14,33 @@ pub data Line { track: Track, start: Offset, end: Offset }
 pub fn Line.length(self) -> Int { (@end - @start).abs() }
 pub fn Line.runs_ahead(self) -> Bool { @start < @end }
 
-// `distance` is in centimetres, straight from the end of one line to the start of the next.
+// The length of a run-in, in centimetres.
+pub type RunIn = Int where 0 <= it <= 1_000_000
+
+// Returns the straight stretch that leads up to the line. The sonar isn't counted on along it.
+pub fn Line.run_in(self, length: RunIn) -> Line {
+  claim result.track == @track and result.end == @start
+  claim (result.end - result.start).abs() == length
+
+  // The boat doesn't have to turn round at the start of the line.
+  claim if @start < @end { result.start <= result.end } else { result.start >= result.end }
+
+  start = if @runs_ahead() { @start - length } else { @start + length }
+  Line { track: @track, start, end: @start }
+}
+
+// `distance` is in centimetres, straight from the end of one line to where the next one's run-in
+// begins.
 pub data Turn { distance: Int }
 
 // The main lines come first, and then any blocks of infill. `block_starts` has the position of each
-// block's first line.
+// block's first line. Every line has a run-in of the same length, which may be 0.
 pub type Plan {
   pub readonly heading: Heading,
   pub readonly lines: List<Line>,
   pub readonly turns: List<Turn>,
   pub readonly block_starts: List<Size>,
+  pub readonly run_in: RunIn = 0,
 }
   claim @turns.size == @lines.size - 1
   claim go_there_and_back(@lines)
@@ -59,6 +76,17 @@ pub spec fn go_to_starboard(lines: [Line]) -> Bool {
 
 pub fn Plan.line_distance(self) -> Int { @lines.sum(line => line.length()) }
 pub fn Plan.turn_distance(self) -> Int { @turns.sum(turn => turn.distance) }
+pub fn Plan.run_in_distance(self) -> Int { @lines.size * @run_in }
+
+fn Plan.whole_distance(self) -> Int { @line_distance() + @turn_distance() + @run_in_distance() }
+
+// Returns the same lines, each with a run-in of this length.
+pub fn Plan.with_run_in(self, run_in: RunIn) -> Plan {
+  claim result.run_in == run_in and result.heading == @heading
+  claim result.lines == @lines and result.block_starts == @block_starts
+
+  Plan { ..self, run_in, turns: turns_between(@lines, run_in) }
+}
 
 // Returns the positions of the lines whose swaths don't meet the next one's.
 pub fn gaps(lines: [Line]) -> List<Int> {
@@ -76,9 +104,11 @@ pub fn gaps(lines: [Line]) -> List<Int> {
   found
 }
 
-// The length of the whole route, along the lines and between them.
+// The length of the whole route, along the lines, between them and on their run-ins.
 pub spec fn Plan.distance(self) -> Int {
-  @lines.sum(line => (line.end - line.start).abs()) + @turns.sum(turn => turn.distance)
+  @lines.sum(line => (line.end - line.start).abs())
+    + @turns.sum(turn => turn.distance)
+    + @lines.size * @run_in
 }
 
 // It has fewer lines, or as many and a shorter route.
@@ -280,8 +310,8 @@ pub fn Line.at_position(self, position: Size) -> Line {
   line_over(Swath { track: @track, along }, position % 2 == 0)
 }
 
-fn turns_between(lines: [Line]) -> List<Turn> {
-  List.filled_by(lines.size - 1, i => turn_between(lines[i], lines[i + 1]))
+fn turns_between(lines: [Line], run_in: RunIn = 0) -> List<Turn> {
+  List.filled_by(lines.size - 1, i => turn_between(lines[i], lines[i + 1].run_in(run_in)))
 }
 
 fn line_over(swath: Swath, runs_ahead: Bool) -> Line {
@@ -342,7 +372,7 @@ pub fn choose(plans: [Plan]) -> Size {
   claim every other in plans { not other.beats(plans[result]) }
   claim every earlier in plans[..result] { plans[result].beats(earlier) }
 
-  plans.find_min_by(plan => (plan.lines.size, plan.line_distance() + plan.turn_distance()))
+  plans.find_min_by(plan => (plan.lines.size, plan.whole_distance()))
     else panic("there's at least one plan")
 }
 
@@ -354,7 +384,7 @@ pub data Pace { speed: Knots, turn_time: Duration }
 const centimetres_per_nautical_mile = 185_200.0
 
 pub fn Plan.seconds(self, pace: Pace) -> F64 {
-  miles = F64(@line_distance() + @turn_distance()) / centimetres_per_nautical_mile
+  miles = F64(@whole_distance()) / centimetres_per_nautical_mile
   3600.0 * miles / (F64(pace.speed.units) / 100.0)
     + F64(@turns.size) * pace.turn_time.float_seconds()
 }

@@ -73,3 +73,30 @@ test "a plan with no main lines starts its first block on the heading" {
   joined = join(0, [], [block])
   expect joined.main_lines().is_empty() and joined.block_lines(0) == block
 }
+
+test "each run-in leads up to its line, and the run goes to where it begins" {
+  plain = join(0, even_plan(2, 100, 30).lines, [even_plan(1, 40, 0).lines])
+  led_in = plain.with_run_in(40)
+  expect led_in.lines == plain.lines and led_in.block_starts == plain.block_starts
+  expect led_in.lines
+      .map(line => line.run_in(40))
+      .map(way => (way.track.centre, way.start, way.end))
+    == [(0, -40, 0), (30, 140, 100), (0, -40, 0)]
+  expect led_in.turns.map(turn => turn.distance) == [50, 50]
+  expect led_in.run_in_distance() == 120
+  expect led_in.with_run_in(0) == plain
+}
+
+test "run-ins go at survey speed, and add no turns" {
+  // There are 1,500 m of lines, two runs of 125 m and three run-ins of 75 m.
+  led_in = flat_plans(30, 50, [0])[0].with_run_in(7500)
+  seconds = led_in.seconds(Pace { speed: 2, turn_time: 90s })
+  expect (seconds - (1975.0 / 1852.0 * 1800.0 + 180.0)).abs() < 1e-6
+}
+
+test "a tie goes by the runs to the run-ins" {
+  // A long run-in makes less of how far apart the lines are.
+  plans = [even_plan(2, 100, 90), even_plan(2, 110, 60)]
+  expect choose(plans) == 1
+  expect choose(plans.map(plan => plan.with_run_in(120))) == 0
+}
