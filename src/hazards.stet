@@ -1,5 +1,5 @@
 // Finds where a plan takes the boat over water that it mustn't enter unwarned.
-import ./frame { Footprint, Frame, Offset, Position, Span }
+import ./frame { Footprint, Frame, Heading, Offset, Position, Span }
 import ./grid { Cell, Grid, Layout }
 import ./obstacles { is_unsafe }
 import ./plan { Line, Plan }
@@ -192,8 +192,8 @@ fn merged(stretches: [Stretch]) -> List<Stretch> {
   joined
 }
 
-// Returns, for each turn, whether the straight run to the next line crosses or touches a cell
-// that's too shallow or has no depth.
+// Returns, for each turn, whether the straight run to the next line's run-in crosses or touches a
+// cell that's too shallow or has no depth.
 pub fn unsafe_runs(route: Plan, model: Grid, needs: Requirements) -> List<Bool> {
   // Just the runs that touch an unsafe cell are marked.
   claim result.size == route.turns.size and every i in 0..result.size {
@@ -201,7 +201,7 @@ pub fn unsafe_runs(route: Plan, model: Grid, needs: Requirements) -> List<Bool> 
       obstacles.is_obstacle(cell, model, needs)
         and run_touches(
           route.lines[i],
-          route.lines[i + 1],
+          route.lines[i + 1].run_in(route.run_in),
           Frame(model.layout, route.heading).footprint(cell),
         )
     }
@@ -211,7 +211,7 @@ pub fn unsafe_runs(route: Plan, model: Grid, needs: Requirements) -> List<Bool> 
   unsafe = obstacles.find(model, needs, view)
   var found = List<Bool>()
   for index in 0..route.turns.size {
-    (before, after) = (route.lines[index], route.lines[index + 1])
+    (before, after) = (route.lines[index], route.lines[index + 1].run_in(route.run_in))
     near = unsafe.within(around_run(before, after))
     found.push(near.any(cell => run_touches(before, after, view.footprint(cell))))
   }
@@ -219,12 +219,44 @@ pub fn unsafe_runs(route: Plan, model: Grid, needs: Requirements) -> List<Bool> 
   found
 }
 
-// It has a centimetre to spare on each side, so that it meets whatever the run touches.
+// Some point of the line's run-in is in the footprint, or on its edge.
+pub spec fn run_in_touches(line: Line, length: Int, footprint: Footprint) -> Bool {
+  begins = if line.start < line.end { line.start - length } else { line.start + length }
+  length > 0
+    and footprint.across.low <= line.track.centre <= footprint.across.high
+    and footprint.along.low <= max(begins, line.start)
+    and min(begins, line.start) <= footprint.along.high
+}
+
+// Returns, for each line, whether its run-in crosses or touches a cell that's too shallow or has no
+// depth.
+pub fn unsafe_run_ins(route: Plan, model: Grid, needs: Requirements) -> List<Bool> {
+  claim result.size == route.lines.size and every i, line in route.lines {
+    result[i] == any cell: Cell {
+      obstacles.is_obstacle(cell, model, needs)
+        and run_in_touches(line, route.run_in, Frame(model.layout, route.heading).footprint(cell))
+    }
+  }
+
+  if route.run_in == 0 { return List.filled(route.lines.size, false) }
+
+  unsafe = obstacles.find(model, needs, Frame(model.layout, route.heading))
+  route.lines.map(line => {
+    Line { track, start, end } = line.run_in(route.run_in)
+    area = Footprint { across: around(track.centre, track.centre), along: around(start, end) }
+    unsafe.within(area).size > 0
+  })
+}
+
+// It has a centimetre to spare at each end, so that it meets whatever touches them.
+fn around(from: Offset, to: Offset) -> Span {
+  Span { low: min(from, to) - 1, high: max(from, to) + 1 }
+}
+
 fn around_run(before: Line, after: Line) -> Footprint {
-  (from, to) = (before.track.centre, after.track.centre)
   Footprint {
-    across: Span { low: min(from, to) - 1, high: max(from, to) + 1 },
-    along: Span { low: min(before.end, after.start) - 1, high: max(before.end, after.start) + 1 },
+    across: around(before.track.centre, after.track.centre),
+    along: around(before.end, after.start),
   }
 }
 
@@ -254,21 +286,45 @@ pub spec fn is_on_model(end: Position, layout: Layout) -> Bool {
   low.east <= end.east <= high.east and low.north <= end.north <= high.north
 }
 
+// The model is a rectangle, so a line stays on it just when both of its ends do.
+pub spec fn stays_on_model(line: Line, heading: Heading, layout: Layout) -> Bool {
+  is_on_model(Frame(layout, heading).position(line.track.centre, line.start), layout)
+    and is_on_model(Frame(layout, heading).position(line.track.centre, line.end), layout)
+}
+
 // Returns the positions of the lines that leave the depth model, where nothing is known. A line can
 // run outside the polygon to bring a cell at the edge into its swath.
 pub fn beyond_model(route: Plan, layout: Layout) -> List<Int> {
-  // The model is a rectangle, so a line stays on it just when both of its ends do.
   claim every index in result { 0 <= index < route.lines.size }
   claim every index, line in route.lines {
-    start = Frame(layout, route.heading).position(line.track.centre, line.start)
-    end = Frame(layout, route.heading).position(line.track.centre, line.end)
-    result.has(index) == not (is_on_model(start, layout) and is_on_model(end, layout))
+    result.has(index) == not stays_on_model(line, route.heading, layout)
   }
 
-  view = Frame(layout, route.heading)
+  leaving(route.lines, route.heading, layout)
+}
+
+// Returns the positions of the lines whose run-ins leave the depth model.
+pub fn run_ins_beyond_model(route: Plan, layout: Layout) -> List<Int> {
+  claim every index in result { 0 <= index < route.lines.size }
+  claim every index, line in route.lines {
+    result.has(index)
+      == (route.run_in > 0 and not stays_on_model(line.run_in(route.run_in), route.heading, layout))
+  }
+
+  if route.run_in == 0 { return [] }
+  leaving(route.lines.map(line => line.run_in(route.run_in)), route.heading, layout)
+}
+
+fn leaving(lines: [Line], heading: Heading, layout: Layout) -> List<Int> {
+  claim every index in result { 0 <= index < lines.size }
+  claim every index, line in lines {
+    result.has(index) == not stays_on_model(line, heading, layout)
+  }
+
+  view = Frame(layout, heading)
   (low, high) = (layout.bounds.south_west, layout.bounds.north_east)
   var found = List<Int>()
-  for index, line in route.lines {
+  for index, line in lines {
     ends = [line.start, line.end].map(along => view.position(line.track.centre, along))
     if not ends.all(
       end => low.east <= end.east <= high.east and low.north <= end.north <= high.north

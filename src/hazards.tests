@@ -154,3 +154,47 @@ test "a line that stops on the edge of the depth model hasn't left it" {
   (column, row) = each((u32(0), u32(0)), (2, 2))
   expect not leaves_model(column, row, each(0, 90, 180, 270))
 }
+
+// Runs east along the north row from 20 m to 40 m, and back along the south row.
+fn there_and_back(run_in: plan.RunIn) -> Plan {
+  lines = [-1500, -500].map(centre => Line { ..northward(centre), start: 2000, end: 4000 })
+  plan.join(90, lines, []).with_run_in(run_in)
+}
+
+fn deep_enough() -> Requirements {
+  Requirements { sonar: Sonar(90, 1000), overlap: 0, min_depth: 200 }
+}
+
+test "a run-in that touches a shoal is found, and one that's a centimetre short of it isn't" {
+  (depths, found) = each(
+    ("1 9 9 9 9 9\n9 9 9 9 9 9", [true, false]),
+    ("9 9 9 9 9 9\n9 9 9 9 9 -9999", [false, true]),
+  )
+
+  expect unsafe_run_ins(there_and_back(each(1000, 1_000_000)), grid_of(depths), deep_enough())
+    == found
+  expect unsafe_run_ins(there_and_back(999), grid_of(depths), deep_enough()) == [false, false]
+}
+
+test "a line that starts at a shoal has an unsafe run-in, unless that has no length" {
+  model = grid_of("9 1 9 9 9 9\n9 9 9 9 9 9")
+  expect unsafe_run_ins(there_and_back(1), model, deep_enough()) == [true, false]
+  expect unsafe_run_ins(there_and_back(0), model, deep_enough()) == [false, false]
+}
+
+test "the run that's checked is the one to where the run-in begins" {
+  // The run to the line's own start touches the first shoal. The second is beside the run-in.
+  (first, second) = (grid_of("9 9 9 9 9 9\n9 9 9 1 9 9"), grid_of("9 9 9 9 9 1\n9 9 9 9 9 9"))
+  expect unsafe_runs(there_and_back(0), first, deep_enough()) == [true]
+  expect unsafe_runs(there_and_back(2000), first, deep_enough()) == [false]
+  expect unsafe_runs(there_and_back(0), second, deep_enough()) == [false]
+  expect unsafe_runs(there_and_back(2000), second, deep_enough()) == [true]
+  expect unsafe_run_ins(there_and_back(2000), second, deep_enough()) == [false, false]
+}
+
+test "a run-in may begin on the edge of the depth model, and no further out" {
+  layout = grid_of("9 9 9 9 9 9\n9 9 9 9 9 9").layout
+  expect run_ins_beyond_model(there_and_back(2000), layout).is_empty()
+  expect run_ins_beyond_model(there_and_back(2001), layout) == [0, 1]
+  expect beyond_model(there_and_back(2001), layout).is_empty()
+}
