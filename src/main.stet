@@ -7,7 +7,7 @@ import ./chart { Metres }
 import ./frame { Heading }
 import ./grid { Grid }
 import ./grid_file
-import ./plan { Knots, Pace }
+import ./plan { Knots, Pace, RunIn }
 import ./report
 import ./seabed { TypicalDepth }
 import ./site { Requirements }
@@ -27,6 +27,7 @@ data PlanOptions {
   headings: HeadingList?,    // the headings to try, such as 0,45,90 (default: every 15 degrees)
   min_depth: MinDepth = 2,   // flag water that's shallower than this
   infill: InfillDepth?,      // space the main lines for this depth, and run infill over the rest
+  run_in: RunInLength?,      // be steady on course for this far before each line starts
   speed: Knots = 5,          // the boat's speed
   turn_time: Duration = 1m,  // the time to come about
 }
@@ -39,6 +40,7 @@ PlanOptions is cli.Cli {
   headings as "--headings LIST",
   min_depth as "--min-depth METRES",
   infill as "--infill METRES",
+  run_in as "--run-in METRES",
   speed as "--speed KNOTS"
 }
 
@@ -57,6 +59,7 @@ Command is cli.Cli
 type Length = Metres where 0 < it <= 100_000, "must be from 0.01 to 100,000 metres"
 type MinDepth = Metres where 0 <= it <= 20_000, "must be from 0 to 20,000 metres"
 type InfillDepth = Metres where 0 < it <= 20_000, "must be from 0.01 to 20,000 metres"
+type RunInLength = Metres where 0 <= it <= 10_000, "must be from 0 to 10,000 metres"
 
 data HeadingList { headings: Headings }
 
@@ -91,13 +94,15 @@ fn read_grid(file: cli.File) -> Grid {
 }
 
 fn print_plan(area_file: cli.File, options: PlanOptions) {
-  // The survey is planned for the user's own sonar, overlap, minimum depth, headings and infill.
-  claim before survey.make(_, _, asked, offered, asked_infill) {
+  // The survey is planned for the user's own sonar, overlap, minimum depth, headings, infill and
+  // run-in.
+  claim before survey.make(_, _, asked, offered, asked_infill, asked_run_in) {
     asked.sonar == Sonar(options.angle, options.max_width.units)
       and asked.sonar.max_width == options.max_width.units
       and asked.overlap == options.overlap
       and asked.min_depth == options.min_depth.units
       and asked_infill == options.infill?.units
+      and asked_run_in == options.run_in?.units
       and if options.headings is some(list) { offered == list.headings }
   }
 
@@ -105,7 +110,7 @@ fn print_plan(area_file: cli.File, options: PlanOptions) {
   claim before report.write(shown, shown_model, shown_needs, shown_pace) {
     shown_pace.speed == options.speed
       and shown_pace.turn_time == options.turn_time
-      and any survey.make(_, planned_model, asked, _, _) returned made {
+      and any survey.make(_, planned_model, asked, _, _, _) returned made {
         made == shown and planned_model == shown_model and asked == shown_needs
       }
   }
@@ -126,7 +131,8 @@ fn print_plan(area_file: cli.File, options: PlanOptions) {
   polygon = read_area(area_file)
   model = read_grid(options.depths)
   headings = options.headings?.headings else usual_headings()
-  planned = survey.make(polygon, model, needs, headings, infill_depth) catch e {
+  run_in: RunIn? = options.run_in?.units
+  planned = survey.make(polygon, model, needs, headings, infill_depth, run_in) catch e {
     fail Failure.bad_input("{e}")
   }
 

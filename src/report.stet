@@ -12,32 +12,10 @@ import ./survey { Survey }
 pub fn write(planned: Survey, model: Grid, needs: Requirements, pace: Pace) -> Text {
   var sections = List<Text>()
   if planned.chosen is some(chosen) {
-    sections.push(summary(chosen, planned.has_infill, pace))
-    sections.push(line_table(chosen, planned.has_infill, model))
+    sections.push(summary(chosen, planned.has_infill, planned.has_run_ins, pace))
+    sections.push(line_table(chosen, planned.has_infill, planned.has_run_ins, model))
     if hazard_table(hazards.find(chosen, model, needs)) is some(table) { sections.push(table) }
-    var runs = List<Text>()
-    for index, is_unsafe in hazards.unsafe_runs(chosen, model, needs) {
-      if is_unsafe { runs.push("{index + 1}") }
-    }
-
-    if runs.size > 0 {
-      sections.push(
-        "Warning: the runs from these lines to the next cross shoals or unknown depths: {runs.join(", ")}\n"
-      )
-    }
-
-    bars = planned.bars.map(index => "{index + 1}")
-    if bars.size > 0 {
-      sections.push(
-        "Warning: no overlap is planned across the bar between these lines and the next: {bars.join(", ")}\n"
-      )
-    }
-
-    beyond = hazards.beyond_model(chosen, model.layout).map(index => "{index + 1}")
-    if beyond.size > 0 {
-      sections.push("Warning: these lines go beyond the depth model: {beyond.join(", ")}\n")
-    }
-
+    sections.append(warnings(chosen, planned.bars, model, needs))
     sections.push(heading_table(planned.tried, pace))
   }
 
@@ -47,13 +25,51 @@ pub fn write(planned: Survey, model: Grid, needs: Requirements, pace: Pace) -> T
   sections.join("\n")
 }
 
-fn summary(chosen: Plan, has_infill: Bool, pace: Pace) -> Text {
+// Returns the warnings that list lines by their numbers.
+fn warnings(chosen: Plan, bars: [Int], model: Grid, needs: Requirements) -> List<Text> {
+  var found = List<Text>()
+  warn(
+    edit found,
+    "the runs from these lines to the next cross shoals or unknown depths",
+    marked(hazards.unsafe_runs(chosen, model, needs)),
+  )
+  warn(
+    edit found,
+    "the run-ins to these lines cross shoals or unknown depths",
+    marked(hazards.unsafe_run_ins(chosen, model, needs)),
+  )
+  warn(edit found, "no overlap is planned across the bar between these lines and the next", bars)
+  warn(
+    edit found,
+    "these lines go beyond the depth model",
+    hazards.beyond_model(chosen, model.layout),
+  )
+  warn(
+    edit found,
+    "the run-ins to these lines go beyond the depth model",
+    hazards.run_ins_beyond_model(chosen, model.layout),
+  )
+
+  found
+}
+
+fn warn(edit found: List<Text>, message: Str, positions: [Int]) {
+  numbers = positions.map(index => "{index + 1}")
+  if numbers.size > 0 { found.push("Warning: {message}: {numbers.join(", ")}\n") }
+}
+
+fn marked(marks: [Bool]) -> List<Int> {
+  List.filled_by(marks.size, index => index).filter(index => marks[index])
+}
+
+fn summary(chosen: Plan, has_infill: Bool, has_run_ins: Bool, pace: Pace) -> Text {
   lines = chosen.lines.size.with_noun("line", "lines")
   turns = chosen.turns.size.with_noun("turn", "turns")
   infill = if has_infill { "\n{infill_summary(chosen)}" } else { "" }
+  run_ins = if has_run_ins { ", {metres(chosen.run_in_distance())} m on run-ins" } else { "" }
   """
     Heading {degrees(chosen.heading)}: {lines}, {turns}{infill}
-    Distance: {metres(chosen.line_distance())} m on lines, {metres(chosen.turn_distance())} m between them
+    Distance: {metres(chosen.line_distance())} m on lines, {metres(chosen.turn_distance())} m between them{run_ins}
     Total time: {clock(chosen.seconds(pace))}
 
     """
@@ -64,15 +80,30 @@ fn infill_summary(chosen: Plan) -> Text {
   "Infill: {lines} in {chosen.block_starts.size.with_noun("block", "blocks")}"
 }
 
-fn line_table(chosen: Plan, has_infill: Bool, model: Grid) -> Text {
+fn line_table(chosen: Plan, has_infill: Bool, has_run_ins: Bool, model: Grid) -> Text {
   view = Frame(model.layout, chosen.heading)
-  var rows: List<List<Text>> = [
-    ["Line", "Course", "Start E", "Start N", "End E", "End N", "Length", "Swath"],
-  ]
+  var titles: List<Text> = ["Line", "Course"]
+  if has_run_ins { titles.append(["Run-in E", "Run-in N"]) }
+  titles.append(["Start E", "Start N", "End E", "End N", "Length", "Swath"])
+
+  var rows: List<List<Text>> = [titles]
   for index, line in chosen.lines {
+    var lengths = List<Int>()
+    if has_run_ins {
+      begins = view.position(line.track.centre, line.run_in(chosen.run_in).start)
+      lengths.append([begins.east, begins.north])
+    }
+
     start = view.position(line.track.centre, line.start)
     end = view.position(line.track.centre, line.end)
-    lengths = [start.east, start.north, end.east, end.north, line.length(), 2 * line.track.reach]
+    lengths.append([
+      start.east,
+      start.north,
+      end.east,
+      end.north,
+      line.length(),
+      2 * line.track.reach,
+    ])
     rows.push(
       ["{index + 1}", degrees(course(chosen.heading, line))] + lengths.map(length => metres(length))
     )

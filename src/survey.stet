@@ -4,7 +4,7 @@ import ./frame { Frame, Heading }
 import ./grid { Cell, Grid }
 import ./infill { Ground }
 import ./obstacles
-import ./plan { Plan }
+import ./plan { Plan, RunIn }
 import ./profile { Band }
 import ./raster
 import ./sight
@@ -20,6 +20,7 @@ pub type Headings = List<Heading> where it.size > 0
 pub data Survey {
   site: Site,
   has_infill: Bool,
+  has_run_ins: Bool,
   tried: List<Plan>,
   chosen: Plan?,
   unseen: List<Target>,
@@ -38,6 +39,7 @@ pub fn make(
   needs: Requirements,
   headings: Headings,
   infill_depth: Depth? = none,
+  run_in: RunIn? = none,
 ) -> Survey {
   require if infill_depth is some(depth) { needs.reach_in(depth) is not none }
   claim fails == not model.layout.bounds.holds(polygon.bounds)
@@ -147,8 +149,8 @@ pub fn make(
   claim if succeeds and infill_depth is none and result.chosen is not none {
     waters = site.waters_outside(model, raster.cells_inside(polygon, model.layout), needs)
     result.tried.size == headings.size and every i in 0..headings.size {
-      result.tried[i]
-        == plan.for_heading(model.layout, result.site.targets, waters, headings[i], needs.overlap)
+      own = plan.for_heading(model.layout, result.site.targets, waters, headings[i], needs.overlap)
+      result.tried[i] == own.with_run_in(run_in else 0)
     }
   }
 
@@ -172,12 +174,18 @@ pub fn make(
   claim if succeeds and infill_depth is some(depth) and result.chosen is some(chosen) {
     inside = raster.cells_inside(polygon, model.layout)
     ground = Ground(model, needs, depth, inside, result.site.targets)
-    (every other in result.tried { other == ground.draft(other.heading).route })
+    (every other in result.tried {
+      other == ground.draft(other.heading).route.with_run_in(run_in else 0)
+    })
       and result.unseen == ground.unseen(ground.draft(chosen.heading))
       and result.bars == ground.bars(chosen)
   }
 
   claim if succeeds { result.has_infill == (infill_depth is not none) }
+
+  // Every heading's lines have the run-in that was asked for.
+  claim if succeeds { result.has_run_ins == (run_in is not none) }
+  claim if succeeds { result.tried.all(other => other.run_in == (run_in else 0)) }
 
   // Every heading is tried, and none has fewer lines than the chosen one.
   claim if succeeds and result.chosen is some(chosen) {
@@ -198,26 +206,36 @@ pub fn make(
   if not model.layout.bounds.holds(polygon.bounds) { fail BeyondModel {} }
   inside = raster.cells_inside(polygon, model.layout)
   cells = site.classify(model, inside, needs)
-  has_infill = infill_depth is not none
+  (has_infill, has_run_ins) = (infill_depth is not none, run_in is not none)
   if cells.targets.is_empty() {
-    return Survey { site: cells, has_infill, tried: [], chosen: none, unseen: [], bars: [] }
+    return Survey {
+      site: cells,
+      has_infill,
+      has_run_ins,
+      tried: [],
+      chosen: none,
+      unseen: [],
+      bars: [],
+    }
   }
 
   if infill_depth is some(depth) {
     ground = Ground(model, needs, depth, inside, cells.targets)
-    tried = ground.routes(headings)
+    tried = ground.routes(headings).map(route => route.with_run_in(run_in else 0))
     chosen = tried[plan.choose(tried)]
 
     // Keeping every heading's blocks would take far more memory than finding the chosen ones again.
     unseen = ground.unseen(ground.draft(chosen.heading))
     bars = ground.bars(chosen)
-    return Survey { site: cells, has_infill, chosen, tried, unseen, bars }
+    return Survey { site: cells, has_infill, has_run_ins, chosen, tried, unseen, bars }
   }
 
   waters = site.waters_outside(model, inside, needs)
-  tried = plan.for_headings(model.layout, cells.targets, waters, headings, needs.overlap)
+  routes = plan.for_headings(model.layout, cells.targets, waters, headings, needs.overlap)
+  tried = routes.map(route => route.with_run_in(run_in else 0))
   chosen = tried[plan.choose(tried)]
   unsafe = obstacles.find(model, needs, Frame(model.layout, chosen.heading))
   unseen = sight.unseen(cells.targets, chosen.lines, unsafe)
-  Survey { site: cells, has_infill, bars: plan.gaps(chosen.lines), chosen, tried, unseen }
+  bars = plan.gaps(chosen.lines)
+  Survey { site: cells, has_infill, has_run_ins, chosen, tried, unseen, bars }
 }
