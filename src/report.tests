@@ -205,39 +205,50 @@ fn warned_of(text: Str, title: Str) -> List<Text> {
   numbers.split(',').map(word => "{word.trim()}")
 }
 
-fn check_run_warnings(text: Str, model: Grid) {
-  half = F64(model.layout.cell_size) / 200.0
-  (lines, centres) = (printed_lines(text), shoal_centres(model))
-  warned = warned_of(
-    text,
-    "Warning: the runs from these lines to the next cross shoals or unknown depths:",
-  )
-  for index in 1..lines.size {
-    (start, end) = (lines[index - 1].end, lines[index].start)
-    (east, north) = (end.0 - start.0, end.1 - start.1)
-    course = east.atan2(north).to_degrees()
-    run = PrintedLine { course, start, end, length: east.hypot(north), width: 0.0 }
+fn straight(start: Place, end: Place) -> PrintedLine {
+  (east, north) = (end.0 - start.0, end.1 - start.1)
+  course = east.atan2(north).to_degrees()
+  PrintedLine { course, start, end, length: east.hypot(north), width: 0.0 }
+}
 
+// Each way that's over a shoal is warned of, and each that's warned of is near one.
+fn check_crossings(ways: [PrintedLine], warned: [Text], model: Grid) {
+  (half, centres) = (F64(model.layout.cell_size) / 200.0, shoal_centres(model))
+  for index, way in ways {
     // The rectangle around a cell is within a square of twice the cell's size.
-    if warned.has("{index}") {
-      expect centres.any(centre => run.crossing(centre, 2.0 * half + 0.03) is not none)
+    if warned.has("{index + 1}") {
+      expect centres.any(centre => way.crossing(centre, 2.0 * half + 0.03) is not none)
     } else {
-      expect centres.all(centre => run.crossing(centre, half - rounding) is none)
+      expect centres.all(centre => way.crossing(centre, half - rounding) is none)
     }
   }
 }
 
-fn check_beyond_warning(text: Str, bounds: chart.Bounds) {
+// Returns the numbers of the ways that have an end out of bounds.
+fn going_beyond(ways: [PrintedLine], bounds: chart.Bounds) -> List<Text> {
   (west, south) = (F64(bounds.south_west.east) / 100.0, F64(bounds.south_west.north) / 100.0)
   (east, north) = (F64(bounds.north_east.east) / 100.0, F64(bounds.north_east.north) / 100.0)
-  var expected = List<Text>()
-  for index, line in printed_lines(text) {
-    if [line.start, line.end].any(((x, y)) => x < west or x > east or y < south or y > north) {
-      expected.push("{index + 1}")
+  var found = List<Text>()
+  for index, way in ways {
+    if [way.start, way.end].any(((x, y)) => x < west or x > east or y < south or y > north) {
+      found.push("{index + 1}")
     }
   }
 
-  expect warned_of(text, "Warning: these lines go beyond the depth model:") == expected
+  found
+}
+
+const run_title = "Warning: the runs from these lines to the next cross shoals or unknown depths:"
+
+fn check_run_warnings(text: Str, model: Grid) {
+  lines = printed_lines(text)
+  runs = List.filled_by(lines.size - 1, index => straight(lines[index].end, lines[index + 1].start))
+  check_crossings(runs, warned_of(text, run_title), model)
+}
+
+fn check_beyond_warning(text: Str, bounds: chart.Bounds) {
+  expect warned_of(text, "Warning: these lines go beyond the depth model:")
+    == going_beyond(printed_lines(text), bounds)
 }
 
 const bar_title = "Warning: no overlap is planned across the bar between these lines and the next:"
@@ -256,7 +267,6 @@ fn check_overlaps(text: Str, overlap: Overlap, slack: F64) {
   }
 }
 
-// The boat makes 7.5 knots, and takes 40 s to come about.
 fn check_totals(text: Str, has_infill: Bool = false) {
   lines = printed_lines(text)
   var on_lines = 0.0, between = 0.0
@@ -275,9 +285,13 @@ fn check_totals(text: Str, has_infill: Bool = false) {
   turns = F64(lines.size - 1)
   expect (number(distances[1]) - on_lines).abs() < 0.001
   expect (number(distances[5]) - between).abs() <= turns * (2.0 * rounding + 0.005)
+  check_time(time[2], number(distances[1]) + number(distances[5]), lines.size - 1)
+}
 
-  parts = time[2].split(':').map(part => number(part))
-  seconds = (number(distances[1]) + number(distances[5])) / (7.5 * 1852.0 / 3600.0) + 40.0 * turns
+// The boat makes 7.5 knots, and takes 40 s to come about.
+fn check_time(time: Str, distance: F64, turns: Int) {
+  parts = time.split(':').map(part => number(part))
+  seconds = distance / (7.5 * 1852.0 / 3600.0) + 40.0 * F64(turns)
   expect (3600.0 * parts[0] + 60.0 * parts[1] + parts[2] - seconds).abs() <= 0.501
 }
 
@@ -451,6 +465,110 @@ test "a printed plan with infill keeps every rule" (
 test "infill keeps them with the grid, and at the least and largest overlaps" {
   set_time_limit(120s)
   check_infill(star([400, 150, 350, 400, 90]), u64(each(1..4)), each(0, 270), each(0, 99))
+}
+
+// Returns where each line's run-in begins, and the line.
+fn printed_run_ins(text: Str) -> List<(Place, PrintedLine)> {
+  rows_of(text, "Line  Course", 1).map(row => {
+    n = row[..10].map(word => number(word))
+    (
+      (n[2], n[3]),
+      PrintedLine {
+        course: n[1],
+        start: (n[4], n[5]),
+        end: (n[6], n[7]),
+        length: n[8],
+        width: n[9],
+      },
+    )
+  })
+}
+
+// Returns what a run-in mustn't change: the lines, their own warnings, and all about the cells.
+fn apart_from_run_ins(text: Str) -> List<Text> {
+  start_column = if text.contains("Run-in E") { 4 } else { 2 }
+  var kept = List<Text>()
+  for row in rows_of(text, "Line  Course", 1) {
+    kept.push((row[..2] + row[start_column..]).join(" "))
+  }
+
+  titles = ["Warning: these lines", bar_title, "Cells:", "Shoal", unseen_title]
+  for section in text.split_text("\n\n") {
+    if titles.any(title => section.starts_with(title)) { kept.push(section) }
+  }
+
+  kept
+}
+
+// As in check_plan and check_infill, with a run-in of this many centimetres.
+fn check_run_ins(
+  corners: [Place],
+  seed: u64,
+  heading: Heading,
+  has_infill: Bool,
+  run_in: plan.RunIn,
+) {
+  polygon = area.parse(corners.map(((east, north)) => "{east} {north}").join("\n"))
+  model = seabed.generate(polygon.bounds, seed, 4500, 20)
+  needs = Requirements { sonar: Sonar(140, 15_000), overlap: 20, min_depth: 1200 }
+  infill_depth: sonar.Depth? = if has_infill { 1800 } else { none }
+  pace = Pace { speed: 7.5, turn_time: 40s }
+  plain = write(survey.make(polygon, model, needs, [heading], infill_depth), model, needs, pace)
+  text =
+    write(survey.make(polygon, model, needs, [heading], infill_depth, run_in), model, needs, pace)
+  expect apart_from_run_ins(text) == apart_from_run_ins(plain)
+
+  (lines, length) = (printed_run_ins(text), F64(run_in) / 100.0)
+  if lines.is_empty() { return }
+  for (begins, line) in lines {
+    (ahead, abeam) = line.locate(begins)
+    expect (ahead + length).abs() <= 2.0 * rounding and abeam.abs() <= 2.0 * rounding
+  }
+
+  runs = List.filled_by(lines.size - 1, index => straight(lines[index].1.end, lines[index + 1].0))
+  run_ins = lines.filter(_ => run_in > 0).map(((begins, line)) => straight(begins, line.start))
+  check_crossings(runs, warned_of(text, run_title), model)
+  check_crossings(
+    run_ins,
+    warned_of(text, "Warning: the run-ins to these lines cross shoals or unknown depths:"),
+    model,
+  )
+  expect warned_of(text, "Warning: the run-ins to these lines go beyond the depth model:")
+    == going_beyond(run_ins, model.layout.bounds)
+
+  [distances, time] = rows_of(text, "Heading", if has_infill { 2 } else { 1 })
+    else panic("the summary ends with the distance and the time")
+  (on_lines, between, on_run_ins) =
+    (number(distances[1]), number(distances[5]), number(distances[9]))
+  expect (on_lines - lines.sum(((_, line)) => line.length)).abs() < 0.001
+  expect (between - runs.sum(run => run.length)).abs() <= F64(runs.size) * (2.0 * rounding + 0.005)
+  expect (on_run_ins - F64(lines.size) * length).abs() < 0.001
+  check_time(time[2], on_lines + between + on_run_ins, runs.size)
+}
+
+type UsualRunIn = Int where 0 <= it <= 30_000
+
+test "every line has its run-in, which is warned of and timed, and changes nothing else" (
+  radii: [Radius; 7],
+  seed: u64,
+  heading: Heading,
+  has_infill: Bool,
+  run_in: UsualRunIn,
+) {
+  set_time_limit(120s)
+  check_run_ins(star(radii), seed, heading, has_infill, run_in)
+}
+
+test "so it is with the grid, and at the least and longest run-ins" {
+  set_time_limit(120s)
+  corners = star([400, 150, 350, 400, 90])
+  check_run_ins(
+    corners,
+    u64(each(1..4)),
+    each(0, 270, 33.33),
+    each(false, true),
+    each(0, 1, 1_000_000),
+  )
 }
 
 // The rest of the tests plan a model harbour of 7 by 6 cells, which are 4 cm across so that every

@@ -25,6 +25,13 @@ printf '0 0\n10000 0\n10000 10000\n0 10000\n' > square
 expect_plan --depths depths --max-width 150 --overlap 20 --infill 8
 expect_plan --depths depths --max-width 150 --overlap 20 --infill 25
 
+# The longest run-ins add two columns and leave the lines as they were.
+"$PROGRAM" plan square --angle 130 --depths depths --max-width 150 --overlap 20 --infill 25 \
+  --headings "$(awk 'NR == 1 { print $2 + 0 }' out)" --run-in 10000 > led_in
+awk 'NF == 9 && $1 == rows + 1 { rows++; $1 = $1; print }' out > lines
+awk 'NF == 11 && $1 == rows + 1 { rows++; print $1, $2, $5, $6, $7, $8, $9, $10, $11 }' led_in |
+  cmp - lines || { echo "the run-ins changed the lines"; exit 1; }
+
 # A small bank in every sixth row and column makes over 100,000 blocks to put in order.
 awk 'BEGIN {
   print "ncols 2000\nnrows 2000\nxllcorner 0\nyllcorner 0\ncellsize 5"
