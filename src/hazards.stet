@@ -212,8 +212,8 @@ pub fn unsafe_runs(route: Plan, model: Grid, needs: Requirements) -> List<Bool> 
   var found = List<Bool>()
   for index in 0..route.turns.size {
     (before, after) = (route.lines[index], route.lines[index + 1].run_in(route.run_in))
-    near = unsafe.within(around_run(before, after))
-    found.push(near.any(cell => run_touches(before, after, view.footprint(cell))))
+    area = around_run(before, after)
+    found.push(unsafe.any_within(area, cell => run_touches(before, after, view.footprint(cell))))
   }
 
   found
@@ -244,7 +244,7 @@ pub fn unsafe_run_ins(route: Plan, model: Grid, needs: Requirements) -> List<Boo
   route.lines.map(line => {
     Line { track, start, end } = line.run_in(route.run_in)
     area = Footprint { across: around(track.centre, track.centre), along: around(start, end) }
-    unsafe.within(area).size > 0
+    unsafe.any_within(area, _ => true)
   })
 }
 

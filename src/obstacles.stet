@@ -217,6 +217,25 @@ pub fn Obstacles.within(self, area: Footprint) -> List<Cell> {
   found
 }
 
+const slices_per_search = 16
+
+// Asks whether any cell that takes up some of the rectangle is wanted. It looks a little further
+// ahead each time, since a long rectangle may have thousands of them and one is enough.
+pub fn Obstacles.any_within(self, area: Footprint, is_wanted: fn(Cell) -> Bool) -> Bool {
+  claim result == any cell: Cell {
+    @has(cell) and @view.footprint(cell).meets(area) and is_wanted(cell)
+  }
+
+  var low = area.along.low
+  while low < area.along.high {
+    high = min(low + slices_per_search * @view.layout.cell_size, area.along.high)
+    if @within(Footprint { ..area, along: Span { low, high } }).any(is_wanted) { return true }
+    low = high
+  }
+
+  false
+}
+
 // The first slice that both the cell and the rectangle are in.
 spec fn first_key(view: Frame, cell: Cell, area: Footprint) -> Int {
   max(view.footprint(cell).along.low, area.along.low).floor_div(view.layout.cell_size)

@@ -44,3 +44,24 @@ test "the cells within a rectangle are the unsafe ones that it meets" (
   expect found.within(area).sorted_by(cell => cell.place())
     == dry.filter(cell => found.view.footprint(cell).meets(area))
 }
+
+type Astern = Int where 0 <= it <= 200
+
+test "a wanted cell is found however far along the rectangle it is" (
+  is_dry: [Bool; 12],
+  heading: frame.Heading,
+  corner: (Place, Place),
+  width: Width,
+  astern: Astern,
+) {
+  (found, dry) = small_harbour(is_dry, heading)
+  area = Footprint {
+    across: Span { low: corner.0, high: corner.0 + width },
+    along: Span { low: corner.1 - astern, high: corner.1 + 1 },
+  }
+
+  for wanted in dry {
+    expect found.any_within(area, cell => cell == wanted)
+      == found.view.footprint(wanted).meets(area)
+  }
+}
