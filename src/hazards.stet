@@ -286,18 +286,15 @@ pub spec fn is_on_model(end: Position, layout: Layout) -> Bool {
   low.east <= end.east <= high.east and low.north <= end.north <= high.north
 }
 
-// The model is a rectangle, so a line stays on it just when both of its ends do.
-pub spec fn stays_on_model(line: Line, heading: Heading, layout: Layout) -> Bool {
-  is_on_model(Frame(layout, heading).position(line.track.centre, line.start), layout)
-    and is_on_model(Frame(layout, heading).position(line.track.centre, line.end), layout)
-}
-
 // Returns the positions of the lines that leave the depth model, where nothing is known. A line can
 // run outside the polygon to bring a cell at the edge into its swath.
 pub fn beyond_model(route: Plan, layout: Layout) -> List<Int> {
+  // The model is a rectangle, so a line stays on it just when both of its ends do.
   claim every index in result { 0 <= index < route.lines.size }
   claim every index, line in route.lines {
-    result.has(index) == not stays_on_model(line, route.heading, layout)
+    start = Frame(layout, route.heading).position(line.track.centre, line.start)
+    end = Frame(layout, route.heading).position(line.track.centre, line.end)
+    result.has(index) == not (is_on_model(start, layout) and is_on_model(end, layout))
   }
 
   leaving(route.lines, route.heading, layout)
@@ -307,8 +304,11 @@ pub fn beyond_model(route: Plan, layout: Layout) -> List<Int> {
 pub fn run_ins_beyond_model(route: Plan, layout: Layout) -> List<Int> {
   claim every index in result { 0 <= index < route.lines.size }
   claim every index, line in route.lines {
+    start =
+      Frame(layout, route.heading).position(line.track.centre, line.run_in(route.run_in).start)
+    end = Frame(layout, route.heading).position(line.track.centre, line.start)
     result.has(index)
-      == (route.run_in > 0 and not stays_on_model(line.run_in(route.run_in), route.heading, layout))
+      == (route.run_in > 0 and not (is_on_model(start, layout) and is_on_model(end, layout)))
   }
 
   if route.run_in == 0 { return [] }
@@ -318,7 +318,9 @@ pub fn run_ins_beyond_model(route: Plan, layout: Layout) -> List<Int> {
 fn leaving(lines: [Line], heading: Heading, layout: Layout) -> List<Int> {
   claim every index in result { 0 <= index < lines.size }
   claim every index, line in lines {
-    result.has(index) == not stays_on_model(line, heading, layout)
+    start = Frame(layout, heading).position(line.track.centre, line.start)
+    end = Frame(layout, heading).position(line.track.centre, line.end)
+    result.has(index) == not (is_on_model(start, layout) and is_on_model(end, layout))
   }
 
   view = Frame(layout, heading)

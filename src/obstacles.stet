@@ -228,6 +228,13 @@ pub fn Obstacles.any_within(self, area: Footprint, is_wanted: fn(Cell) -> Bool) 
 
   var low = area.along.low
   while low < area.along.high {
+    invariant area.along.low <= low <= area.along.high
+    invariant every cell: Cell {
+      if @has(cell) and @view.footprint(cell).meets(area) and is_wanted(cell) {
+        low == area.along.low or low <= @view.footprint(cell).along.low
+      }
+    }
+
     high = min(low + slices_per_search * @view.layout.cell_size, area.along.high)
     if @within(Footprint { ..area, along: Span { low, high } }).any(is_wanted) { return true }
     low = high

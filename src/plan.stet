@@ -49,6 +49,10 @@ pub type Plan {
       or (@lines[i - 1].start > @lines[i - 1].end and @lines[i].start < @lines[i].end)
   }
 
+  claim every i in 1..@lines.size {
+    @turns[i - 1] == turn_between(@lines[i - 1], @lines[i].run_in(@run_in))
+  }
+
   claim every start in @block_starts { start < @lines.size }
   claim every k in 1..@block_starts.size { @block_starts[k - 1] < @block_starts[k] }
 
@@ -358,6 +362,22 @@ pub fn for_headings(
   }
 
   parallel.map(headings, heading => for_heading(layout, targets, waters, heading, overlap))
+}
+
+// Gives the lines of every plan a run-in of this length.
+pub fn with_run_ins(plans: [Plan], run_in: RunIn) -> List<Plan> {
+  claim result.size == plans.size
+  claim every i in 0..plans.size { result[i] == plans[i].with_run_in(run_in) }
+  claim every i in 0..plans.size {
+    result[i].heading == plans[i].heading and result[i].lines == plans[i].lines
+  }
+
+  claim every plan in result {
+    plan.run_in == run_in
+      and any plain in plans { plain.heading == plan.heading and plain.lines == plan.lines }
+  }
+
+  plans.map(plan => plan.with_run_in(run_in))
 }
 
 // Returns the position of the plan with the fewest lines. A tie goes to the shortest route, which

@@ -221,7 +221,7 @@ pub fn make(
 
   if infill_depth is some(depth) {
     ground = Ground(model, needs, depth, inside, cells.targets)
-    tried = ground.routes(headings).map(route => route.with_run_in(run_in else 0))
+    tried = plan.with_run_ins(ground.routes(headings), run_in else 0)
     chosen = tried[plan.choose(tried)]
 
     // Keeping every heading's blocks would take far more memory than finding the chosen ones again.
@@ -232,7 +232,11 @@ pub fn make(
 
   waters = site.waters_outside(model, inside, needs)
   routes = plan.for_headings(model.layout, cells.targets, waters, headings, needs.overlap)
-  tried = routes.map(route => route.with_run_in(run_in else 0))
+  prove every route in routes {
+    every line in route.lines { 2 * line.track.reach <= needs.sonar.max_width }
+  }
+
+  tried = plan.with_run_ins(routes, run_in else 0)
   chosen = tried[plan.choose(tried)]
   unsafe = obstacles.find(model, needs, Frame(model.layout, chosen.heading))
   unseen = sight.unseen(cells.targets, chosen.lines, unsafe)
