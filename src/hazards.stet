@@ -211,6 +211,11 @@ pub fn unsafe_runs(route: Plan, model: Grid, needs: Requirements) -> List<Bool> 
   unsafe = obstacles.find(model, needs, view)
   var found = List<Bool>()
   for index in 0..route.turns.size {
+    // The claim looks at each run again. This saves a long search to show that it can.
+    invariant every done in 0..index {
+      around_run(route.lines[done], route.lines[done + 1].run_in(route.run_in)) returns _
+    }
+
     (before, after) = (route.lines[index], route.lines[index + 1].run_in(route.run_in))
     area = around_run(before, after)
     found.push(unsafe.any_within(area, cell => run_touches(before, after, view.footprint(cell))))

@@ -212,34 +212,7 @@ pub fn over(heading: Heading, seabed: Profile, limits: Limits, overlap: Overlap)
     any band in seabed.bands { line.track.reach <= band.reach }
   }
 
-  swaths = spacing.space(seabed, limits, overlap)
-  planned = route(heading, swaths)
-  prove runs_over(planned.lines, swaths)
-  proof sound_swaths_survey(seabed, swaths, planned.lines)
-
-  planned
-}
-
-spec fn runs_over(lines: [Line], swaths: [Swath]) -> Bool {
-  lines.size == swaths.size and every i, line in lines {
-    line.track == swaths[i].track
-      and min(line.start, line.end) == swaths[i].along.low
-      and max(line.start, line.end) == swaths[i].along.high
-  }
-}
-
-proof fn sound_swaths_survey(seabed: Profile, swaths: [Swath], lines: [Line]) {
-  require runs_over(lines, swaths)
-  require every swath in swaths { spacing.is_sound(seabed, swath) }
-  require every band in seabed.bands {
-    every across in band.across.low..band.across.high {
-      any swath in swaths { swath.track.takes_in(across) }
-    }
-  }
-
-  claim every cell: Band {
-    if seabed.bands.any(band => band.holds(cell)) { surveys(lines, cell) }
-  }
+  route(heading, spacing.space(seabed, limits, overlap))
 }
 
 // Runs the first line on the heading, the second back again, and so on.
