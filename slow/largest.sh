@@ -17,3 +17,9 @@ awk '$1 == "Cells:" { counted = $2 + $4 + $6 } END { exit counted != 100000000 }
   --angle 130 --max-width 150 --overlap 20 --headings 0 --infill 10 > "$folder/out"
 head -4 "$folder/out"
 awk '$1 == "Cells:" { counted = $2 + $4 + $6 } END { exit counted != 100000000 }' "$folder/out"
+
+# So does this, with the longest run-ins.
+"$PROGRAM" plan "$folder/square" --depths "$folder/depths" \
+  --angle 130 --max-width 150 --overlap 20 --headings 0 --infill 10 --run-in 10000 > "$folder/out"
+head -4 "$folder/out"
+awk '$1 == "Cells:" { counted = $2 + $4 + $6 } END { exit counted != 100000000 }' "$folder/out"
