@@ -1,6 +1,6 @@
 # Seabed survey line planner
 
-`survey` plans parallel sonar lines over a polygon of seabed. It tries each heading, spaces the lines by the narrowest swath along each one, and chooses the plan with the fewest lines and turns. It can space the main lines for deep water, and go back over the banks with short infill lines. It prints the lines and the total time, flags the shoals that can't be covered, and lists the seabed that they hide from the sonar.
+`survey` plans parallel sonar lines over a polygon of seabed. It tries each heading, spaces the lines by the narrowest swath along each one, and chooses the plan with the fewest lines and turns. It can space the main lines for deep water, and go back over the banks with short infill lines, and it can give each line a run-in. It prints the lines and the total time, flags the shoals that can't be covered, and lists the seabed that they hide from the sonar.
 
 ## Running it
 Build it with `stet build`, which writes tmp/main. Then make a practice seabed from a seed, and plan it:
@@ -97,9 +97,30 @@ It has these limits:
 - **Infill lines may also cross shoals,** and so may the runs to the blocks. They're warned of, and don't go round.
 - **Planning takes longer.** On four cores, 4 million cells take 5 to 10 seconds on the default headings, and 100 million take about 7 minutes and 7 GB or more.
 
+## Run-ins
+The boat has to be steady on its course before a line starts. With `--run-in METRES`, from 0 to 10,000, every line has a straight run-in of that length that leads up to its start. Adding `--run-in 50` to the first plan above prints:
+
+    Heading 075: 12 lines, 11 turns
+    Distance: 11239.63 m on lines, 667.65 m between them, 600.00 m on run-ins
+    Total time: 1:32:02
+
+    Line  Course   Run-in E    Run-in N    Start E     Start N      End E       End N  Length  Swath
+       1     075  411898.81  5612276.49  411947.11  5612289.43  412818.50  5612522.92  902.13  86.54
+       2     255  412907.56  5612477.03  412859.27  5612464.09  411957.62  5612222.49  933.45  82.86
+     ...
+      12     255  412950.89  5612253.28  412902.59  5612240.34  411995.71  5611997.34  938.88  17.28
+     ...
+
+    Warning: the run-ins to these lines go beyond the depth model: 1, 2, 3, 4, 5, 6, 7, 8, 9, 10, 11, 12
+
+- **Each heading keeps its lines,** in the same order, with infill or without. The sonar isn't counted on along a run-in.
+- **The run from a line** goes straight to where the next run-in begins, at "Run-in E" and "Run-in N", and is still one turn. The distance "between them" is those runs alone.
+- **Run-ins go at the boat's speed,** and count in every time. The new runs may settle a tie between headings differently.
+- **Run-ins don't go round shoals either.** The plan warns of each one that crosses or touches a shoal or unknown depths, and of each one that goes beyond the depth model. Nothing is known of the water there, so use a model that reaches well past the polygon. One from `seabed` only just holds it.
+
 ## What's proved
 Your options:
-- The survey is planned with the angle, width limit, overlap, minimum depth, headings and infill depth that you gave. The report is given that survey, and your speed and turn time.
+- The survey is planned with the angle, width limit, overlap, minimum depth, headings, infill depth and run-in that you gave. The report is given that survey, and your speed and turn time.
 
 The cells:
 - A polygon is planned only if it lies wholly on the depth model.
@@ -123,22 +144,27 @@ The plan of every heading that's tried with infill:
 - The whole route has one fewer turn than it has lines. The first line runs on the heading, and consecutive ones run in opposite directions.
 - In the chosen plan, a cell is found to be unseen just when the main lines don't cover it and its own block's lines don't see all of it.
 
+The run-ins of every heading that's tried:
+- Every line has a run-in of just the length that you gave, in line with it and ending at its start. Each run between lines goes to where the next run-in begins.
+- The lines, their order and their blocks are those that the heading has without run-ins, and cells are found to be covered or unseen from those lines alone.
+
 The choice, with infill or without:
 - Every heading is planned in the same way, and none of their plans has fewer lines than the chosen one.
-- A tie goes to the shortest route, counting the runs between the lines, and then to the heading that was listed first.
+- A tie goes to the shortest route, counting the runs between the lines and any run-ins, and then to the heading that was listed first.
 
 The warnings:
 - The stretches that are found for a line are exactly where it's over a cell of the depth model that's too shallow or has no depth, or runs along its side. That includes cells outside the polygon.
 - Each run between lines is checked against every such cell. Whether a run touches a cell is only tested.
 - Without infill, consecutive swaths of the chosen plan overlap by the required percentage, except just where a bar is found. That those are the places with a strip of flagged cells is only tested.
 - A line is found to go beyond the depth model just when one of its ends is off it.
+- A run-in that's longer than 0 is found to be unsafe just when it crosses or touches a cell that's too shallow or has no depth, and to go beyond the depth model just when one of its ends is off it.
 
 Those are proved of the plan in whole centimetres, across and along its heading, before it's printed. A cell counts as the rectangle around it that's square to the heading. The proofs are about runs that finish, and don't rule out a crash or running out of memory.
 
 ## What's only tested, or checked as it runs
 - **What the proofs start from:** reading the options and the files, looking up a cell's depth, taking the tangent of the swath angle, finding the cells inside the polygon, and rotating them to a heading and the endpoints back. The last three are compared with separate geometry on generated inputs, and so are refusing an outline that meets itself and whether a run touches a cell.
 - **That a heading takes no more lines than it has to.** That's compared with a full search, on small seabeds with no bars and no water outside the polygon. The spacing at those is tested by examples.
-- **The lengths of the runs between lines, the times, the counts of cells, and all printing.** Printed plans, with their warnings, distances and total times, are checked against the rules on generated seabeds and polygons. On headings that run with the grid, the counts and patches are compared with a model that tries every square centimetre. Each option is followed to the output by examples.
+- **The lengths of the runs between lines, the times, the counts of cells, and all printing.** Printed plans, with their run-ins, warnings, distances and total times, are checked against the rules on generated seabeds and polygons. On headings that run with the grid, the counts and patches are compared with a model that tries every square centimetre. Each option is followed to the output by examples.
 - **Gathering flagged cells into shoals, and unseen ones into patches,** which is compared with a plain model.
 - **How far infill reaches into the main coverage, which cells make a block, and that a block gets just the lines that it would as a polygon.** Those are compared with a slow model, and printed plans are checked against the rules on generated seabeds.
 - **That the nearest block is run next,** which is compared with trying every block, **and the bar warnings with infill,** which are checked on generated harbours.
