@@ -211,13 +211,19 @@ fn straight(start: Place, end: Place) -> PrintedLine {
   PrintedLine { course, start, end, length: east.hypot(north), width: 0.0 }
 }
 
+// A run has no length if a block starts just where the line before it ends.
+fn PrintedLine.enters(self, centre: Place, half: F64) -> Bool {
+  if @length > 0.0 { return @crossing(centre, half) is not none }
+  (@start.0 - centre.0).abs() < half and (@start.1 - centre.1).abs() < half
+}
+
 // Each way that's over a shoal is warned of, and each that's warned of is near one.
 fn check_crossings(ways: [PrintedLine], warned: [Text], model: Grid) {
   (half, centres) = (F64(model.layout.cell_size) / 200.0, shoal_centres(model))
   for index, way in ways {
     // The rectangle around a cell is within a square of twice the cell's size.
     if warned.has("{index + 1}") {
-      expect centres.any(centre => way.crossing(centre, 2.0 * half + 0.03) is not none)
+      expect centres.any(centre => way.enters(centre, 2.0 * half + 0.03))
     } else {
       expect centres.all(centre => way.crossing(centre, half - rounding) is none)
     }
@@ -526,7 +532,10 @@ fn check_run_ins(
   }
 
   runs = List.filled_by(lines.size - 1, index => straight(lines[index].1.end, lines[index + 1].0))
-  run_ins = lines.filter(_ => run_in > 0).map(((begins, line)) => straight(begins, line.start))
+  run_ins = lines.filter(_ => run_in > 0).map(((begins, line)) => {
+    PrintedLine { ..line, start: begins, end: line.start, length }
+  })
+
   check_crossings(runs, warned_of(text, run_title), model)
   check_crossings(
     run_ins,
@@ -569,6 +578,14 @@ test "so it is with the grid, and at the least and longest run-ins" {
     each(false, true),
     each(0, 1, 1_000_000),
   )
+}
+
+test "a run-in is warned of even if both its ends print as the same place" {
+  check_run_ins(star([30, 30, 30, 30, 262, 268, 275]), 1_328_720, 219.3, false, 1)
+}
+
+test "a run of no length is warned of if it touches a shoal" {
+  check_run_ins(star([30, 30, 30, 30, 162, 314, 346]), 7, 0, true, 0)
 }
 
 // The rest of the tests plan a model harbour of 7 by 6 cells, which are 4 cm across so that every
