@@ -119,47 +119,52 @@ The boat has to be steady on its course before a line starts. With `--run-in MET
 - **Run-ins don't go round shoals either.** The plan warns of each one that crosses or touches a shoal or unknown depths, and of each one that goes beyond the depth model. Nothing is known of the water there, so use a model that reaches well past the polygon. One from `seabed` only just holds it.
 
 ## What's proved
+These rules are proved of the plan before it's printed, in whole centimetres across and along its heading. A cell counts as the rectangle around it that's square to the heading. The proofs don't rule out a crash or running out of memory.
+
 Your options:
 - The survey is planned with the angle, width limit, overlap, minimum depth, headings, infill depth and run-in that you gave. The report is given that survey, and your speed and turn time.
 
 The cells:
 - A polygon is planned only if it lies wholly on the depth model.
-- Every cell that's found inside the polygon is either flagged or wholly within the swaths.
-- Without infill, an unflagged cell is found to be unseen just when no line of the chosen plan sees some part of it, and no other cell is. Since it's within the swaths, an unsafe cell is then in the way.
-- A cell is flagged just when it has no depth, is too shallow, or has a swath too narrow for the overlap, and its reason is true. So water that's at least the minimum depth and gives a swath of 2 m is never flagged.
+- Every cell inside the polygon is either flagged or wholly within the swaths. Finding those cells is only tested.
+- A cell is flagged exactly when it has no depth, is too shallow, or has a swath too narrow for the overlap, and the reason given is true. So water that's at least the minimum depth and gives a swath of 2 m is never flagged.
+- Without infill, an unflagged cell is unseen exactly when some part of it is seen by no line. That only happens where an unsafe cell is in the way.
+- With infill, it's unseen exactly when the main lines don't cover it and its own block's lines don't see all of it.
 
-The plan of every heading that's tried without infill, and not only the chosen one:
-- A swath never narrows as the water deepens, and no line's swath exceeds the sonar's limit.
+The lines of every heading that's tried:
+- The sonar's swath never narrows as the water deepens, and no line's swath exceeds the sonar's limit.
+- A plan has one fewer turn than it has lines. The first line runs on the heading, and each of the others runs the opposite way to the one before.
+
+Without infill:
 - No line's swath is wider than the sonar gives at any unflagged cell of the polygon that it takes in.
-- Nor is it wider than the sonar gives in the water that the line crosses outside the polygon, shoals aside.
-- The swaths of consecutive lines either don't meet, or overlap by the required percentage of each. That's of the swaths as they're counted, so at a bar the real ones may meet with less.
-- A plan has one fewer turn than it has lines. The lines go from port to starboard, and consecutive ones run in opposite directions.
-- Cells are grouped across the heading before the lines are placed. A group takes its swath and its width only from cells within a sixteenth of a cell of its port side.
+- Nor is it wider than the sonar gives at any cell that the line runs through, even outside the polygon, shoals aside.
+- The lines go from port to starboard. Neighbouring swaths either don't meet, or overlap by the required percentage of each. That's of the swaths as they're counted, so at a bar the real ones may meet with less.
+- Lines are placed by strips of cells that run along the heading. A strip takes its swath and its width only from cells that are in line with each other, to a sixteenth of a cell.
 
-The plan of every heading that's tried with infill:
-- The main lines are those of a plan whose minimum depth is the infill depth, so the rules above hold of them for water that deep.
-- The main lines are only counted on for a cell that's at least the infill depth, and that they see all of without being over anything shallower or looking across it. Every other unflagged cell is in just one block, and is wholly within that block's swaths.
-- No infill swath is wider than the sonar gives at the infill depth, at any cell of its block that it takes in, or in any water that its line crosses, shoals aside.
-- Each block's lines go from port to starboard, and consecutive swaths either don't meet or overlap by the required percentage. That they always meet is only tested.
-- The whole route has one fewer turn than it has lines. The first line runs on the heading, and consecutive ones run in opposite directions.
-- In the chosen plan, a cell is found to be unseen just when the main lines don't cover it and its own block's lines don't see all of it.
+With infill:
+- The main lines are those of a plan whose minimum depth is the infill depth, so the rules without infill hold of them for water that deep.
+- The main lines only cover a cell if it's at least the infill depth, and they see all of it without being over anything shallower or looking across it. Every other unflagged cell is in just one block, and is wholly within that block's swaths.
+- No infill swath is wider than the sonar gives at the infill depth, at any cell of its block that it takes in, or at any cell that its line runs through, shoals aside.
+- Each block's lines go from port to starboard, and neighbouring swaths either don't meet or overlap by the required percentage. That they always meet is only tested.
 
-The run-ins of every heading that's tried:
-- Every line has a run-in of just the length that you gave, in line with it and ending at its start. Each run between lines goes to where the next run-in begins.
-- The lines, their order and their blocks are those that the heading has without run-ins, and cells are found to be covered or unseen from those lines alone.
+The run-ins:
+- On every heading, every line has a run-in of just the length that you gave, in line with it and ending at its start.
+- Run-ins don't change a heading's lines, their order or their blocks, or which cells it covers.
 
-The choice, with infill or without:
+The choice of heading:
 - Every heading is planned in the same way, and none of their plans has fewer lines than the chosen one.
 - A tie goes to the shortest route, counting the runs between the lines and any run-ins, and then to the heading that was listed first.
 
-The warnings:
-- The stretches that are found for a line are exactly where it's over a cell of the depth model that's too shallow or has no depth, or runs along its side. That includes cells outside the polygon.
-- Each run between lines is checked against every such cell. Whether a run touches a cell is only tested.
-- Without infill, consecutive swaths of the chosen plan overlap by the required percentage, except just where a bar is found. That those are the places with a strip of flagged cells is only tested.
-- A line is found to go beyond the depth model just when one of its ends is off it.
-- A run-in that's longer than 0 is found to be unsafe just when it crosses or touches a cell that's too shallow or has no depth, and to go beyond the depth model just when one of its ends is off it.
+The warnings, though getting them into the printed report is only tested:
+- A line is warned of exactly the stretches where it's over an unsafe cell or runs along its side. That includes cells outside the polygon.
+- A run-in that's longer than 0 is warned of exactly when it crosses or touches an unsafe cell.
+- Each run between lines is checked against every unsafe cell.
+- A line, or a run-in that's longer than 0, is said to go beyond the depth model exactly when one of its ends is off it.
+- Without infill, the bar warning lists exactly the neighbouring swaths that don't overlap by the required percentage. That there's a strip of flagged cells between them is only tested.
 
-Those are proved of the plan in whole centimetres, across and along its heading, before it's printed. A cell counts as the rectangle around it that's square to the heading. The proofs are about runs that finish, and don't rule out a crash or running out of memory.
+Several of those rules share two gaps:
+- **The runs between lines.** Each should go straight from a line's end to where the next run-in begins. Where it goes, how long it is and whether it touches a cell are only tested. The tie between headings and the warning about runs depend on those.
+- **The water that a line runs through** means the cells of the depth model that it goes inside. The rules on a swath's width say nothing of water beyond the model, or of a cell outside the polygon or the block whose side the line runs exactly along.
 
 ## What's only tested, or checked as it runs
 - **What the proofs start from:** reading the options and the files, looking up a cell's depth, taking the tangent of the swath angle, finding the cells inside the polygon, and rotating them to a heading and the endpoints back. The last three are compared with separate geometry on generated inputs, and so are refusing an outline that meets itself and whether a run touches a cell.
