@@ -220,6 +220,20 @@ test "a bad file is named" with scenarios {
   })
 }
 
+test "a polygon file with two outlines is refused by both commands" with scenarios {
+  command = each(plan_it, "seabed area --seed 1")
+  with_tool(() => {
+    square = "0 0\n200 0\n200 200\n0 200\n"
+    scenarios.write_file("area", square + "\n80 120\n120 120\n120 80\n80 80\n")
+    scenarios.write_file(
+      "depths",
+      "ncols 20\nnrows 20\nxllcorner 0\nyllcorner 0\ncellsize 10\n" + flat(20, 20),
+    )
+    expect run_command(command)
+      == refusal("area: line 5: a blank line is between corners, but a file holds only one outline")
+  })
+}
+
 test "a polygon that's a centimetre beyond any side of the depth model is refused" with scenarios {
   (side, moved) =
     each(("1000", "999.99"), ("1120", "1120.01"), ("2000", "1999.99"), ("2060", "2060.01"))
