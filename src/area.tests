@@ -13,6 +13,46 @@ test "a line that isn't a corner is named" {
   expect parse("0 0\n{line}\n5 5") fails AreaError.bad_corner(2)
 }
 
+// What a line of a file may hold, after its corner if it has one.
+table Entry      | has_corner: Bool | is_blank: Bool | rest: Str {
+  corner         | true             | false          | ""
+  noted_corner   | true             | false          | " # buoy"
+  comment        | false            | false          | "# 1 2"
+  spaced_comment | false            | false          | " \t#"
+  empty          | false            | true           | ""
+  spaces         | false            | true           | "  "
+  tabs           | false            | true           | "\t \t"
+}
+
+test "a file is read as one outline just when no blank line parts its corners" (
+  entries: List<Entry>,
+  has_returns: Bool,
+) {
+  // Corners on a parabola never make an outline that meets itself.
+  var text = ""
+  for index, entry in entries {
+    if entry.has_corner { text.add("{index} {index * index}") }
+    text.add(entry.rest + if has_returns { "\r\n" } else { "\n" })
+  }
+
+  partings = List.filled_by(entries.size, index => index).filter(index => {
+    entries[index].is_blank
+      and entries[..index].any(entry => entry.has_corner)
+      and entries[index..].any(entry => entry.has_corner)
+  })
+
+  corners = entries.count(entry => entry.has_corner)
+  outcome = "{parse(text).edges.size} edges" catch e { "{e}" }
+  expect outcome
+    == if partings.first() is some(index) {
+      "line {index + 1}: a blank line is between corners, but a file holds only one outline"
+    } else if corners < 3 {
+      "the polygon needs at least three corners"
+    } else {
+      "{corners} edges"
+    }
+}
+
 test "a polygon needs three different corners" {
   expect parse(each("", "1 1", "0 0\n5 5", "0 0\n5 5\n5 5\n0 0")) fails AreaError.too_few_corners
 }
