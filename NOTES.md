@@ -45,6 +45,7 @@ None.
 - With `--run-in`, a run goes from a line's end to where the next run-in begins, and that's the run that's measured and warned of. The next block is still the one whose first line starts nearest, wherever its run-in begins.
 - Run-ins have two warnings of their own, which list the lines that they lead to. One is for crossing or touching a cell that's too shallow or has no depth, and follows the warning about runs. The other is for having either end off the depth model, and follows the one about lines. A run-in of 0 is never warned of.
 - A run-in isn't shortened or moved for a shoal or the edge of the depth model, and its warnings don't affect the choice of heading or the exit code.
+- A line of a polygon file is blank if it has only spaces or tabs, and isn't if it has a comment. The first blank line between two corners is the one that's named, unless a bad line comes before the second corner.
 - A polygon is refused if its outline crosses or touches itself. A grid is refused if its cell size isn't a whole number of centimetres.
 - Positions have to be within 100,000 km of 0, depths within 20,000 m, and the width limit and cell size at most 100,000 m. The overlap is a whole percentage up to 99. Other options' numbers take two decimal places.
 - A seed is one endless seabed, so areas that overlap agree. `seabed` refuses to make over 100 million cells.

@@ -10,13 +10,19 @@ pub type Area { pub readonly edges: List<Edge>, pub readonly bounds: Bounds }
 
 pub data Edge { start: Point, end: Point }
 
-pub type AreaError = bad_corner(line_number: Int) | too_few_corners | crosses_itself(near: Point)
+pub type AreaError =
+  | bad_corner(line_number: Int)
+  | second_outline(blank_line: Int)
+  | too_few_corners
+  | crosses_itself(near: Point)
 
 pub AreaError is Shown {
   fn text(self) -> Text {
     match self {
       :bad_corner(line_number) =>
         "line {line_number}: expected an easting and a northing in metres, within 100,000 km of 0"
+      :second_outline(blank_line) =>
+        "line {blank_line}: a blank line is between corners, but a file holds only one outline"
       :too_few_corners => "the polygon needs at least three corners"
       :crosses_itself(near) => "the outline meets itself on the edge from {chart.metres(near.east)} {chart.metres(near.north)}"
     }
@@ -24,12 +30,17 @@ pub AreaError is Shown {
 }
 
 // Reads a corner from each line, as "EASTING NORTHING" or "EASTING,NORTHING". A # starts a comment.
+// A blank line ends the outline.
 pub fn parse(text: Str) -> Area {
   var corners = List<Point>()
+  var ended_at: Int? = none
   for index, line in text.trim_prefix("\u{feff}").lines() {
+    if line.is_blank() and corners.size > 0 and ended_at is none { ended_at = index + 1 }
+
     (content, _) = line.cut('#')
     if content.is_blank() { continue }
     corners.push(parse_corner(content) else fail AreaError.bad_corner(index + 1))
+    if ended_at is some(blank_line) { fail AreaError.second_outline(blank_line) }
   }
 
   Area(corners)

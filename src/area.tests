@@ -1,5 +1,5 @@
 test "corners are read in metres, with spaces or commas, comments and a closing corner" {
-  area = parse("\u{feff}# approach\r\n0 0\r\n\r\n10.5, -2  # buoy\r\n4\t8.254\r\n0 0\r\n")
+  area = parse("\u{feff}# approach\r\n\r\n0 0\r\n10.5, -2  # buoy\r\n4\t8.254\r\n0 0\r\n")
   expect area.edges.map(edge => (edge.start.east, edge.start.north))
     == [(0, 0), (1050, -200), (400, 825)]
   expect area.bounds == Bounds {
