@@ -1035,3 +1035,31 @@ test "run-ins over shoals are listed before bars, and those off the model after 
     expect warnings("--headings 1 --run-in 0") == warnings("--headings 1")
   })
 }
+
+test "a depth that's the no-data value in single precision is missing" with scenarios {
+  expected = """
+    Heading 000: 1 line, 0 turns
+    Distance: 30.00 m on lines, 0.00 m between them
+    Total time: 0:00:12
+
+    Line  Course  Start E  Start N  End E  End N  Length  Swath
+       1     000    15.00     0.00  15.00  30.00   30.00  40.00
+
+    Heading  Lines  Turns     Time
+        000      1      0  0:00:12
+
+    Cells: 8 covered, 1 flagged
+
+    Shoal    Reason  Cells  Least depth   West  South   East  North
+        1  no depth      1            -  20.00  10.00  30.00  20.00
+
+    """
+  polygon = "# The berth\n\n0 0\n30 0\n# The north side\n30 30\n0 30\n\n# End\n"
+  header = "ncols 3\nnrows 3\nxllcorner 0\nyllcorner 0\ncellsize 10\nNODATA_value 999.9\n"
+  with_tool(() => {
+    scenarios.write_file("area", polygon)
+    scenarios.write_file("depths", header + "20 20 999.91\n20 20 999.900024\n20 20 20\n")
+    expect run_command("{plan_it} --max-width 200 --overlap 20 --headings 0")
+      == CommandResult { stdout: expected }
+  })
+}
