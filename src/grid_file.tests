@@ -38,6 +38,45 @@ test "a file's own NODATA_value replaces the usual one" {
   expect model.depths == [none, -999_900, 9901, 400, 500, 600]
 }
 
+// The ways that programs print a number of single precision.
+fn spellings(value: F32) -> List<Text> { ["{value}", "{F64(value)}", F64(value).to_fixed(60)] }
+
+test "a depth is missing just when it's the no-data value in single precision" (
+  bits: u32,
+  centimetres: Depth,
+) {
+  for value in [F32.from_bits(bits), F32(F64(centimetres) / 100.0)] {
+    if not value.is_finite() { continue }
+    for no_data in spellings(value) {
+      start = "{header}NODATA_value {no_data}\n"
+      expect parse(start + spellings(value).join(" ") + "\nnan nan nan").depths
+        == List.filled<Depth?>(6, none)
+
+      // The next number each way is a depth, or else is refused.
+      for toward in [F32.infinity(), -F32.infinity()] {
+        file = "{start}{value.nextafter(toward)} nan nan\nnan nan nan"
+        expect (parse(file).depths[0] is not none) catch e { e is :bad_depth(7) }
+      }
+    }
+  }
+}
+
+test "a no-data value may be beyond the range of depths, or of single precision" {
+  (no_data, cell) = each(
+    ("-3.40282346639e+38", "-3.4028234663852886e+38"),
+    ("-3.4028234663852886e+38", "-3.40282346639e+38"),
+    ("-1.7976931348623157e+308", "-1.79769313486e+308"),
+  )
+
+  start = "{header}NODATA_value {no_data}\n1 2 3\n4 5"
+  expect parse("{start} {cell}").depths == [100, 200, 300, 400, 500, none]
+  expect parse("{start} {cell[1..]}") fails GridError.bad_depth(8)
+}
+
+test "the usual no-data value is compared in single precision too" {
+  expect parse("{header}-9999.0001 -9999.001 3\n4 5 6").depths[..2] == [none, -999_901]
+}
+
 test "a depth is never read as deeper than it's written" (millimetres: i32) {
   written = Int(millimetres) % 20_000_000
   model = parse("{header}{written}e-3 2 3\n4 5 6\n")
