@@ -35,6 +35,7 @@ None.
 - Of plans with equally few lines, the shortest route wins, counting the runs between lines and any run-ins, and then the heading that was listed first.
 - The total time is the lines, the straight runs between them and any run-ins at the boat's speed, and the turn time for each turn.
 - Depths are rounded toward the surface, and swaths down, to whole centimetres. Corners, the grid's origin and the printed endpoints are rounded to the nearest one.
+- A cell has no depth if it equals the grid's no-data value, or -9999 if it gives none, once both are rounded to single precision. That may be beyond the range of depths. Numbers that are too large for single precision are equal if they have the same sign.
 - A shoal is the cells that are flagged for one reason and touch by sides or corners. It's listed with the rectangle around it. A depth of 0 or less is always too shallow, and one written as NaN is missing.
 - A patch is the unseen cells that touch by sides or corners. Patches and shoals are each in the order of their first cells, row by row from the south-west. With no unseen cell, neither their count nor their table is printed.
 - With `--infill`, the rules above for placing lines apply to the main lines with the infill depth as the minimum depth, and to each block as if it were the polygon. A block's lines are only counted on for that block's cells.

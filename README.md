@@ -58,7 +58,7 @@ That prints:
 Lengths and positions are in metres on a projected grid such as UTM, and headings are in degrees clockwise from grid north. "Swath" is the width that the line is counted on for, which is never more than the narrowest along it, shoals aside. `plan --help` and `seabed --help` list the options and their defaults.
 
 - **The polygon** is a text file with one corner on each line, as `EASTING NORTHING` or `EASTING,NORTHING`. A `#` starts a comment. A file holds only one outline, so it's refused if a blank line has corners both before and after it. Outlines with no blank line between them are read as one. An island belongs in the depth model.
-- **The depth model** is an Esri ASCII grid that holds the whole polygon, with depths positive downward. `seabed` prints one.
+- **The depth model** is an Esri ASCII grid that holds the whole polygon, with depths positive downward. A cell has no depth if it equals `NODATA_value` once both are rounded to single precision. `seabed` prints one.
 - **The exit code** is 0 for a plan, even with shoals or unseen cells, 1 if every cell is flagged, 2 for a bad option or file, and 3 if the output couldn't be written.
 
 **Lines don't go round shoals.** The plan warns where one runs over a shoal or unknown depths, and the boat has to break off there. It also warns if the straight run from one line to the next crosses or touches them.

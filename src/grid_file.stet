@@ -42,10 +42,11 @@ pub fn parse(bytes: [u8]) -> Grid {
       continue
     }
 
-    no_data = header.get(:nodata_value) else usual_no_data
+    // Programs that keep depths in single precision may print the header to other digits.
+    no_data = F32(header.get(:nodata_value) else usual_no_data)
     for word in line.words() {
       metres = parse_number(word) else fail GridError.bad_depth(line_number)
-      if metres == no_data or metres.is_nan() {
+      if F32(metres) == no_data or metres.is_nan() {
         depths.push(none)
       } else {
         depths.push(to_depth(metres) else fail GridError.bad_depth(line_number))
