@@ -1063,3 +1063,54 @@ test "a depth that's the no-data value in single precision is missing" with scen
       == CommandResult { stdout: expected }
   })
 }
+
+// Plans a rectangle on heading 000, over 3 by 3 cells that are 20 m deep.
+fn plan_rectangle(west: Str, south: Str, east: Str, north: Str, placing: Str) -> CommandResult {
+  scenarios.write_file("area", "{west} {south}\n{east} {south}\n{east} {north}\n{west} {north}\n")
+  scenarios.write_file("depths", "ncols 3\nnrows 3\n{placing}\n{flat(3, 3)}")
+  run_command("{plan_it} --max-width 200 --overlap 20 --headings 0")
+}
+
+test "a polygon that's the grid's outline is planned, halfway between centimetres" with scenarios {
+  expected = """
+    Heading 000: 1 line, 0 turns
+    Distance: 0.75 m on lines, 0.00 m between them
+    Total time: 0:00:00
+
+    Line  Course  Start E  Start N   End E   End N  Length  Swath
+       1     000   100.51   100.13  100.51  100.88    0.75  40.00
+
+    Heading  Lines  Turns     Time
+        000      1      0  0:00:00
+
+    Cells: 9 covered, 0 flagged
+
+    """
+  placing = "xllcenter 100.25\nyllcenter 100.25\ncellsize 0.25"
+  with_tool(() => {
+    expect plan_rectangle("100.125", "100.125", "100.875", "100.875", placing)
+      == CommandResult { stdout: expected }
+  })
+}
+
+test "halves round to the east and north, even if they're negative or large" with scenarios {
+  expected = """
+    Heading 000: 1 line, 0 turns
+    Distance: 0.45 m on lines, 0.00 m between them
+    Total time: 0:00:00
+
+    Line  Course  Start E     Start N  End E       End N  Length  Swath
+       1     000    -1.04  5612000.03  -1.04  5612000.48    0.45  40.00
+
+    Heading  Lines  Turns     Time
+        000      1      0  0:00:00
+
+    Cells: 9 covered, 0 flagged
+
+    """
+  placing = "xllcenter -1.2\nyllcenter 5612000.1\ncellsize 0.15"
+  with_tool(() => {
+    expect plan_rectangle("-1.275", "5612000.025", "-0.825", "5612000.475", placing)
+      == CommandResult { stdout: expected }
+  })
+}
