@@ -1,3 +1,5 @@
+import decimal
+import ./area
 import ./grid { Cell }
 
 const header = "ncols 3\nnrows 2\nxllcorner 100\nyllcorner -50.5\ncellsize 2.5\n"
@@ -120,4 +122,51 @@ test "a grid reads back as it was written" (
   var file = List<u8>()
   write(model, piece => file.extend(piece))
   expect parse(file) == model
+}
+
+// The next tests count in units of 1e-18 m, which is far finer than a float can tell.
+const millimetre: i128 = 1_000_000_000_000_000
+
+// How far a position is from the middle between two centimetres.
+table Nudge   | units: i128 {
+  on_it       | 0
+  just_under  | -1
+  just_over   | 1
+  noise_under | -10_000
+  well_under  | -4 * millimetre
+  whole       | 5 * millimetre
+}
+
+// A grid's place on one axis.
+data Axis { centimetres: i32, nudge: Nudge, is_by_centre: Bool }
+
+fn Axis.low(self) -> i128 { (10 * i128(@centimetres) + 5) * millimetre + @nudge.units }
+
+fn Axis.rounded(self) -> Int {
+  Int(@centimetres) + if @nudge.units < 0 { 0 } else { 1 }
+}
+
+fn Axis.header(self, name: Str, size: i128) -> Text {
+  if @is_by_centre { return "{name}llcenter {@low() + size / 2}e-18\n" }
+  "{name}llcorner {decimal.text(@low(), 18)}\n"
+}
+
+// Returns a grid of 3 by 2 cells, and the polygon that's exactly its outline.
+fn outlined(x: Axis, y: Axis, size: i128) -> (Grid, area.Area) {
+  placing = x.header("x", size) + y.header("y", size) + "cellsize {decimal.text(size, 18)}"
+  corners = [(0, 0), (3, 0), (3, 2), (0, 2)].map(((column, row)) => {
+    "{decimal.text(x.low() + column * size, 18)} {decimal.text(y.low() + row * size, 18)}"
+  })
+
+  (parse("ncols 3\nnrows 2\n{placing}\n1 2 3\n4 5 6"), area.parse(corners.join("\n")))
+}
+
+test "a grid and its outline round alike, to the nearest centimetre or else east and north" (
+  x: Axis,
+  y: Axis,
+  cell_size: CellSize,
+) {
+  (model, polygon) = outlined(x, y, 10 * millimetre * cell_size)
+  expect model.layout.bounds.south_west == Point { east: x.rounded(), north: y.rounded() }
+  expect polygon.bounds == model.layout.bounds
 }
