@@ -34,7 +34,7 @@ None.
 - A line that runs exactly along the side of a shoal cell is warned of it, and so is a run between lines that only touches one. A line that stops exactly on the edge of the depth model hasn't left it.
 - Of plans with equally few lines, the shortest route wins, counting the runs between lines and any run-ins, and then the heading that was listed first.
 - The total time is the lines, the straight runs between them and any run-ins at the boat's speed, and the turn time for each turn.
-- Depths are rounded toward the surface, and swaths down, to whole centimetres. Corners, the grid's origin and the printed endpoints are rounded to the nearest one.
+- Depths are rounded toward the surface, and swaths down, to whole centimetres. Corners, the grid's origin and the printed endpoints are rounded to the nearest one. A corner or an origin that's written halfway between two goes to the east or north, even if it's negative or the grid is placed by its cell's centre. That goes by the digits as they're written, however many there are.
 - A cell has no depth if it equals the grid's no-data value, or -9999 if it gives none, once both are rounded to single precision. That may be beyond the range of depths. Numbers that are too large for single precision are equal if they have the same sign.
 - A shoal is the cells that are flagged for one reason and touch by sides or corners. It's listed with the rectangle around it. A depth of 0 or less is always too shallow, and one written as NaN is missing.
 - A patch is the unseen cells that touch by sides or corners. Patches and shoals are each in the order of their first cells, row by row from the south-west. With no unseen cell, neither their count nor their table is printed.

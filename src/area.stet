@@ -50,8 +50,8 @@ fn parse_corner(text: Str) -> Point? {
   fields = if text.has(',') { text.split(',').list() } else { text.words().list() }
   [east, north] = fields else return none
   Point {
-    east: try chart.coordinate(try east.trim().to_float()),
-    north: try chart.coordinate(try north.trim().to_float()),
+    east: try chart.read_coordinate(east.trim()),
+    north: try chart.read_coordinate(north.trim()),
   }
 }
 

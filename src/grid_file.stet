@@ -1,5 +1,5 @@
 // Reads and writes depth models as Esri ASCII grids, in metres, with depths positive downward.
-import ./chart { Metres, Point }
+import ./chart { Exact, Metres, Point }
 import ./grid { CellCount, CellSize, Grid, Layout }
 import ./sonar { Depth }
 
@@ -28,22 +28,27 @@ pub GridError is Shown {
 
 type Key = ncols | nrows | xllcorner | yllcorner | xllcenter | yllcenter | cellsize | nodata_value
 
+// A number in the header. `exact` is none if it's NaN or huge.
+data Value { float: F64, exact: Exact? }
+
+type Header = Map<Key, Value>
+
 // The format's own default.
 const usual_no_data = -9999.0
 
 pub fn parse(bytes: [u8]) -> Grid {
-  var header = Map<Key, F64>(), depths = List<Depth?>(), line_number = 0
+  var header = Header(), depths = List<Depth?>(), line_number = 0
   for line in (bytes.strip_prefix("\u{feff}") else bytes).split('\n') {
     line_number += 1
     if depths.is_empty() and header_key(line) is some(key) {
       [_, value] = line.words().list() else fail GridError.bad_header(line_number)
       if header.has(key) { fail GridError.bad_header(line_number) }
-      header[key] = parse_number(value) else fail GridError.bad_header(line_number)
+      header[key] = parse_value(value) else fail GridError.bad_header(line_number)
       continue
     }
 
     // Programs that keep depths in single precision may print the header to other digits.
-    no_data = F32(header.get(:nodata_value) else usual_no_data)
+    no_data = F32(header.get(:nodata_value)?.float else usual_no_data)
     for word in line.words() {
       metres = parse_number(word) else fail GridError.bad_depth(line_number)
       if F32(metres) == no_data or metres.is_nan() {
@@ -67,6 +72,10 @@ fn header_key(line: [u8]) -> Key? {
   Key.from_name((try word.utf8()).lower_ascii())
 }
 
+fn parse_value(word: [u8]) -> Value? {
+  Value { float: try parse_number(word), exact: chart.read_exact(try word.utf8()) }
+}
+
 // C's printf writes a NaN with its sign.
 fn parse_number(word: [u8]) -> F64? {
   unsigned = word.strip_prefix("-") else word.strip_prefix("+") else word
@@ -76,11 +85,11 @@ fn parse_number(word: [u8]) -> F64? {
 // Rounds toward the surface, which is the safe side.
 fn to_depth(metres: F64) -> Depth? { Depth.of((try Metres.from_float(metres, :floor)).units) }
 
-fn layout_of(header: Map<Key, F64>) -> Layout {
+fn layout_of(header: Header) -> Layout {
   columns = count(header, :ncols)
   rows = count(header, :nrows)
-  size = required(header, :cellsize)
-  cell_size = whole_centimetres(size) else fail GridError.bad_cell_size
+  cell_size = whole_centimetres(required(header, :cellsize)) else fail GridError.bad_cell_size
+  size = cell_size * chart.centimetre
   south_west = Point {
     east: edge(header, :xllcorner, :xllcenter, size),
     north: edge(header, :yllcorner, :yllcenter, size),
@@ -89,29 +98,29 @@ fn layout_of(header: Map<Key, F64>) -> Layout {
   Layout.of(south_west, cell_size, columns, rows) else fail GridError.off_the_chart
 }
 
-fn required(header: Map<Key, F64>, key: Key) -> F64 {
+fn required(header: Header, key: Key) -> Value {
   header.get(key) else fail GridError.missing(key.name)
 }
 
-fn count(header: Map<Key, F64>, key: Key) -> CellCount {
-  number = required(header, key)
+fn count(header: Header, key: Key) -> CellCount {
+  number = required(header, key).float
   if number != number.floor() { fail GridError.bad_count }
   CellCount.of(number.to_int() else fail GridError.bad_count) else fail GridError.bad_count
 }
 
 // A cell size isn't rounded like a position, since the error would add up across the grid. It may
 // only be off by the noise that other programs' arithmetic leaves.
-fn whole_centimetres(metres: F64) -> CellSize? {
-  rounded = try CellSize.of(try chart.coordinate(metres))
-  if (F64(rounded) - metres * 100.0).abs() < 1e-7 { rounded } else { none }
+fn whole_centimetres(metres: Value) -> CellSize? {
+  rounded = try CellSize.of(try chart.coordinate(try metres.exact))
+  if (F64(rounded) - metres.float * 100.0).abs() < 1e-7 { rounded } else { none }
 }
 
 // The header places the south-west cell by either its corner or its centre.
-fn edge(header: Map<Key, F64>, corner: Key, centre: Key, cell_size: F64) -> chart.Coordinate {
-  metres = header.get(corner)
-    else header.get(centre).map(middle => middle - cell_size / 2.0)
-    else fail GridError.missing(corner.name)
-  chart.coordinate(metres) else fail GridError.off_the_chart
+fn edge(header: Header, corner: Key, centre: Key, cell_size: Exact) -> chart.Coordinate {
+  value = header.get(corner) else header.get(centre) else fail GridError.missing(corner.name)
+  given = value.exact else fail GridError.off_the_chart
+  position = if header.has(corner) { given } else { given - cell_size / 2 }
+  chart.coordinate(position) else fail GridError.off_the_chart
 }
 
 // Passes the file to `add`, a piece at a time.
