@@ -1114,3 +1114,14 @@ test "halves round to the east and north, even if they're negative or large" wit
       == CommandResult { stdout: expected }
   })
 }
+
+test "noise in the cell size doesn't put the grid's outline beyond it" with scenarios {
+  // The origin is just under a half, and the noise takes the far side just over one.
+  low = "100.12499999999999"
+  placing = "xllcorner {low}\nyllcorner {low}\ncellsize 0.25000000000001"
+  with_tool(() => {
+    outcome = plan_rectangle(low, low, "100.87500000000002", "100.87500000000002", placing)
+    expect outcome.exit_code == 0
+    expect outcome == plan_rectangle("100.12", "100.12", "100.87", "100.87", placing)
+  })
+}
