@@ -1125,3 +1125,34 @@ test "noise in the cell size doesn't put the grid's outline beyond it" with scen
     expect outcome == plan_rectangle("100.12", "100.12", "100.87", "100.87", placing)
   })
 }
+
+type Noise = Int where -3 <= it <= 3
+type SmallCell = Int where 1 <= it <= 50
+
+// Lengths here are in units of 1e-14 m.
+test "a polygon is planned if it's within the model as written, and not if it's a centimetre out" (
+  centimetres: i16,
+  cell_size: SmallCell,
+  origin_noise: Noise,
+  size_noise: Noise,
+  is_by_centre: Bool,
+) with scenarios {
+  centimetre = 1_000_000_000_000
+  low = centimetres * centimetre + centimetre / 2 + origin_noise
+  size = cell_size * centimetre + 2 * size_noise
+  (key, origin) = if is_by_centre { ("center", low + size / 2) } else { ("corner", low) }
+  placing = "xll{key} {origin}e-14\nyll{key} {origin}e-14\ncellsize {size}e-14"
+  (near, far) = ("{low}e-14", "{low + 3 * size}e-14")
+
+  // These are a centimetre beyond the model, with its noise or without.
+  (under, over) = ("{low - centimetre - 30}e-14", "{low + 3 * size + centimetre + 30}e-14")
+  with_tool(() => {
+    expect plan_rectangle(near, near, far, far, placing).stdout.contains(" covered, 0 flagged\n")
+    expect [
+      plan_rectangle(under, near, far, far, placing),
+      plan_rectangle(near, under, far, far, placing),
+      plan_rectangle(near, near, over, far, placing),
+      plan_rectangle(near, near, far, over, placing),
+    ].all(outcome => outcome == refusal("the polygon goes beyond the depth model"))
+  })
+}
