@@ -18,6 +18,7 @@ None.
 12. Infill reaches into the main coverage by the overlap percentage of its own swath, unless flagged cells or the polygon's edge stop it.
 13. With `--run-in`, every line has a run-in of just the length that I asked for, in line with it and ending at its start. That includes the first line and every infill line.
 14. A run-in never changes a heading's lines, or the cells that they cover.
+15. A polygon that lies within the depth model, as my files write them, is never refused for going beyond it.
 
 ## Other rules that a user would notice
 - Every cell that the polygon overlaps at all is inside it, and every point of such a cell has to be in a swath, unless the cell is flagged.
@@ -47,6 +48,6 @@ None.
 - Run-ins have two warnings of their own, which list the lines that they lead to. One is for crossing or touching a cell that's too shallow or has no depth, and follows the warning about runs. The other is for having either end off the depth model, and follows the one about lines. A run-in of 0 is never warned of.
 - A run-in isn't shortened or moved for a shoal or the edge of the depth model, and its warnings don't affect the choice of heading or the exit code.
 - A line of a polygon file is blank if it has only spaces or tabs, and isn't if it has a comment. The first blank line between two corners is the one that's named, unless a bad line comes before the second corner.
-- A polygon is refused if its outline crosses or touches itself. A grid is refused if its cell size isn't a whole number of centimetres.
+- A polygon is refused if its outline crosses or touches itself. A grid is refused if its cell size isn't a whole number of centimetres, give or take a nanometre of noise, which is dropped. If that leaves a corner beyond the cells, though the polygon is within the grid as it's written, the corner is moved onto their edge.
 - Positions have to be within 100,000 km of 0, depths within 20,000 m, and the width limit and cell size at most 100,000 m. The overlap is a whole percentage up to 99. Other options' numbers take two decimal places.
 - A seed is one endless seabed, so areas that overlap agree. `seabed` refuses to make over 100 million cells.

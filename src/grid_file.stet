@@ -1,5 +1,5 @@
 // Reads and writes depth models as Esri ASCII grids, in metres, with depths positive downward.
-import ./chart { Exact, Metres, Point }
+import ./chart { Bounds, Exact, Metres, Point }
 import ./grid { CellCount, CellSize, Grid, Layout }
 import ./sonar { Depth }
 
@@ -64,7 +64,7 @@ pub fn parse(bytes: [u8]) -> Grid {
     fail GridError.wrong_depth_count(layout.cell_count(), depths.size)
   }
 
-  Grid { layout, depths }
+  Grid { layout, depths, written_bounds: written_bounds(header, layout) }
 }
 
 fn header_key(line: [u8]) -> Key? {
@@ -89,13 +89,26 @@ fn layout_of(header: Header) -> Layout {
   columns = count(header, :ncols)
   rows = count(header, :nrows)
   cell_size = whole_centimetres(required(header, :cellsize)) else fail GridError.bad_cell_size
-  size = cell_size * chart.centimetre
-  south_west = Point {
-    east: edge(header, :xllcorner, :xllcenter, size),
-    north: edge(header, :yllcorner, :yllcenter, size),
+  south_west = corner_at(header, cell_size * chart.centimetre, 0, 0)
+  Layout.of(south_west, cell_size, columns, rows) else fail GridError.off_the_chart
+}
+
+fn written_bounds(header: Header, layout: Layout) -> Bounds? {
+  size = required(header, :cellsize).exact else panic("the layout was made from it")
+  written = Bounds {
+    south_west: corner_at(header, size, 0, 0),
+    north_east: corner_at(header, size, layout.columns, layout.rows),
   }
 
-  Layout.of(south_west, cell_size, columns, rows) else fail GridError.off_the_chart
+  if layout.bounds.holds(written) { none } else { layout.bounds.joined(written) }
+}
+
+// Returns the corner that's this many cells from the grid's south-west one.
+fn corner_at(header: Header, cell_size: Exact, columns: Size, rows: Size) -> Point {
+  Point {
+    east: edge(header, :xllcorner, :xllcenter, cell_size, columns),
+    north: edge(header, :yllcorner, :yllcenter, cell_size, rows),
+  }
 }
 
 fn required(header: Header, key: Key) -> Value {
@@ -116,11 +129,17 @@ fn whole_centimetres(metres: Value) -> CellSize? {
 }
 
 // The header places the south-west cell by either its corner or its centre.
-fn edge(header: Header, corner: Key, centre: Key, cell_size: Exact) -> chart.Coordinate {
+fn edge(
+  header: Header,
+  corner: Key,
+  centre: Key,
+  cell_size: Exact,
+  cells: Size,
+) -> chart.Coordinate {
   value = header.get(corner) else header.get(centre) else fail GridError.missing(corner.name)
   given = value.exact else fail GridError.off_the_chart
-  position = if header.has(corner) { given } else { given - cell_size / 2 }
-  chart.coordinate(position) else fail GridError.off_the_chart
+  first = if header.has(corner) { given } else { given - cell_size / 2 }
+  chart.coordinate(first + cells * cell_size) else fail GridError.off_the_chart
 }
 
 // Passes the file to `add`, a piece at a time.

@@ -128,8 +128,16 @@ fn print_plan(area_file: cli.File, options: PlanOptions) {
     )
   }
 
-  polygon = read_area(area_file)
+  var polygon = read_area(area_file)
   model = read_grid(options.depths)
+
+  // A polygon that's within the model as it's written may round to just beyond its cells.
+  if model.written_bounds is some(written) and written.holds(polygon.bounds) {
+    polygon = polygon.pulled_into(model.layout.bounds) catch e {
+      fail Failure.bad_input("{area_file.text()}: {e}")
+    }
+  }
+
   headings = options.headings?.headings else usual_headings()
   run_in: RunIn? = options.run_in?.units
   planned = survey.make(polygon, model, needs, headings, infill_depth, run_in) catch e {
