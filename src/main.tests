@@ -1156,3 +1156,59 @@ test "a polygon is planned if it's within the model as written, and not if it's 
     ].all(outcome => outcome == refusal("the polygon goes beyond the depth model"))
   })
 }
+
+// A C that opens to the east, in 50 m of water, with a cell of 3 m out in the bay.
+fn expect_bay_plan(options: Str, expected: Str) {
+  polygon = "0 0\n400 0\n400 100\n20 100\n20 400\n400 400\n400 500\n0 500\n"
+  deep = "50 ".repeat(40) + "\n"
+  rows = deep.repeat(24) + "50 ".repeat(17) + "3" + " 50".repeat(22) + "\n" + deep.repeat(25)
+  expect_plan(polygon, 10, rows, "--angle 90 --max-width 200 {options}", expected)
+}
+
+test "shallow water that no line would cross adds no lines" with scenarios {
+  expected = """
+    Heading 000: 5 lines, 4 turns
+    Distance: 2500.00 m on lines, 320.00 m between them
+    Total time: 0:22:16
+
+    Line  Course  Start E  Start N   End E   End N  Length   Swath
+       1     000    50.00     0.00   50.00  500.00  500.00  100.00
+       2     180   130.00   500.00  130.00    0.00  500.00  100.00
+       3     000   210.00     0.00  210.00  500.00  500.00  100.00
+       4     180   290.00   500.00  290.00    0.00  500.00  100.00
+       5     000   370.00     0.00  370.00  500.00  500.00  100.00
+
+    Heading  Lines  Turns     Time
+        000      5      4  0:22:16
+        090      6      5  0:18:13
+
+    Cells: 860 covered, 0 flagged
+
+    """
+  expect_bay_plan("--overlap 20 --headings 0,90", expected)
+}
+
+test "nor does it add any to a block of infill" with scenarios {
+  expected = """
+    Heading 000: 7 lines, 6 turns
+    Infill: 7 lines in 1 block
+    Distance: 3500.00 m on lines, 300.00 m between them
+    Total time: 0:30:37
+
+    Line  Course  Start E  Start N   End E   End N  Length   Swath  Block
+       1     000    50.00     0.00   50.00  500.00  500.00  100.00      1
+       2     180   100.00   500.00  100.00    0.00  500.00  100.00      1
+       3     000   150.00     0.00  150.00  500.00  500.00  100.00      1
+       4     180   200.00   500.00  200.00    0.00  500.00  100.00      1
+       5     000   250.00     0.00  250.00  500.00  500.00  100.00      1
+       6     180   300.00   500.00  300.00    0.00  500.00  100.00      1
+       7     000   350.00     0.00  350.00  500.00  500.00  100.00      1
+
+    Heading  Lines  Turns     Time
+        000      7      6  0:30:37
+
+    Cells: 860 covered, 0 flagged
+
+    """
+  expect_bay_plan("--overlap 50 --headings 0 --infill 60", expected)
+}
