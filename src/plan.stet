@@ -1,7 +1,7 @@
 // Joins a heading's lines into a route, and chooses among the headings.
 import parallel
 import ./frame { Frame, Heading, Offset }
-import ./grid { Layout }
+import ./grid { CellSize, Layout }
 import ./outside { Limits }
 import ./profile { Band, Profile }
 import ./site { Target }
@@ -176,6 +176,18 @@ pub fn for_heading(
     any target in targets { line.track.reach <= target.reach }
   }
 
+  // Outside water changes nothing unless a line would otherwise cross it with too wide a swath.
+  claim if unnarrowed(
+    heading,
+    profile.gather(Frame(layout, heading), targets),
+    layout.cell_size,
+    overlap,
+  ) returns free {
+    if waters.all(water => heeds(free.lines, Band.of(Frame(layout, heading), water))) {
+      result == free
+    }
+  }
+
   view = Frame(layout, heading)
   seabed = profile.gather(view, targets)
   limits = outside.limits(seabed, view, waters)
@@ -188,6 +200,11 @@ pub fn for_heading(
   }
 
   planned
+}
+
+// Returns the lines that there would be if outside water narrowed no swath.
+pub fn unnarrowed(heading: Heading, seabed: Profile, size: CellSize, overlap: Overlap) -> Plan {
+  over(heading, seabed, Limits(seabed, size), overlap)
 }
 
 // Plans lines from port to starboard.
