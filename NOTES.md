@@ -19,6 +19,7 @@ None.
 13. With `--run-in`, every line has a run-in of just the length that I asked for, in line with it and ending at its start. That includes the first line and every infill line.
 14. A run-in never changes a heading's lines, or the cells that they cover.
 15. A polygon that lies within the depth model, as my files write them, is never refused for going beyond it.
+16. Outside water narrows no swath unless a line would otherwise cross some with too wide a swath. With `--infill`, that goes for the main lines and each block separately.
 
 ## Other rules that a user would notice
 - Every cell that the polygon overlaps at all is inside it, and every point of such a cell has to be in a swath, unless the cell is flagged.
@@ -27,7 +28,8 @@ None.
 - Lines don't stop at shoals, and a flagged cell never narrows a swath. Neither the time nor the choice of heading allows for going round.
 - The sonar looks square to its line. A path that only grazes the side or corner of an unsafe cell isn't blocked.
 - A line's swath is as wide as it can be without taking in an unflagged cell of the polygon whose own swath is narrower. So a shallow cell off to one side narrows it, as well as one under the boat.
-- Water outside the polygon narrows a swath where a line would run over it, even with no seabed to cover abeam, unless that water would be flagged. Nearby swaths narrow toward it, so that they still overlap. That's worked out to about a cell and a sixteenth of the swath, on the safe side.
+- A heading first gets the lines that it would have if outside water narrowed no swath. It keeps them unless one crosses such water with too wide a swath, even with no seabed to cover abeam. Running along a cell's side isn't crossing it, and water that would be flagged doesn't count.
+- If one does cross, swaths narrow wherever a line could run over outside water, and not just there. Nearby swaths narrow toward it, so that they still overlap. That's worked out to about a cell and a sixteenth of the swath, on the safe side.
 - A line runs from the first unflagged cell in its swath to the last, straight across any bay in the outline. So it may go outside the polygon.
 - The first line is on the port side of the area, and runs on the heading. The last is pulled in to the middle of what's left to cover.
 - Where a bar of flagged cells runs the whole length of the area, each side has its own lines, and the warning is given even at an overlap of 0. It comes after any warning about runs or run-ins that cross shoals, and before any about the depth model. A strip that leaves under 2 cm between the cells on its two sides isn't a bar, so the overlap is planned across it. On an oblique heading, that's between the rectangles around them.

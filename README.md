@@ -70,6 +70,8 @@ Lengths and positions are in metres on a projected grid such as UTM, and heading
 
 **No overlap is planned across a bar,** which is a strip of flagged cells that runs the whole length of the area. The swaths on each side are only counted as far as its middle. The plan warns of each line that has a bar between it and the next.
 
+**Shallow water outside the polygon only narrows swaths if a line would cross it** with too wide a swath, as one may in a bay of the outline. Running along a cell's side isn't crossing it. If any line would, that heading's swaths narrow for all the outside water that its lines could cross, and the lines may then not be the fewest possible. With infill, that applies to the main lines and to each block separately.
+
 ## Infill
 One bank tightens every line that passes it, from end to end. With `--infill METRES`, the main lines are spaced for water of at least that depth, and short lines go back over the rest. Adding `--infill 15` to the plan above takes it from 1:25:47 to 1:17:57, which saves 7 minutes 50 seconds:
 
@@ -138,6 +140,7 @@ The lines of every heading that's tried:
 Without infill:
 - No line's swath is wider than the sonar gives at any unflagged cell of the polygon that it takes in.
 - Nor is it wider than the sonar gives at any cell that the line runs through, even outside the polygon, shoals aside.
+- If no line crosses outside water with too wide a swath when that water is ignored, those are the heading's lines.
 - The lines go from port to starboard. Neighbouring swaths either don't meet, or overlap by the required percentage of each. That's of the swaths as they're counted, so at a bar the real ones may meet with less.
 - Lines are placed by strips of cells that run along the heading. A strip takes its swath and its width only from cells that are in line with each other, to a sixteenth of a cell.
 
@@ -145,6 +148,7 @@ With infill:
 - The main lines are those of a plan whose minimum depth is the infill depth, so the rules without infill hold of them for water that deep.
 - The main lines only cover a cell if it's at least the infill depth, and they see all of it without being over anything shallower or looking across it. Every other unflagged cell is in just one block, and is wholly within that block's swaths.
 - No infill swath is wider than the sonar gives at the infill depth, at any cell of its block that it takes in, or at any cell that its line runs through, shoals aside.
+- If none of a block's lines crosses water outside it with too wide a swath when that water is ignored, those are the block's lines.
 - Each block's lines go from port to starboard, and neighbouring swaths either don't meet or overlap by the required percentage. That they always meet is only tested.
 
 The run-ins:
@@ -168,7 +172,7 @@ Several of those rules share two gaps:
 
 ## What's only tested, or checked as it runs
 - **What the proofs start from:** reading the options and the files, looking up a cell's depth, taking the tangent of the swath angle, finding the cells inside the polygon, and rotating them to a heading and the endpoints back. The last three are compared with separate geometry on generated inputs, and so are refusing an outline that meets itself and whether a run touches a cell.
-- **That a heading takes no more lines than it has to.** That's compared with a full search, on small seabeds with no bars and no water outside the polygon. The spacing at those is tested by examples.
+- **That a heading takes no more lines than it has to.** That's compared with a full search, on small seabeds with no bars and no water outside the polygon. The spacing at those is tested by examples. Where a line would cross outside water, there may be more lines than there have to be.
 - **The lengths of the runs between lines, the times, the counts of cells, and all printing.** Printed plans, with their run-ins, warnings, distances and total times, are checked against the rules on generated seabeds and polygons. On headings that run with the grid, the counts and patches are compared with a model that tries every square centimetre. Each option is followed to the output by examples.
 - **Gathering flagged cells into shoals, and unseen ones into patches,** which is compared with a plain model.
 - **How far infill reaches into the main coverage, which cells make a block, and that a block gets just the lines that it would as a polygon.** Those are compared with a slow model, and printed plans are checked against the rules on generated seabeds.

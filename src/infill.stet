@@ -4,7 +4,7 @@ import ./blocks
 import ./frame { Frame, Heading }
 import ./grid { Cell, Grid }
 import ./obstacles { Obstacles }
-import ./outside
+import ./outside { Limits }
 import ./plan { Line, Plan }
 import ./profile { Band }
 import ./sight
@@ -87,9 +87,13 @@ pub spec fn Ground.is_infilled(self, block: [Target], lines: [Line], view: Frame
       spacing.are_good_neighbours(lines[i - 1].track, lines[i].track, @needs.overlap)
     })
     and (every line in lines { 2 * line.track.reach <= @needs.sonar.swath_width(@depth) })
-    and every water: Target {
-      if @is_water(water) and Band.of(view, water) returns band { plan.heeds(lines, band) }
-    }
+    and @heed_all_water(lines, view)
+}
+
+spec fn Ground.heed_all_water(self, lines: [Line], view: Frame) -> Bool {
+  every water: Target {
+    if @is_water(water) and Band.of(view, water) returns band { plan.heeds(lines, band) }
+  }
 }
 
 // It's a cell of the depth model that could be surveyed, inside the polygon or outside it.
@@ -240,9 +244,16 @@ fn Ground.block_lines(self, block: [Target], heading: Heading, shallows: Obstacl
   claim @is_infilled(block, result, shallows.view)
   claim every line in result { 2 * line.track.reach <= @needs.sonar.max_width }
 
+  // Water outside the block changes nothing unless a line would otherwise cross it too widely.
+  claim if profile.gather(shallows.view, block).limited_to(@width_limit() / 2) returns bands {
+    free = plan.over(heading, bands, Limits(bands, shallows.view.layout.cell_size), @needs.overlap)
+    if @heed_all_water(free.lines, shallows.view) { result == free.lines }
+  }
+
   seabed = profile.gather(shallows.view, block).limited_to(@width_limit() / 2)
-  limits = outside.limits_of_block(seabed, block, shallows, @model, @needs)
-  lines = plan.over(heading, seabed, limits, @needs.overlap).lines
+  open = Limits(seabed, shallows.view.layout.cell_size)
+  waters = open.waters_near(seabed, block, shallows, @model, @needs)
+  lines = plan.among(heading, seabed, open, shallows.view, waters, @needs.overlap).lines
   prove every target in block {
     seabed.bands.any(band => band.holds(Band.of(shallows.view, target)))
   }

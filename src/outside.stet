@@ -39,7 +39,7 @@ spec fn Strip.heeds(self, seabed: Profile, cell: Band) -> Bool {
     })
 }
 
-spec fn Limits.is_measured(self, seabed: Profile) -> Bool {
+pub spec fn Limits.is_measured(self, seabed: Profile) -> Bool {
   every strip in @strips { strip.is_measured(seabed) }
 }
 
@@ -67,13 +67,23 @@ pub spec fn Limits.leave(self, centre: Offset, reach: Int) -> Bool {
   every strip in @strips { reach <= strip.leaves(centre) }
 }
 
-// `waters` are the cells outside the polygon that could be surveyed.
-pub fn limits(seabed: Profile, view: Frame, waters: [Target]) -> Limits {
+// `waters` are cells outside the polygon that could be surveyed.
+pub fn Limits.narrowed_for(self, seabed: Profile, view: Frame, waters: [Target]) -> Limits {
+  proved require @is_measured(seabed)
+  claim every water in waters { Band.of(view, water) returns _ }
   claim every water in waters { result.heed(seabed, Band.of(view, water)) }
+  claim every other: Band {
+    if @heed(seabed, other) { result.heed(seabed, other) }
+  }
 
-  var found = Limits(seabed, view.layout.cell_size)
+  var found = self
   for index, water in waters {
+    invariant found.is_measured(seabed)
+    invariant every done in waters[..index] { Band.of(view, done) returns _ }
     invariant every done in waters[..index] { found.heed(seabed, Band.of(view, done)) }
+    invariant every other: Band {
+      if @heed(seabed, other) { found.heed(seabed, other) }
+    }
 
     found.add(seabed, Band.of(view, water))
   }
@@ -81,42 +91,49 @@ pub fn limits(seabed: Profile, view: Frame, waters: [Target]) -> Limits {
   found
 }
 
-// The same for a block of infill, whose cells go row by row from the south-west. Only the water in
-// `shallows` can narrow its swaths. There may be thousands of blocks, so each just looks up
-// what's under its lines.
-pub fn limits_of_block(
+// Returns the water outside a block of infill that may narrow these limits. The block's cells go
+// row by row from the south-west. Only the water in `shallows` can narrow its swaths. There may be
+// thousands of blocks, so each just looks up what's under its lines.
+pub fn Limits.waters_near(
+  self,
   seabed: Profile,
   block: [Target],
   shallows: Obstacles,
   model: Grid,
   needs: Requirements,
-) -> Limits {
+) -> List<Target> {
+  proved require @is_measured(seabed)
+  claim every water in result {
+    shallows.has(water.cell) and needs.allows(water.reach, model.depth(water.cell))
+  }
+
   claim every water: Target {
     if is_water(water, block, shallows, model, needs) {
-      result.heed(seabed, Band.of(shallows.view, water))
+      result.has(water) or @heed(seabed, Band.of(shallows.view, water))
     }
   }
 
-  var found = Limits(seabed, shallows.view.layout.cell_size)
-  areas = found.areas()
+  areas = @areas()
+  prove every cell: Band {
+    if areas.all(other => not (other.across.meets(cell.across) and other.along.meets(cell.along))) {
+      @heed(seabed, cell)
+    }
+  }
+
+  var found = List<Target>()
   for index, area in areas {
-    invariant found.is_measured(seabed)
-    invariant every cell: Band {
-      if areas.all(
-        other => not (other.across.meets(cell.across) and other.along.meets(cell.along))
-      ) {
-        found.heed(seabed, cell)
-      }
+    invariant every water in found {
+      shallows.has(water.cell) and needs.allows(water.reach, model.depth(water.cell))
     }
 
     invariant every water: Target {
       if is_water(water, block, shallows, model, needs)
           and areas[..index].any(done => shallows.view.footprint(water.cell).meets(done)) {
-        found.heed(seabed, Band.of(shallows.view, water))
+        found.has(water) or @heed(seabed, Band.of(shallows.view, water))
       }
     }
 
-    found.add_area(seabed, area, block, shallows, model, needs)
+    found.append(@waters_in(seabed, area, block, shallows, model, needs))
   }
 
   found
@@ -135,45 +152,45 @@ pub spec fn is_water(
     and block.all(target => target.cell != water.cell)
 }
 
-fn Limits.add_area(
-  edit self,
+fn Limits.waters_in(
+  self,
   seabed: Profile,
   area: Footprint,
   block: [Target],
   shallows: Obstacles,
   model: Grid,
   needs: Requirements,
-) {
-  proved require @is_measured(seabed)
-  claim @is_measured(seabed)
-  claim every other: Band {
-    if (old self).heed(seabed, other) { @heed(seabed, other) }
+) -> List<Target> {
+  claim every water in result {
+    shallows.has(water.cell) and needs.allows(water.reach, model.depth(water.cell))
   }
 
   claim every water: Target {
     if is_water(water, block, shallows, model, needs)
         and shallows.view.footprint(water.cell).meets(area) {
-      @heed(seabed, Band.of(shallows.view, water))
+      result.has(water) or @heed(seabed, Band.of(shallows.view, water))
     }
   }
 
   cells = shallows.within(area)
+  var found = List<Target>()
   for index, cell in cells {
-    invariant @is_measured(seabed)
-    invariant every other: Band {
-      if (old self).heed(seabed, other) { @heed(seabed, other) }
+    invariant every water in found {
+      shallows.has(water.cell) and needs.allows(water.reach, model.depth(water.cell))
     }
 
     invariant every done: Target {
       if is_water(done, block, shallows, model, needs) and cells[..index].has(done.cell) {
-        @heed(seabed, Band.of(shallows.view, done))
+        found.has(done) or @heed(seabed, Band.of(shallows.view, done))
       }
     }
 
     reach = needs.reach_in(model.depth(cell)) else continue
-    water = Band.of(shallows.view, Target { cell, reach })
-    if @may_exceed(water) and not is_in(block, cell) { @add(seabed, water) }
+    water = Target { cell, reach }
+    if @may_exceed(Band.of(shallows.view, water)) and not is_in(block, cell) { found.push(water) }
   }
+
+  found
 }
 
 // One rectangle round a long, slanting block would be mostly empty, and one for each strip is slow

@@ -1,7 +1,7 @@
 // Joins a heading's lines into a route, and chooses among the headings.
 import parallel
 import ./frame { Frame, Heading, Offset }
-import ./grid { CellSize, Layout }
+import ./grid { Layout }
 import ./outside { Limits }
 import ./profile { Band, Profile }
 import ./site { Target }
@@ -177,12 +177,8 @@ pub fn for_heading(
   }
 
   // Outside water changes nothing unless a line would otherwise cross it with too wide a swath.
-  claim if unnarrowed(
-    heading,
-    profile.gather(Frame(layout, heading), targets),
-    layout.cell_size,
-    overlap,
-  ) returns free {
+  claim if profile.gather(Frame(layout, heading), targets) returns bands {
+    free = over(heading, bands, Limits(bands, layout.cell_size), overlap)
     if waters.all(water => heeds(free.lines, Band.of(Frame(layout, heading), water))) {
       result == free
     }
@@ -190,21 +186,70 @@ pub fn for_heading(
 
   view = Frame(layout, heading)
   seabed = profile.gather(view, targets)
-  limits = outside.limits(seabed, view, waters)
-  planned = over(heading, seabed, limits, overlap)
+  planned = among(heading, seabed, Limits(seabed, layout.cell_size), view, waters, overlap)
 
-  // Each cell is held by a band or by the limits, which is what `over` goes by.
+  // Each cell is held by a band, which is what `among` goes by.
   prove every target in targets { seabed.bands.any(band => band.holds(Band.of(view, target))) }
-  prove every water in waters { heeds(planned.lines, Band.of(view, water)) } by {
-    prove limits.heed(seabed, Band.of(view, water))
-  }
 
   planned
 }
 
-// Returns the lines that there would be if outside water narrowed no swath.
-pub fn unnarrowed(heading: Heading, seabed: Profile, size: CellSize, overlap: Overlap) -> Plan {
-  over(heading, seabed, Limits(seabed, size), overlap)
+// Plans the lines for `open` limits, which no outside water has narrowed. Only if one of them
+// crosses some of the waters with too wide a swath are the limits narrowed, for all of the waters.
+pub fn among(
+  heading: Heading,
+  seabed: Profile,
+  open: Limits,
+  view: Frame,
+  waters: [Target],
+  overlap: Overlap,
+) -> Plan {
+  proved require open.is_measured(seabed)
+  claim result.heading == heading and result.block_starts.is_empty()
+  claim go_to_starboard(result.lines)
+  claim every cell: Band {
+    if seabed.bands.any(band => band.holds(cell)) {
+      surveys(result.lines, cell) and heeds(result.lines, cell)
+    }
+  }
+
+  claim every water in waters { heeds(result.lines, Band.of(view, water)) }
+  claim every cell: Band {
+    if open.heed(seabed, cell) { heeds(result.lines, cell) }
+  }
+
+  claim every i in 1..result.lines.size {
+    spacing.are_good_neighbours(result.lines[i - 1].track, result.lines[i].track, overlap)
+  }
+
+  claim every line in result.lines {
+    any band in seabed.bands { line.track.reach <= band.reach }
+  }
+
+  spec plain = over(heading, seabed, open, overlap)
+  claim if waters.all(water => heeds(plain.lines, Band.of(view, water))) { result == plain }
+
+  free = over(heading, seabed, open, overlap)
+  if not waters.any(water => cross_too_widely(free.lines, Band.of(view, water))) { return free }
+  over(heading, seabed, open.narrowed_for(seabed, view, waters), overlap)
+}
+
+// Some line goes inside the cell, and not just along its side, with a wider swath than it allows.
+fn cross_too_widely(lines: [Line], cell: Band) -> Bool {
+  proved require go_to_starboard(lines)
+  claim result == not heeds(lines, cell)
+
+  prove every i in 0..lines.size {
+    every j in i..lines.size { lines[i].track.centre <= lines[j].track.centre }
+  }
+
+  first = lines.partition_point(line => line.track.centre <= cell.across.low)
+  end = lines.partition_point(line => line.track.centre < cell.across.high)
+  lines[first..end].any(line => {
+    cell.reach < line.track.reach
+      and min(line.start, line.end) < cell.along.high
+      and cell.along.low < max(line.start, line.end)
+  })
 }
 
 // Plans lines from port to starboard.

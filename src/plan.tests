@@ -133,7 +133,7 @@ fn Bay.check(self, heading: Heading) {
   seabed = profile.gather(view, targets)
   expect not crosses_too_widely(planned, waters, view)
   expect planned.lines.size
-    <= spacing.space(seabed, outside.limits(seabed, view, waters), @overlap).size
+    <= spacing.space(seabed, Limits(seabed, 10).narrowed_for(seabed, view, waters), @overlap).size
 }
 
 // Walks down each line a centimetre at a time, with the cell on both sides of the boat.
