@@ -1212,3 +1212,69 @@ test "nor does it add any to a block of infill" with scenarios {
     """
   expect_bay_plan("--overlap 50 --headings 0 --infill 60", expected)
 }
+
+test "a tie goes to the heading that sees more, though it's slower" with scenarios {
+  rows = "50 50 50 50 -1 50 50 50 50\n".repeat(7) + "50 50 50 50 50 50 50 50 50\n"
+  expected = """
+    Heading 090: 1 line, 0 turns
+    Distance: 90.00 m on lines, 0.00 m between them
+    Total time: 0:00:35
+
+    Line  Course  Start E  Start N  End E  End N  Length   Swath
+       1     090     0.00    40.00  90.00  40.00   90.00  100.00
+
+    Warning: these lines run over shoals or unknown depths, this far from their starts
+    Line   From     To
+       1  40.00  50.00
+
+    Heading  Lines  Turns     Time
+        000      1      0  0:00:31
+        090      1      0  0:00:35
+
+    Cells: 64 covered, 7 flagged, 1 unseen
+
+    Shoal       Reason  Cells  Least depth   West  South   East  North
+        1  too shallow      7        -1.00  40.00  10.00  50.00  80.00
+
+    Warning: shoals or unknown depths keep the sonar from seeing these cells
+    Patch  Cells   West  South   East  North
+        1      1  40.00   0.00  50.00  10.00
+
+    """
+  options = "--angle 90 --max-width 200 --overlap 20 --headings 0,90"
+  expect_plan("0 0\n90 0\n90 80\n0 80", 10, rows, options, expected)
+}
+
+test "the fewest lines still win, whatever they see" with scenarios {
+  deep = "50 50 50 50 50 50 50 50 50\n"
+  rows = deep.repeat(3) + "50 50 50 50 -1 50 50 50 50\n".repeat(2) + deep.repeat(7)
+  expected = """
+    Heading 000: 1 line, 0 turns
+    Distance: 120.00 m on lines, 0.00 m between them
+    Total time: 0:00:47
+
+    Line  Course  Start E  Start N  End E   End N  Length   Swath
+       1     000    45.00     0.00  45.00  120.00  120.00  100.00
+
+    Warning: these lines run over shoals or unknown depths, this far from their starts
+    Line   From     To
+       1  70.00  90.00
+
+    Heading  Lines  Turns     Time
+        000      1      0  0:00:47
+        090      2      1  0:02:33
+
+    Cells: 90 covered, 2 flagged, 16 unseen
+
+    Shoal       Reason  Cells  Least depth   West  South   East  North
+        1  too shallow      2        -1.00  40.00  70.00  50.00  90.00
+
+    Warning: shoals or unknown depths keep the sonar from seeing these cells
+    Patch  Cells   West  South   East  North
+        1      8   0.00  70.00  40.00  90.00
+        2      8  50.00  70.00  90.00  90.00
+
+    """
+  options = "--angle 90 --max-width 200 --overlap 20 --headings 0,90"
+  expect_plan("0 0\n90 0\n90 120\n0 120", 10, rows, options, expected)
+}
