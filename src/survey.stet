@@ -196,6 +196,26 @@ pub fn make(
       }
   }
 
+  // No heading with as few lines leaves fewer cells unseen.
+  claim if succeeds and infill_depth is none and result.chosen is some(chosen) {
+    every other in result.tried {
+      if other.lines.size == chosen.lines.size {
+        unsafe = obstacles.find(model, needs, Frame(model.layout, other.heading))
+        result.unseen.size <= sight.unseen(result.site.targets, other.lines, unsafe).size
+      }
+    }
+  }
+
+  claim if succeeds and infill_depth is some(depth) and result.chosen is some(chosen) {
+    inside = raster.cells_inside(polygon, model.layout)
+    ground = Ground(model, needs, depth, inside, result.site.targets)
+    every other in result.tried {
+      if other.lines.size == chosen.lines.size {
+        result.unseen.size <= ground.unseen(ground.draft(other.heading)).size
+      }
+    }
+  }
+
   // A tie goes to the shortest route, and then to the heading that was listed first.
   claim if succeeds and result.chosen is some(chosen) {
     result.tried.all(other => not other.beats(chosen)) and any at in 0..result.tried.size {

@@ -28,17 +28,52 @@ test "good water is never flagged, whatever the overlap" (overlap: Overlap) {
 
 type ShelfDepth = Int where 0 <= it <= 500
 
+// Surveys each heading by itself, and ranks them by what their own reports would say.
+fn check_choice(
+  polygon: Area,
+  model: Grid,
+  needs: Requirements,
+  headings: Headings,
+  infill_depth: Depth? = none,
+  run_in: RunIn? = none,
+) {
+  alone = headings.map(heading => make(polygon, model, needs, [heading], infill_depth, run_in))
+  together = make(polygon, model, needs, headings, infill_depth, run_in)
+  expect together.tried == alone.filter_map(own => own.chosen)
+
+  ranked = alone.sorted_by(own => {
+    route = own.chosen else return (0, 0, 0)
+    distance = route.line_distance() + route.turn_distance() + route.run_in_distance()
+    (route.lines.size, own.unseen.size, distance)
+  })
+
+  expect together == Survey { ..ranked[0], tried: together.tried }
+}
+
 test "offering more headings changes no heading's plan, and the best is chosen" (
   depths: [ShelfDepth; 6],
   headings: [Heading; 3],
 ) {
   needs = Requirements { sonar: Sonar(90, 600), overlap: 10, min_depth: 30 }
-  (polygon, model) = (area.parse(whole_grid), small_grid(depths.map(depth => Depth.of(depth))))
-  alone = headings.filter_map(heading => make(polygon, model, needs, [heading]).chosen)
-  together = make(polygon, model, needs, copy headings[..])
-  expect together.tried == alone
+  model = small_grid(depths.map(depth => Depth.of(depth)))
+  check_choice(area.parse(whole_grid), model, needs, copy headings[..])
+}
 
-  ranked =
-    alone.sorted_by(route => (route.lines.size, route.line_distance() + route.turn_distance()))
-  expect together.chosen == ranked.first().map(best => copy best)
+type Place = Int where 0 <= it < 30
+type Eighth = Int where 0 <= it < 8
+
+// The swaths are nearly as wide as the area, so most headings tie.
+test "so it is among rocks, with infill and run-ins" (
+  rocks: [Place; 4],
+  eighths: [Eighth; 4],
+  has_infill: Bool,
+  run_in: RunIn?,
+) {
+  layout = Layout.of(Point { east: 0, north: 0 }, 100, 6, 5) else panic("it's small")
+  depths = List.filled_by<Depth?>(30, index => if rocks.has(index) { -1 } else { 350 })
+  needs = Requirements { sonar: Sonar(90, 1000), overlap: 10, min_depth: 30 }
+  headings = eighths.map(eighth => Heading(sonar.Degrees.units(4500 * eighth)))
+  infill_depth: Depth? = if has_infill { each(300, 400) } else { none }
+  polygon = area.parse("0 0\n6 0\n6 5\n0 5")
+  check_choice(polygon, Grid { layout, depths }, needs, headings, infill_depth, run_in)
 }
