@@ -9,7 +9,7 @@ None.
 3. A line is never counted on for a wider swath than its shallowest surveyed cell gives, or than the water that it crosses outside the polygon, or outside its block if it's an infill line. With `--infill`, a main line isn't counted on at all where it's over water shallower than the infill depth, or looks across it.
 4. Where neighbouring swaths meet, they overlap by at least the percentage that I asked for. Where they don't, the plan warns of it. With `--infill`, that's within each block and among the main lines, and main swaths may part without a warning unless there's a bar of flagged cells between them.
 5. A plan has one fewer turn than it has lines, and each line runs the opposite way to the one before, even into a new block.
-6. None of the headings that I offered needs fewer lines than the one that's chosen, counting main and infill lines together.
+6. None of the headings that I offered needs fewer lines than the one that's chosen, counting main and infill lines together, or has as few lines and fewer unseen cells.
 7. A cell is flagged only if it can't be surveyed.
 8. No line runs over a cell that's too shallow or has no depth, or leaves the depth model, without a warning. Nor does a run-in. Nor does the run from one line to the next, which only leaves the model if one of those lines or the run-in between them does.
 9. Every part of a cell that's counted as covered is seen by some line.
@@ -35,7 +35,7 @@ None.
 - Where a bar of flagged cells runs the whole length of the area, each side has its own lines, and the warning is given even at an overlap of 0. It comes after any warning about runs or run-ins that cross shoals, and before any about the depth model. A strip that leaves under 2 cm between the cells on its two sides isn't a bar, so the overlap is planned across it. On an oblique heading, that's between the rectangles around them.
 - On a heading that's oblique to the grid, a cell counts as the rectangle around it that's square to the heading. Cells within a sixteenth of a cell of each other across the heading may count as the shallowest of them, and cells further apart never do. Swaths, lengths and warnings err on the safe side by that much. Unseen cells are found from each cell's own rectangle.
 - A line that runs exactly along the side of a shoal cell is warned of it, and so is a run between lines that only touches one. A line that stops exactly on the edge of the depth model hasn't left it.
-- Of plans with equally few lines, the shortest route wins, counting the runs between lines and any run-ins, and then the heading that was listed first.
+- The fewest lines win, whatever they see. A tie goes to the fewest unseen cells, as that heading's own report would count them. Then it goes to the shortest route, counting the runs between lines and any run-ins, and then to the heading that was listed first. That holds with infill too.
 - The total time is the lines, the straight runs between them and any run-ins at the boat's speed, and the turn time for each turn.
 - Depths are rounded toward the surface, and swaths down, to whole centimetres. Corners, the grid's origin and the printed endpoints are rounded to the nearest one. A corner or an origin that's written halfway between two goes to the east or north, even if it's negative or the grid is placed by its cell's centre. That goes by the digits as they're written, however many there are.
 - A cell has no depth if it equals the grid's no-data value, or -9999 if it gives none, once both are rounded to single precision. That may be beyond the range of depths. Numbers that are too large for single precision are equal if they have the same sign.

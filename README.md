@@ -1,6 +1,6 @@
 # Seabed survey line planner
 
-`survey` plans parallel sonar lines over a polygon of seabed. It tries each heading, spaces the lines by the narrowest swath along each one, and chooses the plan with the fewest lines and turns. It can space the main lines for deep water, and go back over the banks with short infill lines, and it can give each line a run-in. It prints the lines and the total time, flags the shoals that can't be covered, and lists the seabed that they hide from the sonar.
+`survey` plans parallel sonar lines over a polygon of seabed. It tries each heading, spaces the lines by the narrowest swath along each one, and chooses the plan with the fewest lines and turns. A tie goes to the fewest unseen cells, then to the shortest route, and then to the heading that was listed first. It can space the main lines for deep water, and go back over the banks with short infill lines, and it can give each line a run-in. It prints the lines and the total time, flags the shoals that can't be covered, and lists the seabed that they hide from the sonar.
 
 ## Running it
 Build it with `stet build`, which writes tmp/main. Then make a practice seabed from a seed, and plan it:
@@ -63,7 +63,7 @@ Lengths and positions are in metres on a projected grid such as UTM, and heading
 
 **Lines don't go round shoals.** The plan warns where one runs over a shoal or unknown depths, and the boat has to break off there. It also warns if the straight run from one line to the next crosses or touches them.
 
-**A cell is covered only if the lines see all of it,** though different lines may see different parts. Call a cell unsafe if it's too shallow or has no depth, inside the polygon or outside it. A line sees its swath, except abeam of a stretch that it's warned of, and behind an unsafe cell. An unflagged cell that isn't covered is counted as unseen, and listed in a patch. No lines are added for it, and it doesn't affect the choice of heading or the exit code. There are three limits:
+**A cell is covered only if the lines see all of it,** though different lines may see different parts. Call a cell unsafe if it's too shallow or has no depth, inside the polygon or outside it. A line sees its swath, except abeam of a stretch that it's warned of, and behind an unsafe cell. An unflagged cell that isn't covered is counted as unseen, and listed in a patch. No lines are added for it, and it doesn't affect the exit code. It only affects the choice between headings with equally few lines, so the chosen one may see less than one with more lines. There are three limits:
 - **Deeper ridges are taken to hide nothing.** Nor does a cell whose swath is too narrow, or anything beyond the depth model.
 - **A missing depth is taken to be land.** If you know that a gap is water, fill it in the grid.
 - **On a heading that's oblique to the grid,** each cell counts as the rectangle around it. That errs on the safe side, and makes the cells that border an unsafe one unseen, as in the plan above.
@@ -97,7 +97,7 @@ It has these limits:
 - **Infill can be slower,** as it is where banks run the whole length and are run twice, or where many small ones each add turns. `--infill 18` takes the plan above to 1:31:52. Compare a few depths, and a plan without it.
 - **The heading is still chosen by its number of lines,** however short they are. So look at the times in the table of headings.
 - **Infill lines may also cross shoals,** and so may the runs to the blocks. They're warned of, and don't go round.
-- **Planning takes longer.** On four cores, 4 million cells take 5 to 10 seconds on the default headings, and 100 million take about 7 minutes and 7 GB or more.
+- **Planning takes longer.** On four cores, 4 million cells take 5 to 10 seconds on the default headings, and 100 million take about 7 minutes and 7 GB or more. That can double if every heading ties for the fewest lines.
 
 ## Run-ins
 The boat has to be steady on its course before a line starts. With `--run-in METRES`, from 0 to 10,000, every line has a straight run-in of that length that leads up to its start. Adding `--run-in 50` to the first plan above prints:
@@ -157,7 +157,8 @@ The run-ins:
 
 The choice of heading:
 - Every heading is planned in the same way, and none of their plans has fewer lines than the chosen one.
-- A tie goes to the shortest route, counting the runs between the lines and any run-ins, and then to the heading that was listed first.
+- None with as few lines has fewer unseen cells, with infill or without.
+- If those are equal too, the shortest route wins, counting the runs between the lines and any run-ins, and then the heading that was listed first.
 
 The warnings, though getting them into the printed report is only tested:
 - A line is warned of exactly the stretches where it's over an unsafe cell or runs along its side. That includes cells outside the polygon.

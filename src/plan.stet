@@ -115,10 +115,16 @@ pub spec fn Plan.distance(self) -> Int {
     + @lines.size * @run_in
 }
 
-// It has fewer lines, or as many and a shorter route.
-pub spec fn Plan.beats(self, other: Plan) -> Bool {
-  @lines.size < other.lines.size
-    or (@lines.size == other.lines.size and @distance() < other.distance())
+// It leaves fewer cells unseen, or as many and has a shorter route, or else it's listed first.
+pub spec fn Plan.wins_tie(
+  self,
+  unseen: Int,
+  other: Plan,
+  other_unseen: Int,
+  is_first: Bool,
+) -> Bool {
+  if unseen != other_unseen { return unseen < other_unseen }
+  if @distance() != other.distance() { @distance() < other.distance() } else { is_first }
 }
 
 // The line runs the whole length of the cell, and its swath is no wider than the cell allows.
@@ -415,20 +421,40 @@ pub fn with_run_ins(plans: [Plan], run_in: RunIn) -> List<Plan> {
   plans.map(plan => plan.with_run_in(run_in))
 }
 
-// Returns the position of the plan with the fewest lines. A tie goes to the shortest route, which
-// is also the quickest, and then to the first.
-pub fn choose(plans: [Plan]) -> Size {
-  require plans.size > 0
+// Returns the fewest lines that a plan has, if another has as few.
+pub fn tied_lines(plans: [Plan]) -> Size? {
+  claim every i in 0..plans.size {
+    every j in 0..plans.size {
+      size = plans[i].lines.size
+      if i != j and plans[j].lines.size == size and plans.all(plan => size <= plan.lines.size) {
+        result == size
+      }
+    }
+  }
+
+  first = try plans.find_min_by(plan => plan.lines.size)
+  fewest = plans[first].lines.size
+  if plans[first + 1..].any(plan => plan.lines.size == fewest) { fewest } else { none }
+}
+
+// Returns the position of the plan with the fewest lines. A tie goes to the fewest unseen cells,
+// then to the shortest route, which is also the quickest, and then to the first.
+pub fn choose(plans: [Plan], unseen: [Size]) -> Size {
+  require plans.size > 0, unseen.size == plans.size
   claim result < plans.size
   claim every other in plans {
     plans[result].lines.size <= other.lines.size and plans[result].turns.size <= other.turns.size
   }
 
-  claim every other in plans { not other.beats(plans[result]) }
-  claim every earlier in plans[..result] { plans[result].beats(earlier) }
+  claim every i, other in plans {
+    if i != result and other.lines.size == plans[result].lines.size {
+      plans[result].wins_tie(unseen[result], other, unseen[i], result < i)
+    }
+  }
 
-  plans.find_min_by(plan => (plan.lines.size, plan.whole_distance()))
-    else panic("there's at least one plan")
+  ranks =
+    List.filled_by(plans.size, i => (plans[i].lines.size, unseen[i], plans[i].whole_distance()))
+  ranks.find_min_by(rank => rank) else panic("there's at least one plan")
 }
 
 pub type Knots = Decimal(2) where 0 < it, "must be over 0 knots"

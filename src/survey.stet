@@ -1,4 +1,5 @@
 // Plans a whole survey, from the polygon and the depth model.
+import parallel
 import ./area { Area }
 import ./frame { Frame, Heading }
 import ./grid { Cell, Grid }
@@ -200,8 +201,7 @@ pub fn make(
   claim if succeeds and infill_depth is none and result.chosen is some(chosen) {
     every other in result.tried {
       if other.lines.size == chosen.lines.size {
-        unsafe = obstacles.find(model, needs, Frame(model.layout, other.heading))
-        result.unseen.size <= sight.unseen(result.site.targets, other.lines, unsafe).size
+        result.unseen.size <= unseen_by(other, result.site.targets, model, needs).size
       }
     }
   }
@@ -216,11 +216,15 @@ pub fn make(
     }
   }
 
-  // A tie goes to the shortest route, and then to the heading that was listed first.
-  claim if succeeds and result.chosen is some(chosen) {
-    result.tried.all(other => not other.beats(chosen)) and any at in 0..result.tried.size {
-      result.tried[at] == chosen and result.tried[..at].all(earlier => chosen.beats(earlier))
-    }
+  // The rest of a tie goes to the shortest route, and then to the heading that was listed first.
+  claim if succeeds and infill_depth is none and result.chosen is some(chosen) {
+    chosen == result.tried[choose(result.tried, result.site.targets, model, needs)]
+  }
+
+  claim if succeeds and infill_depth is some(depth) and result.chosen is some(chosen) {
+    inside = raster.cells_inside(polygon, model.layout)
+    ground = Ground(model, needs, depth, inside, result.site.targets)
+    chosen == result.tried[choose_with_infill(result.tried, ground)]
   }
 
   if not model.layout.bounds.holds(polygon.bounds) { fail BeyondModel {} }
@@ -242,7 +246,7 @@ pub fn make(
   if infill_depth is some(depth) {
     ground = Ground(model, needs, depth, inside, cells.targets)
     tried = plan.with_run_ins(ground.routes(headings), run_in else 0)
-    chosen = tried[plan.choose(tried)]
+    chosen = tried[choose_with_infill(tried, ground)]
 
     // Keeping every heading's blocks would take far more memory than finding the chosen ones again.
     unseen = ground.unseen(ground.draft(chosen.heading))
@@ -257,9 +261,64 @@ pub fn make(
   }
 
   tried = plan.with_run_ins(routes, run_in else 0)
-  chosen = tried[plan.choose(tried)]
-  unsafe = obstacles.find(model, needs, Frame(model.layout, chosen.heading))
-  unseen = sight.unseen(cells.targets, chosen.lines, unsafe)
+  chosen = tried[choose(tried, cells.targets, model, needs)]
+  unseen = unseen_by(chosen, cells.targets, model, needs)
   bars = plan.gaps(chosen.lines)
   Survey { site: cells, has_infill, has_run_ins, chosen, tried, unseen, bars }
+}
+
+// The route's lines go from port to starboard, and their swaths take in every target.
+spec fn sweeps(route: Plan, targets: [Target], model: Grid) -> Bool {
+  plan.go_to_starboard(route.lines) and every target in targets {
+    if Band.of(Frame(model.layout, route.heading), target) returns band {
+      plan.surveys(route.lines, band)
+    }
+  }
+}
+
+fn unseen_by(route: Plan, targets: [Target], model: Grid, needs: Requirements) -> List<Target> {
+  proved require sweeps(route, targets, model)
+
+  unsafe = obstacles.find(model, needs, Frame(model.layout, route.heading))
+  sight.unseen(targets, route.lines, unsafe)
+}
+
+// Returns the position of the best plan. Counting unseen cells is slow, so it's only done for the
+// plans that tie for the fewest lines.
+fn choose(tried: [Plan], targets: [Target], model: Grid, needs: Requirements) -> Size {
+  require tried.size > 0
+  proved require every route in tried { sweeps(route, targets, model) }
+  claim result < tried.size and tried.all(other => tried[result].lines.size <= other.lines.size)
+  claim every i, other in tried {
+    if i != result and other.lines.size == tried[result].lines.size {
+      own = unseen_by(tried[result], targets, model, needs).size
+      tried[result].wins_tie(own, other, unseen_by(other, targets, model, needs).size, result < i)
+    }
+  }
+
+  tie = plan.tied_lines(tried)
+  plan.choose(tried, parallel.map(tried, route => {
+    if route.lines.size == tie { unseen_by(route, targets, model, needs).size } else { 0 }
+  }))
+}
+
+fn choose_with_infill(tried: [Plan], ground: Ground) -> Size {
+  require tried.size > 0
+  claim result < tried.size and tried.all(other => tried[result].lines.size <= other.lines.size)
+  claim every i, other in tried {
+    if i != result and other.lines.size == tried[result].lines.size {
+      own = ground.unseen(ground.draft(tried[result].heading)).size
+      tried[result].wins_tie(
+        own,
+        other,
+        ground.unseen(ground.draft(other.heading)).size,
+        result < i,
+      )
+    }
+  }
+
+  tie = plan.tied_lines(tried)
+  plan.choose(tried, parallel.map(tried, route => {
+    if route.lines.size == tie { ground.unseen(ground.draft(route.heading)).size } else { 0 }
+  }))
 }
