@@ -235,9 +235,17 @@ pub fn among(
   spec plain = over(heading, seabed, open, overlap)
   claim if waters.all(water => heeds(plain.lines, Band.of(view, water))) { result == plain }
 
+  // With `any` in place of this loop, the proof of `for_headings` doesn't go through.
   free = over(heading, seabed, open, overlap)
-  if not waters.any(water => cross_too_widely(free.lines, Band.of(view, water))) { return free }
-  over(heading, seabed, open.narrowed_for(seabed, view, waters), overlap)
+  for index, water in waters {
+    invariant every done in waters[..index] { heeds(free.lines, Band.of(view, done)) }
+
+    if cross_too_widely(free.lines, Band.of(view, water)) {
+      return over(heading, seabed, open.narrowed_for(seabed, view, waters), overlap)
+    }
+  }
+
+  free
 }
 
 // Some line goes inside the cell, and not just along its side, with a wider swath than it allows.
@@ -439,7 +447,7 @@ pub fn tied_lines(plans: [Plan]) -> Size? {
 
 // Returns the position of the plan with the fewest lines. A tie goes to the fewest unseen cells,
 // then to the shortest route, which is also the quickest, and then to the first.
-pub fn choose(plans: [Plan], unseen: [Size]) -> Size {
+pub fn choose(plans: [Plan], unseen: [Int]) -> Size {
   require plans.size > 0, unseen.size == plans.size
   claim result < plans.size
   claim every other in plans {

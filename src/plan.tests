@@ -24,7 +24,7 @@ test "lines run there and back, with a turn between each pair" {
 test "a single line has no turn" { expect flat_plans(5, 50, [0])[0].turns.is_empty() }
 
 // Chooses among plans that see everything.
-fn choose_by_route(plans: [Plan]) -> Size { choose(plans, List.filled<Size>(plans.size, 0)) }
+fn choose_by_route(plans: [Plan]) -> Size { choose(plans, List.filled<Int>(plans.size, 0)) }
 
 test "the heading with the fewest lines is chosen" {
   plans = flat_plans(50, 20, [0, 45, 90, 135])

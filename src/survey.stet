@@ -201,7 +201,8 @@ pub fn make(
   claim if succeeds and infill_depth is none and result.chosen is some(chosen) {
     every other in result.tried {
       if other.lines.size == chosen.lines.size {
-        result.unseen.size <= unseen_by(other, result.site.targets, model, needs).size
+        unsafe = obstacles.find(model, needs, Frame(model.layout, other.heading))
+        result.unseen.size <= sight.unseen(result.site.targets, other.lines, unsafe).size
       }
     }
   }
@@ -250,12 +251,14 @@ pub fn make(
 
     // Keeping every heading's blocks would take far more memory than finding the chosen ones again.
     unseen = ground.unseen(ground.draft(chosen.heading))
+    prove unseen.size == ground.count_unseen(chosen.heading)
     bars = ground.bars(chosen)
     return Survey { site: cells, has_infill, has_run_ins, chosen, tried, unseen, bars }
   }
 
   waters = site.waters_outside(model, inside, needs)
   routes = plan.for_headings(model.layout, cells.targets, waters, headings, needs.overlap)
+  prove every target in cells.targets { 2 * target.reach <= needs.sonar.max_width }
   prove every route in routes {
     every line in route.lines { 2 * line.track.reach <= needs.sonar.max_width }
   }
@@ -263,6 +266,7 @@ pub fn make(
   tried = plan.with_run_ins(routes, run_in else 0)
   chosen = tried[choose(tried, cells.targets, model, needs)]
   unseen = unseen_by(chosen, cells.targets, model, needs)
+  prove unseen.size == count_unseen(chosen, cells.targets, model, needs)
   bars = plan.gaps(chosen.lines)
   Survey { site: cells, has_infill, has_run_ins, chosen, tried, unseen, bars }
 }
@@ -283,6 +287,12 @@ fn unseen_by(route: Plan, targets: [Target], model: Grid, needs: Requirements) -
   sight.unseen(targets, route.lines, unsafe)
 }
 
+fn count_unseen(route: Plan, targets: [Target], model: Grid, needs: Requirements) -> Int {
+  proved require sweeps(route, targets, model)
+
+  unseen_by(route, targets, model, needs).size
+}
+
 // Returns the position of the best plan. Counting unseen cells is slow, so it's only done for the
 // plans that tie for the fewest lines.
 fn choose(tried: [Plan], targets: [Target], model: Grid, needs: Requirements) -> Size {
@@ -291,14 +301,14 @@ fn choose(tried: [Plan], targets: [Target], model: Grid, needs: Requirements) ->
   claim result < tried.size and tried.all(other => tried[result].lines.size <= other.lines.size)
   claim every i, other in tried {
     if i != result and other.lines.size == tried[result].lines.size {
-      own = unseen_by(tried[result], targets, model, needs).size
-      tried[result].wins_tie(own, other, unseen_by(other, targets, model, needs).size, result < i)
+      own = count_unseen(tried[result], targets, model, needs)
+      tried[result].wins_tie(own, other, count_unseen(other, targets, model, needs), result < i)
     }
   }
 
   tie = plan.tied_lines(tried)
   plan.choose(tried, parallel.map(tried, route => {
-    if route.lines.size == tie { unseen_by(route, targets, model, needs).size } else { 0 }
+    if route.lines.size == tie { count_unseen(route, targets, model, needs) } else { 0 }
   }))
 }
 
@@ -307,18 +317,19 @@ fn choose_with_infill(tried: [Plan], ground: Ground) -> Size {
   claim result < tried.size and tried.all(other => tried[result].lines.size <= other.lines.size)
   claim every i, other in tried {
     if i != result and other.lines.size == tried[result].lines.size {
-      own = ground.unseen(ground.draft(tried[result].heading)).size
-      tried[result].wins_tie(
-        own,
-        other,
-        ground.unseen(ground.draft(other.heading)).size,
-        result < i,
-      )
+      own = ground.count_unseen(tried[result].heading)
+      tried[result].wins_tie(own, other, ground.count_unseen(other.heading), result < i)
     }
   }
 
   tie = plan.tied_lines(tried)
-  plan.choose(tried, parallel.map(tried, route => {
-    if route.lines.size == tie { ground.unseen(ground.draft(route.heading)).size } else { 0 }
-  }))
+  counts = parallel.map(tried, route => {
+    if route.lines.size == tie { ground.count_unseen(route.heading) } else { 0 }
+  })
+
+  prove every i, route in tried {
+    if route.lines.size == tie { counts[i] == ground.count_unseen(route.heading) }
+  }
+
+  plan.choose(tried, counts)
 }
