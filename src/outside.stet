@@ -77,16 +77,7 @@ pub fn Limits.narrowed_for(self, seabed: Profile, view: Frame, waters: [Target])
   }
 
   var found = self
-  for index, water in waters {
-    invariant found.is_measured(seabed)
-    invariant every done in waters[..index] { Band.of(view, done) returns _ }
-    invariant every done in waters[..index] { found.heed(seabed, Band.of(view, done)) }
-    invariant every other: Band {
-      if @heed(seabed, other) { found.heed(seabed, other) }
-    }
-
-    found.add(seabed, Band.of(view, water))
-  }
+  for water in waters { found.add(seabed, Band.of(view, water)) }
 
   found
 }

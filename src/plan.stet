@@ -235,11 +235,10 @@ pub fn among(
   spec plain = over(heading, seabed, open, overlap)
   claim if waters.all(water => heeds(plain.lines, Band.of(view, water))) { result == plain }
 
-  // With `any` in place of this loop, the proof of `for_headings` doesn't go through.
   free = over(heading, seabed, open, overlap)
-  for index, water in waters {
-    invariant every done in waters[..index] { heeds(free.lines, Band.of(view, done)) }
 
+  // With `any` in place of this loop, the proof of `for_headings` doesn't go through.
+  for water in waters {
     if cross_too_widely(free.lines, Band.of(view, water)) {
       return over(heading, seabed, open.narrowed_for(seabed, view, waters), overlap)
     }
@@ -252,10 +251,6 @@ pub fn among(
 fn cross_too_widely(lines: [Line], cell: Band) -> Bool {
   proved require go_to_starboard(lines)
   claim result == not heeds(lines, cell)
-
-  prove every i in 0..lines.size {
-    every j in i..lines.size { lines[i].track.centre <= lines[j].track.centre }
-  }
 
   first = lines.partition_point(line => line.track.centre <= cell.across.low)
   end = lines.partition_point(line => line.track.centre < cell.across.high)

@@ -312,6 +312,7 @@ fn choose(tried: [Plan], targets: [Target], model: Grid, needs: Requirements) ->
   }))
 }
 
+// The same with infill, where each of the tied plans has its blocks found again.
 fn choose_with_infill(tried: [Plan], ground: Ground) -> Size {
   require tried.size > 0
   claim result < tried.size and tried.all(other => tried[result].lines.size <= other.lines.size)
@@ -323,13 +324,7 @@ fn choose_with_infill(tried: [Plan], ground: Ground) -> Size {
   }
 
   tie = plan.tied_lines(tried)
-  counts = parallel.map(tried, route => {
+  plan.choose(tried, parallel.map(tried, route => {
     if route.lines.size == tie { ground.count_unseen(route.heading) } else { 0 }
-  })
-
-  prove every i, route in tried {
-    if route.lines.size == tie { counts[i] == ground.count_unseen(route.heading) }
-  }
-
-  plan.choose(tried, counts)
+  }))
 }
