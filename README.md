@@ -127,7 +127,8 @@ Your options:
 - The survey is planned with the angle, width limit, overlap, minimum depth, headings, infill depth and run-in that you gave. The report is given that survey, and your speed and turn time.
 
 The cells:
-- A polygon is planned only if it lies wholly on the depth model.
+- A position is rounded to the nearest centimetre, and a half goes east or north. Reading its digits is only tested.
+- A polygon is planned only if it lies wholly on the depth model, once its corners are in whole centimetres. It's only tested that one that's within the model as your files write them is never refused.
 - Every cell inside the polygon is either flagged or wholly within the swaths. Finding those cells is only tested.
 - A cell is flagged exactly when it has no depth, is too shallow, or has a swath too narrow for the overlap, and the reason given is true. So water that's at least the minimum depth and gives a swath of 2 m is never flagged.
 - Without infill, an unflagged cell is unseen exactly when some part of it is seen by no line. That only happens where an unsafe cell is in the way.
@@ -173,7 +174,7 @@ Several of those rules share two gaps:
 
 ## What's only tested, or checked as it runs
 - **What the proofs start from:** reading the options and the files, looking up a cell's depth, taking the tangent of the swath angle, finding the cells inside the polygon, and rotating them to a heading and the endpoints back. The last three are compared with separate geometry on generated inputs, and so are refusing an outline that meets itself and whether a run touches a cell.
-- **That a heading takes no more lines than it has to.** That's compared with a full search, on small seabeds with no bars and no water outside the polygon. The spacing at those is tested by examples. Where a line would cross outside water, there may be more lines than there have to be.
+- **That ignoring outside water leaves each swath as wide as the polygon's own cells allow, and that a heading takes no more lines than it has to.** Those are compared with a full search, on small seabeds with no bars and no water outside the polygon. The spacing at those is tested by examples. Where a line would cross outside water, there may be more lines than there have to be.
 - **The lengths of the runs between lines, the times, the counts of cells, and all printing.** Printed plans, with their run-ins, warnings, distances and total times, are checked against the rules on generated seabeds and polygons. On headings that run with the grid, the counts and patches are compared with a model that tries every square centimetre. Each option is followed to the output by examples.
 - **Gathering flagged cells into shoals, and unseen ones into patches,** which is compared with a plain model.
 - **How far infill reaches into the main coverage, which cells make a block, and that a block gets just the lines that it would as a polygon.** Those are compared with a slow model, and printed plans are checked against the rules on generated seabeds.
