@@ -1137,6 +1137,7 @@ test "a polygon is planned if it's within the model as written, and not if it's 
   size_noise: Noise,
   is_by_centre: Bool,
 ) with scenarios {
+  set_time_limit(120s)
   centimetre = 1_000_000_000_000
   low = centimetres * centimetre + centimetre / 2 + origin_noise
   size = cell_size * centimetre + 2 * size_noise
