@@ -3,13 +3,11 @@ import server/scenarios { CommandResult, run_command, start_command }
 
 const rectangle = "1000 2000\n1120 2000\n1120 2060\n1000 2060\n"
 
+// Where the rectangle's depth model lies, as its header gives it.
+const under_rectangle = "xllcorner 1000\nyllcorner 2000\ncellsize 20"
+
 // It's 10 m deep, with a bank of 5 m along the north side and a rock in the south-west.
-const depths = """
-  ncols 6
-  nrows 3
-  xllcorner 1000
-  yllcorner 2000
-  cellsize 20
+const bank_and_rock = """
   5   5  5  5  5  5
   10  10 10 10 10 10
   0.8 10 10 10 10 10
@@ -19,8 +17,58 @@ const depths = """
 const sonar_options = "--angle 90 --max-width 100 --overlap 10"
 const plan_it = "plan area --depths depths {sonar_options}"
 
+// Returns a depth model with these rows, from north to south. `placing` is the rest of its header.
+fn grid_text(rows: Str, placing: Str) -> Text {
+  "ncols {rows.lines()[0].words().count()}\nnrows {rows.lines().size}\n{placing}\n{rows}"
+}
+
+fn at_origin(cell_size: Int) -> Text { "xllcorner 0\nyllcorner 0\ncellsize {cell_size}" }
+
+// Returns the rows of a seabed that's 20 m deep.
+fn flat(columns: Size, rows: Size) -> Text { ("20 ".repeat(columns) + "\n").repeat(rows) }
+
+// The machine starts with the rectangle in the file `area`, and the bank and rock in `depths`.
 fn with_tool(scene: fn()) {
+  depths = grid_text(bank_and_rock, under_rectangle)
   scenarios.run(main, autostart: false, files: [("area", rectangle), ("depths", depths)], scene)
+}
+
+fn write_area(corners: Str) { scenarios.write_file("area", corners) }
+
+fn write_depths(rows: Str, placing: Str = under_rectangle) {
+  scenarios.write_file("depths", grid_text(rows, placing))
+}
+
+// Plans a polygon on a grid that starts at 0, and compares the whole of what's printed.
+fn expect_plan(polygon: Str, cell_size: Int, rows: Str, options: Str, expected: Str) {
+  with_tool(() => {
+    write_area(polygon)
+    write_depths(rows, "{at_origin(cell_size)}\nNODATA_value -9999")
+    expect run_command("plan area --depths depths {options}") == CommandResult { stdout: expected }
+  })
+}
+
+fn refusal(message: Str) -> CommandResult {
+  CommandResult { exit_code: 2, stderr: "survey: {message}\n" }
+}
+
+// Returns one column of the table whose header starts with `title`.
+fn column(output: Str, title: Str, position: Size) -> List<Text> {
+  table = output.split_text("\n\n").first_where(section => section.starts_with(title))
+    else panic("there's no such table")
+  table.lines()[1..].map(row => "{row.words().list()[position]}")
+}
+
+// Plans heading 090, and returns each line's swath.
+fn swaths(options: Str) -> List<Text> {
+  column(run_command("{plan_it} --headings 90 {options}").stdout, "Line  Course", 7)
+}
+
+// Plans the area, and returns the first line of each warning.
+fn warnings(options: Str) -> List<Text> {
+  outcome = run_command("{plan_it} {options}")
+  expect outcome.exit_code == 0
+  outcome.stdout.lines().filter(row => row.starts_with("Warning")).map(row => "{row}")
 }
 
 test "a plan has its lines, its time, the other headings and the shoals" with scenarios {
@@ -53,17 +101,6 @@ test "a plan has its lines, its time, the other headings and the shoals" with sc
   })
 }
 
-// Returns one column of the table whose header starts with `title`.
-fn column(output: Str, title: Str, position: Size) -> List<Text> {
-  table = output.split_text("\n\n").first_where(section => section.starts_with(title))
-    else panic("there's no such table")
-  table.lines()[1..].map(row => "{row.words().list()[position]}")
-}
-
-fn swaths(options: Str) -> List<Text> {
-  column(run_command("{plan_it} --headings 90 {options}").stdout, "Line  Course", 7)
-}
-
 test "no printed swath is wider than --max-width" with scenarios {
   with_tool(() => {
     // Each line after the first adds 7.2 m, and the area is 60 m across.
@@ -87,8 +124,8 @@ test "a line that crosses a bank in a bay of the outline has the bank's swath" w
   horseshoe =
     "1000 2000\n1120 2000\n1120 2060\n1080 2060\n1080 2040\n1040 2040\n1040 2060\n1000 2060"
   with_tool(() => {
-    scenarios.write_file("area", horseshoe)
-    scenarios.write_file("depths", depths.replace("5   5  5  5  5  5", "10 10 5 5 10 10"))
+    write_area(horseshoe)
+    write_depths(bank_and_rock.replace("5   5  5  5  5  5", "10 10 5 5 10 10"))
 
     // The bank is 5 m deep, and the first two lines run over it.
     expect swaths("--overlap 0") == ["10.00", "10.00", "20.00", "20.00"]
@@ -112,7 +149,7 @@ test "every time follows --speed and --turn-time" with scenarios {
 
 test "by default, every 15 degrees is tried and the boat needs 2 m" with scenarios {
   with_tool(() => {
-    scenarios.write_file("depths", depths.replace("0.8 10", "1.99 2"))
+    write_depths(bank_and_rock.replace("0.8 10", "1.99 2"))
     output = run_command(plan_it).stdout
     expect column(output, "Heading  Lines", 0).join(" ")
       == "000 015 030 045 060 075 090 105 120 135 150 165"
@@ -128,20 +165,18 @@ test "a line that runs over a shoal has a warning" with scenarios {
 
     """
   with_tool(() => {
-    scenarios.write_file("depths", depths.replace("0.8 10", "10 0.8"))
+    write_depths(bank_and_rock.replace("0.8 10", "10 0.8"))
     expect run_command("{plan_it} --headings 90").stdout.contains("\n\n{warning}\n")
   })
 }
 
 test "a run from one line to the next that crosses land has a warning" with scenarios {
   corner = "1000 2000\n1040 2000\n1040 2040\n1120 2040\n1120 2060\n1000 2060"
-  header = depths.lines()[..5].join("\n")
   with_tool(() => {
     // The land is outside the polygon, so nothing is flagged, and no line runs over it.
-    scenarios.write_file("area", corner)
-    scenarios.write_file("depths", header + "\n10 10 10 10 10 10" + "\n10 10 -3 -3 -3 -3".repeat(2))
-    output = run_command("{plan_it} --headings 90 --overlap 0").stdout
-    expect output.lines().filter(row => row.starts_with("Warning"))
+    write_area(corner)
+    write_depths("10 10 10 10 10 10" + "\n10 10 -3 -3 -3 -3".repeat(2))
+    expect warnings("--headings 90 --overlap 0")
       == ["Warning: the runs from these lines to the next cross shoals or unknown depths: 1"]
   })
 }
@@ -174,7 +209,7 @@ test "each kind of shoal is listed with its reason" with scenarios {
 
     """
   with_tool(() => {
-    scenarios.write_file("depths", depths.replace("0.8 10 10 10", "-0.2 0 -9999 0.09"))
+    write_depths(bank_and_rock.replace("0.8 10 10 10", "-0.2 0 -9999 0.09"))
     expect run_command("{plan_it} --headings 90 --min-depth 0 --overlap 90").stdout
       .ends_with(listing)
   })
@@ -204,10 +239,6 @@ test "the made-up seabed follows --seed, --cell and --typical-depth" with scenar
   })
 }
 
-fn refusal(message: Str) -> CommandResult {
-  CommandResult { exit_code: 2, stderr: "survey: {message}\n" }
-}
-
 test "a bad file is named" with scenarios {
   with_tool(() => {
     expect run_command("plan x --depths depths {sonar_options}")
@@ -215,7 +246,7 @@ test "a bad file is named" with scenarios {
     expect run_command("plan area --depths area {sonar_options}")
       == refusal("area: the header has no ncols")
 
-    scenarios.write_file("area", "0 0\n1 0")
+    write_area("0 0\n1 0")
     expect run_command(plan_it) == refusal("area: the polygon needs at least three corners")
   })
 }
@@ -224,11 +255,8 @@ test "a polygon file with two outlines is refused by both commands" with scenari
   command = each(plan_it, "seabed area --seed 1")
   with_tool(() => {
     square = "0 0\n200 0\n200 200\n0 200\n"
-    scenarios.write_file("area", square + "\n80 120\n120 120\n120 80\n80 80\n")
-    scenarios.write_file(
-      "depths",
-      "ncols 20\nnrows 20\nxllcorner 0\nyllcorner 0\ncellsize 10\n" + flat(20, 20),
-    )
+    write_area(square + "\n80 120\n120 120\n120 80\n80 80\n")
+    write_depths(flat(20, 20), at_origin(10))
     expect run_command(command)
       == refusal("area: line 5: a blank line is between corners, but a file holds only one outline")
   })
@@ -238,7 +266,7 @@ test "a polygon that's a centimetre beyond any side of the depth model is refuse
   (side, moved) =
     each(("1000", "999.99"), ("1120", "1120.01"), ("2000", "1999.99"), ("2060", "2060.01"))
   with_tool(() => {
-    scenarios.write_file("area", rectangle.replace(side, moved))
+    write_area(rectangle.replace(side, moved))
     expect run_command(plan_it) == refusal("the polygon goes beyond the depth model")
   })
 }
@@ -268,15 +296,6 @@ test "a reader that goes away ends the tool with 141" with scenarios {
     process = start_command(plan_it)
     process.close_output()
     expect process.wait_for_exit(1m) == 141
-  })
-}
-
-// Plans a polygon on a grid that starts at 0, and compares the whole of what's printed.
-fn expect_plan(polygon: Str, cell_size: Int, rows: Str, options: Str, expected: Str) {
-  size = "ncols {rows.lines()[0].words().count()}\nnrows {rows.lines().size}"
-  grid = "{size}\nxllcorner 0\nyllcorner 0\ncellsize {cell_size}\nNODATA_value -9999\n{rows}"
-  scenarios.run(main, autostart: false, files: [("area", polygon), ("depths", grid)], () => {
-    expect run_command("plan area --depths depths {options}") == CommandResult { stdout: expected }
   })
 }
 
@@ -538,11 +557,9 @@ test "a bar between two lines has a warning" with scenarios {
 }
 
 test "bars are listed after the runs, and before the lines that leave the model" with scenarios {
-  header = depths.lines()[..5].join("\n")
   with_tool(() => {
-    scenarios.write_file("depths", header + "\n30 -1 30 30 -9999 30".repeat(3))
-    output = run_command("{plan_it} --headings 1 --overlap {each(0, 10)}").stdout
-    expect output.lines().filter(row => row.starts_with("Warning")) == [
+    write_depths("30 -1 30 30 -9999 30\n".repeat(3))
+    expect warnings("--headings 1 --overlap {each(0, 10)}") == [
       "Warning: the runs from these lines to the next cross shoals or unknown depths: 1, 2",
       "Warning: no overlap is planned across the bar between these lines and the next: 1, 2",
       "Warning: these lines go beyond the depth model: 1, 2, 3",
@@ -833,9 +850,6 @@ test "infill changes nothing if every cell is flagged" with scenarios {
   })
 }
 
-// Returns the rows of a seabed that's 20 m deep.
-fn flat(columns: Size, rows: Size) -> Text { ("20 ".repeat(columns) + "\n").repeat(rows) }
-
 test "each line has a run-in, and the runs go to where they begin" with scenarios {
   expected = """
     Heading 000: 3 lines, 2 turns
@@ -873,11 +887,10 @@ test "a single line has a run-in, which counts in each heading's time" with scen
     Cells: 30 covered, 0 flagged
 
     """
-  header = "ncols 14\nnrows 9\nxllcorner 412000\nyllcorner 5612000\ncellsize 10\n"
   options = "--overlap 20 --headings 0,90 --speed 4 --turn-time 90s --run-in 12.5"
   with_tool(() => {
-    scenarios.write_file("area", "412020 5612020\n412120 5612020\n412120 5612050\n412020 5612050")
-    scenarios.write_file("depths", header + flat(14, 9))
+    write_area("412020 5612020\n412120 5612020\n412120 5612050\n412020 5612050")
+    write_depths(flat(14, 9), "xllcorner 412000\nyllcorner 5612000\ncellsize 10")
     expect run_command("{plan_it} {options}") == CommandResult { stdout: expected }
   })
 }
@@ -1001,12 +1014,6 @@ test "a run-in changes nothing if every cell is flagged" with scenarios {
   })
 }
 
-fn warnings(options: Str) -> List<Text> {
-  outcome = run_command("{plan_it} {options}")
-  expect outcome.exit_code == 0
-  outcome.stdout.lines().filter(row => row.starts_with("Warning")).map(row => "{row}")
-}
-
 test "run-ins that cross a rock or leave the depth model have warnings" with scenarios {
   with_tool(() => {
     // The last line starts just past the rock, and the rest start on the edge of the model.
@@ -1020,10 +1027,8 @@ test "run-ins that cross a rock or leave the depth model have warnings" with sce
 
 test "run-ins over shoals are listed before bars, and those off the model after the lines"
     with scenarios {
-  header = depths.lines()[..5].join("\n")
-  rows = "\n30 -1 30 30 -9999 30".repeat(2) + "\n-1 -1 30 30 -9999 30"
   with_tool(() => {
-    scenarios.write_file("depths", header + rows)
+    write_depths("30 -1 30 30 -9999 30\n".repeat(2) + "-1 -1 30 30 -9999 30")
     expect warnings("--headings 1 --run-in 10") == [
       "Warning: these lines run over shoals or unknown depths, this far from their starts",
       "Warning: the run-ins to these lines cross shoals or unknown depths: 1",
@@ -1055,10 +1060,10 @@ test "a depth that's the no-data value in single precision is missing" with scen
 
     """
   polygon = "# The berth\n\n0 0\n30 0\n# The north side\n30 30\n0 30\n\n# End\n"
-  header = "ncols 3\nnrows 3\nxllcorner 0\nyllcorner 0\ncellsize 10\nNODATA_value 999.9\n"
+  rows = "20 20 999.91\n20 20 999.900024\n20 20 20\n"
   with_tool(() => {
-    scenarios.write_file("area", polygon)
-    scenarios.write_file("depths", header + "20 20 999.91\n20 20 999.900024\n20 20 20\n")
+    write_area(polygon)
+    write_depths(rows, "{at_origin(10)}\nNODATA_value 999.9")
     expect run_command("{plan_it} --max-width 200 --overlap 20 --headings 0")
       == CommandResult { stdout: expected }
   })
@@ -1066,8 +1071,8 @@ test "a depth that's the no-data value in single precision is missing" with scen
 
 // Plans a rectangle on heading 000, over 3 by 3 cells that are 20 m deep.
 fn plan_rectangle(west: Str, south: Str, east: Str, north: Str, placing: Str) -> CommandResult {
-  scenarios.write_file("area", "{west} {south}\n{east} {south}\n{east} {north}\n{west} {north}\n")
-  scenarios.write_file("depths", "ncols 3\nnrows 3\n{placing}\n{flat(3, 3)}")
+  write_area("{west} {south}\n{east} {south}\n{east} {north}\n{west} {north}\n")
+  write_depths(flat(3, 3), placing)
   run_command("{plan_it} --max-width 200 --overlap 20 --headings 0")
 }
 
