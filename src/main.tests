@@ -1,41 +1,42 @@
-// These tests run the real main on a simulated machine.
+// These tests run the real main on a simulated machine. Those in command/ use the same helpers, and
+// have a file for each subject.
 import server/scenarios { CommandResult, run_command, start_command }
 
-const rectangle = "1000 2000\n1120 2000\n1120 2060\n1000 2060\n"
+pub const rectangle = "1000 2000\n1120 2000\n1120 2060\n1000 2060\n"
 
 // Where the rectangle's depth model lies, as its header gives it.
 const under_rectangle = "xllcorner 1000\nyllcorner 2000\ncellsize 20"
 
 // It's 10 m deep, with a bank of 5 m along the north side and a rock in the south-west.
-const bank_and_rock = """
+pub const bank_and_rock = """
   5   5  5  5  5  5
   10  10 10 10 10 10
   0.8 10 10 10 10 10
 
   """
 
-const sonar_options = "--angle 90 --max-width 100 --overlap 10"
-const plan_it = "plan area --depths depths {sonar_options}"
+pub const sonar_options = "--angle 90 --max-width 100 --overlap 10"
+pub const plan_it = "plan area --depths depths {sonar_options}"
 
 // Returns a depth model with these rows, from north to south. `placing` is the rest of its header.
 fn grid_text(rows: Str, placing: Str) -> Text {
   "ncols {rows.lines()[0].words().count()}\nnrows {rows.lines().size}\n{placing}\n{rows}"
 }
 
-fn at_origin(cell_size: Int) -> Text { "xllcorner 0\nyllcorner 0\ncellsize {cell_size}" }
+pub fn at_origin(cell_size: Int) -> Text { "xllcorner 0\nyllcorner 0\ncellsize {cell_size}" }
 
 // Returns the rows of a seabed that's 20 m deep.
-fn flat(columns: Size, rows: Size) -> Text { ("20 ".repeat(columns) + "\n").repeat(rows) }
+pub fn flat(columns: Size, rows: Size) -> Text { ("20 ".repeat(columns) + "\n").repeat(rows) }
 
 // The machine starts with the rectangle in the file `area`, and the bank and rock in `depths`.
-fn with_tool(scene: fn()) {
+pub fn with_tool(scene: fn()) {
   depths = grid_text(bank_and_rock, under_rectangle)
   scenarios.run(main, autostart: false, files: [("area", rectangle), ("depths", depths)], scene)
 }
 
-fn write_area(corners: Str) { scenarios.write_file("area", corners) }
+pub fn write_area(corners: Str) { scenarios.write_file("area", corners) }
 
-fn write_depths(rows: Str, placing: Str = under_rectangle) {
+pub fn write_depths(rows: Str, placing: Str = under_rectangle) {
   scenarios.write_file("depths", grid_text(rows, placing))
 }
 
@@ -48,19 +49,19 @@ fn expect_plan(polygon: Str, cell_size: Int, rows: Str, options: Str, expected: 
   })
 }
 
-fn refusal(message: Str) -> CommandResult {
+pub fn refusal(message: Str) -> CommandResult {
   CommandResult { exit_code: 2, stderr: "survey: {message}\n" }
 }
 
 // Returns one column of the table whose header starts with `title`.
-fn column(output: Str, title: Str, position: Size) -> List<Text> {
+pub fn column(output: Str, title: Str, position: Size) -> List<Text> {
   table = output.split_text("\n\n").first_where(section => section.starts_with(title))
     else panic("there's no such table")
   table.lines()[1..].map(row => "{row.words().list()[position]}")
 }
 
 // Plans heading 090, and returns each line's swath.
-fn swaths(options: Str) -> List<Text> {
+pub fn swaths(options: Str) -> List<Text> {
   column(run_command("{plan_it} --headings 90 {options}").stdout, "Line  Course", 7)
 }
 
@@ -101,25 +102,6 @@ test "a plan has its lines, its time, the other headings and the shoals" with sc
   })
 }
 
-test "no printed swath is wider than --max-width" with scenarios {
-  with_tool(() => {
-    // Each line after the first adds 7.2 m, and the area is 60 m across.
-    expect swaths("--max-width 8") == List.filled<Text>(9, "8.00")
-
-    // The limit narrows the 20 m swaths of the deep water, and not the 10 m ones of the bank.
-    expect swaths("--max-width 15.01") == ["10.00", "10.00", "10.00", "15.00", "15.00", "15.00"]
-  })
-}
-
-test "the swaths follow --angle and --overlap" with scenarios {
-  with_tool(() => {
-    expect swaths("--overlap 0") == ["10.00", "10.00", "20.00", "20.00"]
-
-    // That's 17.32 m on the bank. The second line takes in the bank too.
-    expect swaths("--overlap 0 --angle 120") == ["17.32", "17.32", "34.64"]
-  })
-}
-
 test "a line that crosses a bank in a bay of the outline has the bank's swath" with scenarios {
   horseshoe =
     "1000 2000\n1120 2000\n1120 2060\n1080 2060\n1080 2040\n1040 2040\n1040 2060\n1000 2060"
@@ -129,31 +111,6 @@ test "a line that crosses a bank in a bay of the outline has the bank's swath" w
 
     // The bank is 5 m deep, and the first two lines run over it.
     expect swaths("--overlap 0") == ["10.00", "10.00", "20.00", "20.00"]
-  })
-}
-
-test "every time follows --speed and --turn-time" with scenarios {
-  // The route is 637.25 m with 4 turns, and 1,852 m is an hour at one knot.
-  (options, time) = each(
-    ("--speed 2.5", "0:12:15"),
-    ("--turn-time 90s", "0:10:08"),
-    ("--speed 0.1 --turn-time 0s", "3:26:27"),
-  )
-
-  with_tool(() => {
-    output = run_command("{plan_it} --headings 90 {options}").stdout
-    expect output.contains("\nTotal time: {time}\n")
-    expect column(output, "Heading  Lines", 3) == [time]
-  })
-}
-
-test "by default, every 15 degrees is tried and the boat needs 2 m" with scenarios {
-  with_tool(() => {
-    write_depths(bank_and_rock.replace("0.8 10", "1.99 2"))
-    output = run_command(plan_it).stdout
-    expect column(output, "Heading  Lines", 0).join(" ")
-      == "000 015 030 045 060 075 090 105 120 135 150 165"
-    expect output.contains("\nCells: 17 covered, 1 flagged\n")
   })
 }
 
@@ -212,82 +169,6 @@ test "each kind of shoal is listed with its reason" with scenarios {
     write_depths(bank_and_rock.replace("0.8 10 10 10", "-0.2 0 -9999 0.09"))
     expect run_command("{plan_it} --headings 90 --min-depth 0 --overlap 90").stdout
       .ends_with(listing)
-  })
-}
-
-test "a made-up seabed can be planned" with scenarios {
-  with_tool(() => {
-    made = run_command("seabed area --seed 7 --cell 20 --typical-depth 40")
-    expect made.exit_code == 0
-    expect made.stdout.starts_with("ncols 6\nnrows 3\nxllcorner 1000.00\nyllcorner 2000.00\n")
-
-    scenarios.write_file("depths", made.stdout)
-    expect run_command(plan_it).stdout.ends_with("Cells: 18 covered, 0 flagged\n")
-  })
-}
-
-test "the made-up seabed follows --seed, --cell and --typical-depth" with scenarios {
-  (options, seed, cell_size, typical) = each(
-    ("--seed 3", u64(3), 500, 20),
-    ("--seed 8 --cell 12.5 --typical-depth 90", u64(8), 1250, 90),
-  )
-
-  expected =
-    seabed.generate(area.parse(rectangle).bounds, seed, cell_size, Metres.units(100 * typical))
-  with_tool(() => {
-    expect grid_file.parse(run_command("seabed area {options}").stdout) == expected
-  })
-}
-
-test "a bad file is named" with scenarios {
-  with_tool(() => {
-    expect run_command("plan x --depths depths {sonar_options}")
-      == refusal("x: no such file or folder")
-    expect run_command("plan area --depths area {sonar_options}")
-      == refusal("area: the header has no ncols")
-
-    write_area("0 0\n1 0")
-    expect run_command(plan_it) == refusal("area: the polygon needs at least three corners")
-  })
-}
-
-test "a polygon file with two outlines is refused by both commands" with scenarios {
-  command = each(plan_it, "seabed area --seed 1")
-  with_tool(() => {
-    square = "0 0\n200 0\n200 200\n0 200\n"
-    write_area(square + "\n80 120\n120 120\n120 80\n80 80\n")
-    write_depths(flat(20, 20), at_origin(10))
-    expect run_command(command)
-      == refusal("area: line 5: a blank line is between corners, but a file holds only one outline")
-  })
-}
-
-test "a polygon that's a centimetre beyond any side of the depth model is refused" with scenarios {
-  (side, moved) =
-    each(("1000", "999.99"), ("1120", "1120.01"), ("2000", "1999.99"), ("2060", "2060.01"))
-  with_tool(() => {
-    write_area(rectangle.replace(side, moved))
-    expect run_command(plan_it) == refusal("the polygon goes beyond the depth model")
-  })
-}
-
-test "an option that's out of range is named" with scenarios {
-  (option, value) = each(
-    ("--angle", "0"),
-    ("--angle", "180"),
-    ("--max-width", "0"),
-    ("--overlap", "100"),
-    ("--overlap", "-1"),
-    ("--headings", "0,360"),
-    ("--headings", "0,"),
-    ("--min-depth", "-1"),
-    ("--speed", "0"),
-    ("--turn-time", "-1s"),
-  )
-
-  with_tool(() => {
-    outcome = run_command("{plan_it} {option} {value}")
-    expect outcome.exit_code == 2 and outcome.stdout == "" and outcome.stderr.contains(option)
   })
 }
 
@@ -1038,128 +919,6 @@ test "run-ins over shoals are listed before bars, and those off the model after 
       "Warning: shoals or unknown depths keep the sonar from seeing these cells",
     ]
     expect warnings("--headings 1 --run-in 0") == warnings("--headings 1")
-  })
-}
-
-test "a depth that's the no-data value in single precision is missing" with scenarios {
-  expected = """
-    Heading 000: 1 line, 0 turns
-    Distance: 30.00 m on lines, 0.00 m between them
-    Total time: 0:00:12
-
-    Line  Course  Start E  Start N  End E  End N  Length  Swath
-       1     000    15.00     0.00  15.00  30.00   30.00  40.00
-
-    Heading  Lines  Turns     Time
-        000      1      0  0:00:12
-
-    Cells: 8 covered, 1 flagged
-
-    Shoal    Reason  Cells  Least depth   West  South   East  North
-        1  no depth      1            -  20.00  10.00  30.00  20.00
-
-    """
-  polygon = "# The berth\n\n0 0\n30 0\n# The north side\n30 30\n0 30\n\n# End\n"
-  rows = "20 20 999.91\n20 20 999.900024\n20 20 20\n"
-  with_tool(() => {
-    write_area(polygon)
-    write_depths(rows, "{at_origin(10)}\nNODATA_value 999.9")
-    expect run_command("{plan_it} --max-width 200 --overlap 20 --headings 0")
-      == CommandResult { stdout: expected }
-  })
-}
-
-// Plans a rectangle on heading 000, over 3 by 3 cells that are 20 m deep.
-fn plan_rectangle(west: Str, south: Str, east: Str, north: Str, placing: Str) -> CommandResult {
-  write_area("{west} {south}\n{east} {south}\n{east} {north}\n{west} {north}\n")
-  write_depths(flat(3, 3), placing)
-  run_command("{plan_it} --max-width 200 --overlap 20 --headings 0")
-}
-
-test "a polygon that's the grid's outline is planned, halfway between centimetres" with scenarios {
-  expected = """
-    Heading 000: 1 line, 0 turns
-    Distance: 0.75 m on lines, 0.00 m between them
-    Total time: 0:00:00
-
-    Line  Course  Start E  Start N   End E   End N  Length  Swath
-       1     000   100.51   100.13  100.51  100.88    0.75  40.00
-
-    Heading  Lines  Turns     Time
-        000      1      0  0:00:00
-
-    Cells: 9 covered, 0 flagged
-
-    """
-  placing = "xllcenter 100.25\nyllcenter 100.25\ncellsize 0.25"
-  with_tool(() => {
-    expect plan_rectangle("100.125", "100.125", "100.875", "100.875", placing)
-      == CommandResult { stdout: expected }
-  })
-}
-
-test "halves round to the east and north, even if they're negative or large" with scenarios {
-  expected = """
-    Heading 000: 1 line, 0 turns
-    Distance: 0.45 m on lines, 0.00 m between them
-    Total time: 0:00:00
-
-    Line  Course  Start E     Start N  End E       End N  Length  Swath
-       1     000    -1.04  5612000.03  -1.04  5612000.48    0.45  40.00
-
-    Heading  Lines  Turns     Time
-        000      1      0  0:00:00
-
-    Cells: 9 covered, 0 flagged
-
-    """
-  placing = "xllcenter -1.2\nyllcenter 5612000.1\ncellsize 0.15"
-  with_tool(() => {
-    expect plan_rectangle("-1.275", "5612000.025", "-0.825", "5612000.475", placing)
-      == CommandResult { stdout: expected }
-  })
-}
-
-test "noise in the cell size doesn't put the grid's outline beyond it" with scenarios {
-  // The origin is just under a half, and the noise takes the far side just over one.
-  low = "100.12499999999999"
-  placing = "xllcorner {low}\nyllcorner {low}\ncellsize 0.25000000000001"
-  with_tool(() => {
-    outcome = plan_rectangle(low, low, "100.87500000000002", "100.87500000000002", placing)
-    expect outcome.exit_code == 0
-    expect outcome == plan_rectangle("100.12", "100.12", "100.87", "100.87", placing)
-  })
-}
-
-type Noise = Int where -3 <= it <= 3
-type SmallCell = Int where 1 <= it <= 50
-
-// Lengths here are in units of 1e-14 m.
-test "a polygon is planned if it's within the model as written, and not if it's a centimetre out" (
-  centimetres: i16,
-  cell_size: SmallCell,
-  origin_noise: Noise,
-  size_noise: Noise,
-  is_by_centre: Bool,
-) with scenarios {
-  set_time_limit(120s)
-  centimetre = 1_000_000_000_000
-  low = centimetres * centimetre + centimetre / 2 + origin_noise
-  size = cell_size * centimetre + 2 * size_noise
-  (key, origin) = if is_by_centre { ("center", low + size / 2) } else { ("corner", low) }
-  placing = "xll{key} {origin}e-14\nyll{key} {origin}e-14\ncellsize {size}e-14"
-  (near, far) = ("{low}e-14", "{low + 3 * size}e-14")
-
-  // These are a centimetre beyond the model, with its noise or without.
-  (under, over) = ("{low - centimetre - 30}e-14", "{low + 3 * size + centimetre + 30}e-14")
-  with_tool(() => {
-    expect plan_rectangle(near, near, far, far, placing).stdout.contains(" covered, 0 flagged\n")
-    expect [
-      plan_rectangle(under, near, far, far, placing),
-      plan_rectangle(near, under, far, far, placing),
-      plan_rectangle(near, near, over, far, placing),
-      plan_rectangle(near, near, far, over, placing),
-    ].all(outcome => outcome == refusal("the polygon goes beyond the depth model"))
   })
 }
 
