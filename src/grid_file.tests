@@ -75,7 +75,7 @@ test "a no-data value may be beyond the range of depths, or of single precision"
   expect parse("{start} {cell[1..]}") fails GridError.bad_depth(8)
 }
 
-test "the usual no-data value is compared in single precision too" {
+test "the usual no-data value is compared in single precision" {
   expect parse("{header}-9999.0001 -9999.001 3\n4 5 6").depths[..2] == [none, -999_901]
 }
 

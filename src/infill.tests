@@ -1,5 +1,6 @@
-// Compares infill with a slow model in the ticket's words, which is built from plans without
-// infill.
+// Compares infill with a slow model that's built from plans without infill. The main lines are
+// those of a plan whose minimum depth is the infill depth. The unflagged cells that they don't
+// cover grow by the overlap, and each patch of those is planned as if it were the whole polygon.
 import ./area { Area }
 import ./chart
 import ./raster
@@ -129,12 +130,15 @@ test "each block is planned as if it were the whole polygon" (job: Job, heading:
 
 type Quarter = Int where 0 <= it < 4
 
-test "so it is on headings that run with the grid" (job: Job, quarter: Quarter) {
+test "infill matches the slow model on headings that run with the grid" (
+  job: Job,
+  quarter: Quarter,
+) {
   set_time_limit(120s)
   job.check(sonar.Degrees.units(9000 * quarter))
 }
 
-test "so it is on made-up seabeds, where one block's lines cross another's banks" {
+test "infill matches the slow model where one block's lines cross another's banks" {
   polygon = area.parse("0 0\n900 60\n500 500\n960 900\n30 840")
   model = seabed.generate(polygon.bounds, u64(each(1..5)), 4000, 20)
   needs = Requirements { sonar: Sonar(90, 15_000), overlap: each(0, 20), min_depth: 800 }

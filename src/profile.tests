@@ -47,7 +47,11 @@ test "a swath narrows as its line comes up to a shallow band" {
   expect ridge.length_at(2100, 100) is none
 }
 
-test "no wider swath would do" (shapes: List<(u8, u8, u8)>, centre: u8, most: u8) {
+test "a swath is the widest that takes in no band with a narrower one" (
+  shapes: List<(u8, u8, u8)>,
+  centre: u8,
+  most: u8,
+) {
   bands = shapes.map(((low, size, reach)) => band(low, Int(low) + Int(size) / 8 + 1, reach))
   allowed = List.filled_by(Int(most) + 1, reach => reach).filter(reach => {
     bands.all(other => {

@@ -76,7 +76,7 @@ test "the cells are those that share some area with the polygon" (points: [(Smal
 
 type SmallCell = Int where 1 <= it <= 8
 
-test "that holds for any size of cell, on an oblong grid anywhere on the chart" (
+test "the cells inside are found at any cell size, on an oblong grid anywhere on the chart" (
   points: [(Small, Small); 5],
   cell_size: SmallCell,
   origin: (i32, i32),

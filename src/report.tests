@@ -372,11 +372,11 @@ test "a printed plan keeps every rule" (
   check_plan(star(radii), seed, heading, overlap)
 }
 
-test "it keeps them at the largest overlap" {
+test "a printed plan keeps every rule at the largest overlap" {
   check_plan(star([300, 100, 250, 200]), u64(each(1..4)), each(0, 33.33), 99)
 }
 
-test "it keeps them on headings that run with the grid" {
+test "a printed plan keeps every rule on headings that run with the grid" {
   check_plan(star([400, 150, 350, 400, 90]), u64(each(1..5)), each(0, 90, 180, 270), 20)
 }
 
@@ -468,7 +468,7 @@ test "a printed plan with infill keeps every rule" (
   check_infill(star(radii), seed, heading, overlap)
 }
 
-test "infill keeps them with the grid, and at the least and largest overlaps" {
+test "a plan with infill keeps every rule along the grid, at the least and largest overlaps" {
   set_time_limit(120s)
   check_infill(star([400, 150, 350, 400, 90]), u64(each(1..4)), each(0, 270), each(0, 99))
 }
@@ -568,7 +568,7 @@ test "every line has its run-in, which is warned of and timed, and changes nothi
   check_run_ins(star(radii), seed, heading, has_infill, run_in)
 }
 
-test "so it is with the grid, and at the least and longest run-ins" {
+test "run-ins keep every rule along the grid, and at their least and longest" {
   set_time_limit(120s)
   corners = star([400, 150, 350, 400, 90])
   check_run_ins(

@@ -63,7 +63,7 @@ type Place = Int where 0 <= it < 30
 type Eighth = Int where 0 <= it < 8
 
 // The swaths are nearly as wide as the area, so most headings tie.
-test "so it is among rocks, with infill and run-ins" (
+test "the best heading is chosen among rocks, with infill and run-ins" (
   rocks: [Place; 4],
   eighths: [Eighth; 4],
   has_infill: Bool,

@@ -2,7 +2,7 @@
 import server/scenarios
 import ../main { expect_plan, flat }
 
-test "the fewest lines still win, whatever they see" with scenarios {
+test "the heading with the fewest lines wins, whatever it sees" with scenarios {
   deep = "50 50 50 50 50 50 50 50 50\n"
   rows = deep.repeat(3) + "50 50 50 50 -1 50 50 50 50\n".repeat(2) + deep.repeat(7)
   expected = """

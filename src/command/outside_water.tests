@@ -45,7 +45,7 @@ test "shallow water that no line would cross adds no lines" with scenarios {
   expect_bay_plan("--overlap 20 --headings 0,90", expected)
 }
 
-test "nor does it add any to a block of infill" with scenarios {
+test "shallow water that no line would cross adds no lines to a block of infill" with scenarios {
   expected = """
     Heading 000: 7 lines, 6 turns
     Infill: 7 lines in 1 block
