@@ -111,6 +111,25 @@ test "an area with nothing to survey has its shoals listed, and exits with 1" wi
   })
 }
 
+test "with infill and run-ins, an area with nothing to survey has just its shoals" with scenarios {
+  stdout = """
+    Cells: 0 covered, 6 flagged
+
+    Shoal            Reason  Cells  Least depth   West  South   East  North
+        1  swath too narrow      2         0.04   0.00   0.00  20.00  10.00
+        2          no depth      2            -  20.00   0.00  30.00  20.00
+        3       too shallow      2        -0.50   0.00  10.00  20.00  20.00
+
+    """
+  stderr = "survey: every cell is flagged, so there are no lines to plan\n"
+  options = "--overlap 90 --headings 0 --min-depth 0 --infill 5 --run-in 20"
+  with_tool(() => {
+    write_area("0 0\n30 0\n30 20\n0 20")
+    write_depths("-0.5 0 -9999\n0.04 0.05 -9999", "{at_origin(10)}\nNODATA_value -9999")
+    expect run_command("{plan_it} {options}") == CommandResult { exit_code: 1, stdout, stderr }
+  })
+}
+
 test "each kind of shoal is listed with its reason" with scenarios {
   listing = """
     Cells: 14 covered, 4 flagged

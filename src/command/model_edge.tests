@@ -62,14 +62,44 @@ test "halves round to the east and north, even if they're negative or large" wit
   })
 }
 
+// The origin is just under a half, and the noise in the cell size takes the far side just over one.
+const near_side = "100.12499999999999"
+const far_side = "100.87500000000002"
+const noisy_placing = "xllcorner {near_side}\nyllcorner {near_side}\ncellsize 0.25000000000001"
+
 test "noise in the cell size doesn't put the grid's outline beyond it" with scenarios {
-  // The origin is just under a half, and the noise takes the far side just over one.
-  low = "100.12499999999999"
-  placing = "xllcorner {low}\nyllcorner {low}\ncellsize 0.25000000000001"
+  expected = """
+    Heading 000: 1 line, 0 turns
+    Distance: 0.75 m on lines, 0.00 m between them
+    Total time: 0:00:00
+
+    Line  Course  Start E  Start N   End E   End N  Length  Swath
+       1     000   100.50   100.12  100.50  100.87    0.75  40.00
+
+    Heading  Lines  Turns     Time
+        000      1      0  0:00:00
+
+    Cells: 9 covered, 0 flagged
+
+    """
   with_tool(() => {
-    outcome = plan_rectangle(low, low, "100.87500000000002", "100.87500000000002", placing)
-    expect outcome.exit_code == 0
-    expect outcome == plan_rectangle("100.12", "100.12", "100.87", "100.87", placing)
+    outcome = plan_rectangle(near_side, near_side, far_side, far_side, noisy_placing)
+    expect outcome == CommandResult { stdout: expected }
+    expect outcome == plan_rectangle("100.12", "100.12", "100.87", "100.87", noisy_placing)
+  })
+}
+
+test "one corner that's beyond a noisy grid as it's written is refused" with scenarios {
+  with_tool(() => {
+    write_area("""
+      {near_side} {near_side}
+      {far_side} {near_side}
+      100.89 {far_side}
+      {near_side} {far_side}
+      """)
+    write_depths(flat(3, 3), noisy_placing)
+    expect run_command("{plan_it} --overlap 20 --headings 0")
+      == refusal("the polygon goes beyond the depth model")
   })
 }
 

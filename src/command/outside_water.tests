@@ -69,3 +69,32 @@ test "shallow water that no line would cross adds no lines to a block of infill"
     """
   expect_bay_plan("--overlap 50 --headings 0 --infill 60", expected)
 }
+
+test "a line that would cross shallow water in a bay is moved and narrowed" with scenarios {
+  rows = """
+    20 20 20 20 20 20 20
+    20 20 20 20 20 20 20
+    20 20 20 20 20 8 20
+    20 20 20 20 20 20 20
+    20 20 20 20 20 20 20
+
+    """
+  expected = """
+    Heading 000: 3 lines, 2 turns
+    Distance: 150.00 m on lines, 44.00 m between them
+    Total time: 0:03:15
+
+    Line  Course  Start E  Start N  End E  End N  Length  Swath
+       1     000    20.00     0.00  20.00  50.00   50.00  40.00
+       2     180    45.00    50.00  45.00   0.00   50.00  26.00
+       3     000    64.00     0.00  64.00  50.00   50.00  24.00
+
+    Heading  Lines  Turns     Time
+        000      3      2  0:03:15
+
+    Cells: 17 covered, 0 flagged
+
+    """
+  options = "--angle 90 --max-width 100 --overlap 20 --headings 0"
+  expect_plan("0 0\n70 0\n70 10\n10 10\n10 40\n70 40\n70 50\n0 50", 10, rows, options, expected)
+}

@@ -1,10 +1,10 @@
 // The `seabed` command.
-import server/scenarios { run_command }
+import server/scenarios { CommandResult, run_command }
 import ../area
 import ../chart { Metres }
 import ../grid_file
 import ../seabed
-import ../main { plan_it, rectangle, with_tool }
+import ../main { plan_it, rectangle, with_tool, write_area }
 
 test "a made-up seabed can be planned" with scenarios {
   with_tool(() => {
@@ -27,5 +27,25 @@ test "the made-up seabed follows --seed, --cell and --typical-depth" with scenar
     seabed.generate(area.parse(rectangle).bounds, seed, cell_size, Metres.units(100 * typical))
   with_tool(() => {
     expect grid_file.parse(run_command("seabed area {options}").stdout) == expected
+  })
+}
+
+test "a made-up seabed is printed in whole cells around the polygon" with scenarios {
+  expected = """
+    ncols 5
+    nrows 3
+    xllcorner -50.00
+    yllcorner 0.00
+    cellsize 50.00
+    NODATA_value -99999
+    20.80 16.44 12.46 11.89 14.32
+    21.41 19.59 18.58 18.09 18.29
+    22.35 23.31 23.43 21.40 19.04
+
+    """
+  with_tool(() => {
+    write_area("-30,10\n160,10\n160,120")
+    expect run_command("seabed area --seed 9 --cell 50 --typical-depth 30")
+      == CommandResult { stdout: expected }
   })
 }

@@ -171,3 +171,41 @@ test "run-ins over shoals are listed before bars, and those off the model after 
     expect warnings("--headings 1 --run-in 0") == warnings("--headings 1")
   })
 }
+
+test "a run-in is warned of a shoal that's outside the polygon" with scenarios {
+  rows = """
+    20 20 20 -9999 20 20 20
+    20 20 20 -9999 20 20 20
+    20 20 20 -9999 20 20 20
+    20 20 20 -9999 20 20 20
+    -1 -1 -1 -9999 20 20 20
+    20 20 20 20 20 20 20
+
+    """
+  expected = """
+    Heading 000: 2 lines, 1 turn
+    Distance: 80.00 m on lines, 42.72 m between them, 30.00 m on run-ins
+    Total time: 0:01:59
+
+    Line  Course  Run-in E  Run-in N  Start E  Start N  End E  End N  Length  Swath
+       1     000     15.00      5.00    15.00    20.00  15.00  60.00   40.00  40.00
+       2     180     55.00     75.00    55.00    60.00  55.00  20.00   40.00  39.98
+
+    Warning: the run-ins to these lines cross shoals or unknown depths: 1
+
+    Warning: no overlap is planned across the bar between these lines and the next: 1
+
+    Warning: the run-ins to these lines go beyond the depth model: 2
+
+    Heading  Lines  Turns     Time
+        000      2      1  0:01:59
+
+    Cells: 24 covered, 4 flagged
+
+    Shoal    Reason  Cells  Least depth   West  South   East  North
+        1  no depth      4            -  30.00  20.00  40.00  60.00
+
+    """
+  options = "--angle 90 --max-width 100 --overlap 20 --headings 0 --run-in 15"
+  expect_plan("0 20\n70 20\n70 60\n0 60", 10, rows, options, expected)
+}
