@@ -5,8 +5,60 @@ import ./chart
 import ./seabed
 import ./sonar { Overlap, Sonar }
 
+// Every trial has this sonar, boat and seabed. The boat needs deep water, so there are many shoals.
+const swath_angle = 140.0
+const max_width = 150.0
+const min_depth = 12.0
+const infill_depth = 18.0
+const knots = 7.5
+const turn_seconds = 40
+const cell_size = 45.0
+const half_cell = cell_size / 2.0
+
 type Place = (F64, F64)
-type PrintedLine { course: F64, start: Place, end: Place, length: F64, width: F64 }
+
+// A plan of one heading, on a made-up seabed. `run_in` is in centimetres.
+data Trial {
+  corners: List<Place>,
+  seed: u64,
+  heading: Heading,
+  overlap: Overlap = 20,
+  has_infill: Bool = false,
+  run_in: plan.RunIn? = none,
+}
+
+fn hundredths(amount: F64) -> Int { (100.0 * amount).round().to_int() else panic("it's small") }
+
+fn polygon_of(corners: [Place]) -> area.Area {
+  area.parse(corners.map(((east, north)) => "{east} {north}").join("\n"))
+}
+
+// Returns the report, and the depth model that it's of.
+fn Trial.print(self) -> (Text, Grid) {
+  polygon = polygon_of(@corners)
+  model = seabed.generate(polygon.bounds, @seed, hundredths(cell_size), 20)
+  needs = Requirements {
+    sonar: Sonar(sonar.Degrees.units(hundredths(swath_angle)), hundredths(max_width)),
+    overlap: @overlap,
+    min_depth: hundredths(min_depth),
+  }
+
+  infill: sonar.Depth? = if @has_infill { hundredths(infill_depth) } else { none }
+  planned = survey.make(polygon, model, needs, [@heading], infill, @run_in)
+  pace = Pace {
+    speed: plan.Knots.units(hundredths(knots)),
+    turn_time: Duration.from_seconds(turn_seconds),
+  }
+
+  (write(planned, model, needs, pace), model)
+}
+
+fn Trial.run_in_metres(self) -> F64 { F64(@run_in else 0) / 100.0 }
+
+// The swath that the sonar gives in this depth of water.
+fn swath_in(depth: F64) -> F64 {
+  min(2.0 * depth * (swath_angle / 2.0).to_radians().tan(), max_width)
+}
 
 // Endpoints are printed to the nearest centimetre, which moves each by up to 0.71 cm.
 const rounding = 0.0075
@@ -20,17 +72,36 @@ fn rows_of(text: Str, title: Str, headers: Size) -> List<List<Text>> {
 
 fn number(word: Str) -> F64 { word.to_float() else panic("it's a number") }
 
-fn printed_lines(text: Str) -> List<PrintedLine> {
-  rows_of(text, "Line  Course", 1).map(row => {
-    n = row[..8].map(word => number(word))
-    PrintedLine { course: n[1], start: (n[2], n[3]), end: (n[4], n[5]), length: n[6], width: n[7] }
+type PrintedLine { course: F64, start: Place, end: Place, length: F64, width: F64 }
+
+// A row of the table of lines. Without run-ins, each `begins` at its line's start. Without infill,
+// every line is a main one.
+type PrintedRow { begins: Place, line: PrintedLine, block: Text }
+
+fn printed_rows(text: Str) -> List<PrintedRow> {
+  start_column = if text.contains("Run-in E") { 4 } else { 2 }
+  rows = rows_of(text, "Line  Course", 1)
+  expect rows.map(row => row[0]) == List.filled_by(rows.size, index => "{index + 1}")
+  rows.map(row => {
+    n = row[start_column..start_column + 6].map(word => number(word))
+    course = number(row[1])
+    PrintedRow {
+      begins: (number(row[2]), number(row[3])),
+      line: PrintedLine {
+        course,
+        start: (n[0], n[1]),
+        end: (n[2], n[3]),
+        length: n[4],
+        width: n[5],
+      },
+      block: row.get(start_column + 6) else "main",
+    }
   })
 }
 
-// Returns the Block column. Without infill there's none, and every line is a main one.
-fn printed_blocks(text: Str) -> List<Text> {
-  rows_of(text, "Line  Course", 1).map(row => row.get(8) else "main")
-}
+fn printed_lines(text: Str) -> List<PrintedLine> { printed_rows(text).map(row => row.line) }
+
+fn main_line_count(text: Str) -> Size { printed_rows(text).count(row => row.block == "main") }
 
 // Returns how far a place is ahead of the line's start, and how far it is to starboard.
 fn PrintedLine.locate(self, place: Place) -> (F64, F64) {
@@ -61,11 +132,10 @@ fn is_inside(corners: [Place], place: Place) -> Bool {
 // Returns places near each corner of each cell, and one in its middle, with the cell's depth.
 fn soundings(model: Grid) -> List<(Place, F64)> {
   layout = model.layout
-  size = F64(layout.cell_size) / 100.0
   var found = List<(Place, F64)>()
   for index, depth in model.depths {
-    west = F64(layout.bounds.south_west.east) / 100.0 + F64(index % layout.columns) * size
-    north = F64(layout.bounds.north_east.north) / 100.0 - F64(index / layout.columns) * size
+    west = F64(layout.bounds.south_west.east) / 100.0 + F64(index % layout.columns) * cell_size
+    north = F64(layout.bounds.north_east.north) / 100.0 - F64(index / layout.columns) * cell_size
     metres_deep = F64(depth else panic("a made-up seabed has every depth")) / 100.0
     for (right, down) in [
       (0.001, 0.002),
@@ -74,7 +144,7 @@ fn soundings(model: Grid) -> List<(Place, F64)> {
       (0.999, 0.998),
       (0.501, 0.503),
     ] {
-      found.push(((west + right * size, north - down * size), metres_deep))
+      found.push(((west + right * cell_size, north - down * cell_size), metres_deep))
     }
   }
 
@@ -84,16 +154,24 @@ fn soundings(model: Grid) -> List<(Place, F64)> {
 // Returns the middle of each cell, inside the polygon or not, with its depth.
 fn cell_centres(model: Grid) -> List<(Place, F64)> {
   layout = model.layout
-  size = F64(layout.cell_size) / 100.0
   List.filled_by(model.depths.size, index => {
-    east = F64(layout.bounds.south_west.east) / 100.0 + (F64(index % layout.columns) + 0.5) * size
-    north = F64(layout.bounds.north_east.north) / 100.0 - (F64(index / layout.columns) + 0.5) * size
+    east =
+      F64(layout.bounds.south_west.east) / 100.0 + (F64(index % layout.columns) + 0.5) * cell_size
+    north =
+      F64(layout.bounds.north_east.north) / 100.0 - (F64(index / layout.columns) + 0.5) * cell_size
     ((east, north), F64(model.depths[index] else 0) / 100.0)
   })
 }
 
-fn shoal_centres(model: Grid) -> List<Place> {
-  cell_centres(model).filter(((_, depth)) => depth < 12.0).map(((centre, _)) => centre)
+fn centres_shallower_than(least: F64, model: Grid) -> List<Place> {
+  cell_centres(model).filter(((_, depth)) => depth < least).map(((centre, _)) => centre)
+}
+
+fn shoal_centres(model: Grid) -> List<Place> { centres_shallower_than(min_depth, model) }
+
+// Returns the places that are in the polygon, and deep enough for the boat.
+fn Trial.water(self, places: [(Place, F64)]) -> List<(Place, F64)> {
+  places.filter(((place, depth)) => depth >= min_depth and is_inside(@corners, place))
 }
 
 // Returns how far from its start the line enters a square that's lined up with the grid, and how
@@ -114,11 +192,12 @@ fn PrintedLine.crossing(self, centre: Place, half: F64) -> (F64, F64)? {
 
 // Wherever the boat can sail a line, the water under it gives at least the printed swath.
 fn check_water_under_lines(lines: [PrintedLine], model: Grid) {
-  half = F64(model.layout.cell_size) / 200.0
   for (centre, depth) in cell_centres(model) {
-    if depth < 12.0 { continue }
-    swath = 2.0 * depth * (70.0).to_radians().tan()
-    expect lines.all(line => line.width <= swath or line.crossing(centre, half - rounding) is none)
+    if depth < min_depth { continue }
+    swath = swath_in(depth)
+    expect lines.all(
+      line => line.width <= swath or line.crossing(centre, half_cell - rounding) is none
+    )
   }
 }
 
@@ -133,18 +212,17 @@ fn warned_lines(text: Str) -> List<(PrintedLine, List<(F64, F64)>)> {
 }
 
 fn check_shoal_warnings(text: Str, model: Grid) {
-  half = F64(model.layout.cell_size) / 200.0
   centres = shoal_centres(model)
   for (line, stretches) in warned_lines(text) {
     // The boat is never over a shoal outside a stretch.
     for centre in centres {
-      (enters, leaves) = line.crossing(centre, half - rounding) else continue
+      (enters, leaves) = line.crossing(centre, half_cell - rounding) else continue
       expect stretches.any(((from, to)) => from <= enters + 1e-6 and leaves - 1e-6 <= to)
     }
 
     // A stretch stays within the rectangles around the shoals, which are rounded outward.
     radians = line.course.to_radians()
-    around = half * (radians.sin().abs() + radians.cos().abs()) + 0.01 + rounding
+    around = half_cell * (radians.sin().abs() + radians.cos().abs()) + 0.01 + rounding
     for (from, to) in stretches {
       expect 0.0 <= from < to <= line.length
       for distance in [from, (from + to) / 2.0, to] {
@@ -182,8 +260,7 @@ fn printed_patches(text: Str) -> List<List<F64>> {
 
 // On an oblique heading, more cells than these may be unseen, but no fewer.
 fn check_hidden_water(text: Str, model: Grid, water: [Place]) {
-  half = F64(model.layout.cell_size) / 200.0
-  scene = Scene { lines: warned_lines(text), unsafe: shoal_centres(model), half }
+  scene = Scene { lines: warned_lines(text), unsafe: shoal_centres(model), half: half_cell }
   hidden = water.filter(place => not scene.shows(place, rounding))
   patches = printed_patches(text)
   for (east, north) in hidden {
@@ -192,7 +269,8 @@ fn check_hidden_water(text: Str, model: Grid, water: [Place]) {
 
   hidden_cells = cell_centres(model).count(((centre, _)) => {
     hidden.any(
-      ((east, north)) => (east - centre.0).abs() < half and (north - centre.1).abs() < half
+      ((east, north)) => (east - centre.0).abs() < half_cell
+        and (north - centre.1).abs() < half_cell
     )
   })
 
@@ -219,13 +297,13 @@ fn PrintedLine.enters(self, centre: Place, half: F64) -> Bool {
 
 // Each way that's over a shoal is warned of, and each that's warned of is near one.
 fn check_crossings(ways: [PrintedLine], warned: [Text], model: Grid) {
-  (half, centres) = (F64(model.layout.cell_size) / 200.0, shoal_centres(model))
+  centres = shoal_centres(model)
   for index, way in ways {
     // The rectangle around a cell is within a square of twice the cell's size.
     if warned.has("{index + 1}") {
-      expect centres.any(centre => way.enters(centre, 2.0 * half + 0.03))
+      expect centres.any(centre => way.enters(centre, cell_size + 0.03))
     } else {
-      expect centres.all(centre => way.crossing(centre, half - rounding) is none)
+      expect centres.all(centre => way.crossing(centre, half_cell - rounding) is none)
     }
   }
 }
@@ -244,17 +322,34 @@ fn going_beyond(ways: [PrintedLine], bounds: chart.Bounds) -> List<Text> {
   found
 }
 
-const run_title = "Warning: the runs from these lines to the next cross shoals or unknown depths:"
-
-fn check_run_warnings(text: Str, model: Grid) {
-  lines = printed_lines(text)
-  runs = List.filled_by(lines.size - 1, index => straight(lines[index].end, lines[index + 1].start))
-  check_crossings(runs, warned_of(text, run_title), model)
+// Returns the straight run from each line's end to where the next run-in begins.
+fn printed_runs(text: Str) -> List<PrintedLine> {
+  rows = printed_rows(text)
+  List.filled_by(rows.size - 1, index => straight(rows[index].line.end, rows[index + 1].begins))
 }
 
-fn check_beyond_warning(text: Str, bounds: chart.Bounds) {
+// Checks the warnings that list lines, runs and run-ins by their numbers.
+fn Trial.check_listed_warnings(self, text: Str, model: Grid) {
+  length = @run_in_metres()
+  run_ins = printed_rows(text).filter(_ => length > 0.0).map(row => {
+    PrintedLine { ..row.line, start: row.begins, end: row.line.start, length }
+  })
+
+  over_shoals = "cross shoals or unknown depths:"
+  warned_runs = warned_of(text, "Warning: the runs from these lines to the next {over_shoals}")
+  check_crossings(printed_runs(text), warned_runs, model)
+  warned_run_ins = warned_of(text, "Warning: the run-ins to these lines {over_shoals}")
+  check_crossings(run_ins, warned_run_ins, model)
+
   expect warned_of(text, "Warning: these lines go beyond the depth model:")
-    == going_beyond(printed_lines(text), bounds)
+    == going_beyond(printed_lines(text), model.layout.bounds)
+  expect warned_of(text, "Warning: the run-ins to these lines go beyond the depth model:")
+    == going_beyond(run_ins, model.layout.bounds)
+}
+
+// The width that two swaths share, which is negative if they don't meet.
+fn PrintedLine.shared_with(self, other: PrintedLine) -> F64 {
+  (@width + other.width) / 2.0 - @locate(other.start).1.abs()
 }
 
 const bar_title = "Warning: no overlap is planned across the bar between these lines and the next:"
@@ -264,7 +359,7 @@ fn check_overlaps(text: Str, overlap: Overlap, slack: F64) {
   (lines, warned) = (printed_lines(text), warned_of(text, bar_title))
   for index in 1..lines.size {
     (a, b) = (lines[index - 1], lines[index])
-    shared = (a.width + b.width) / 2.0 - a.locate(b.start).1.abs()
+    shared = a.shared_with(b)
     if warned.has("{index}") {
       expect shared < slack
     } else {
@@ -273,69 +368,23 @@ fn check_overlaps(text: Str, overlap: Overlap, slack: F64) {
   }
 }
 
-fn check_totals(text: Str, has_infill: Bool = false) {
-  lines = printed_lines(text)
-  var on_lines = 0.0, between = 0.0
-  for index, line in lines {
-    on_lines += line.length
-    if index > 0 {
-      between += (line.start.0 - lines[index - 1].end.0).hypot(
-        line.start.1 - lines[index - 1].end.1
-      )
-    }
-  }
+fn Trial.check_totals(self, text: Str) {
+  (lines, runs) = (printed_lines(text), printed_runs(text))
+  [distances, time] = rows_of(text, "Heading", if @has_infill { 2 } else { 1 })
+    else panic("the summary ends with the distance and the time")
+  (on_lines, between) = (number(distances[1]), number(distances[5]))
+  on_run_ins = if @run_in is none { 0.0 } else { number(distances[9]) }
+  expect (on_lines - lines.sum(line => line.length)).abs() < 0.001
+  expect (on_run_ins - F64(lines.size) * @run_in_metres()).abs() < 0.001
 
   // Each run has two rounded ends, and is rounded itself.
-  [distances, time] = rows_of(text, "Heading", if has_infill { 2 } else { 1 })
-    else panic("the summary ends with the distance and the time")
-  turns = F64(lines.size - 1)
-  expect (number(distances[1]) - on_lines).abs() < 0.001
-  expect (number(distances[5]) - between).abs() <= turns * (2.0 * rounding + 0.005)
-  check_time(time[2], number(distances[1]) + number(distances[5]), lines.size - 1)
-}
+  expect (between - runs.sum(run => run.length)).abs() <= F64(runs.size) * (2.0 * rounding + 0.005)
 
-// The boat makes 7.5 knots, and takes 40 s to come about.
-fn check_time(time: Str, distance: F64, turns: Int) {
-  parts = time.split(':').map(part => number(part))
-  seconds = distance / (7.5 * 1852.0 / 3600.0) + 40.0 * F64(turns)
+  // A knot is 1,852 m an hour.
+  sailing = (on_lines + between + on_run_ins) / (knots * 1852.0 / 3600.0)
+  seconds = sailing + F64(turn_seconds * runs.size)
+  parts = time[2].split(':').map(part => number(part))
   expect (3600.0 * parts[0] + 60.0 * parts[1] + parts[2] - seconds).abs() <= 0.501
-}
-
-// The sonar has 140 degrees and 150 m, and the boat needs 12 m, so that there are many shoals.
-fn check_plan(corners: [Place], seed: u64, heading: Heading, overlap: Overlap) {
-  polygon = area.parse(corners.map(((east, north)) => "{east} {north}").join("\n"))
-  model = seabed.generate(polygon.bounds, seed, 4500, 20)
-  needs = Requirements { sonar: Sonar(140, 15_000), overlap, min_depth: 1200 }
-  planned = survey.make(polygon, model, needs, [heading])
-  water = soundings(model).filter(((place, depth)) => depth >= 12.0 and is_inside(corners, place))
-  if planned.chosen is none {
-    expect water.is_empty()
-    return
-  }
-
-  text = write(planned, model, needs, Pace { speed: 7.5, turn_time: 40s })
-  check_shoal_warnings(text, model)
-  check_run_warnings(text, model)
-  check_beyond_warning(text, model.layout.bounds)
-  check_totals(text)
-  check_hidden_water(text, model, water.map(((place, _)) => place))
-
-  lines = printed_lines(text)
-  for (place, depth) in water {
-    swath = min(2.0 * depth * (70.0).to_radians().tan(), 150.0)
-    expect lines.any(line => line.sees(place, rounding))
-    expect lines.all(line => line.width <= swath or not line.sees(place, -rounding))
-  }
-
-  check_water_under_lines(lines, model)
-  for line in lines {
-    (ahead, abeam) = line.locate(line.end)
-    expect (ahead - line.length).abs() <= 2.0 * rounding and abeam.abs() <= 2.0 * rounding
-    expect line.width <= 150.0
-  }
-
-  check_overlaps(text, overlap, 2.0 * rounding)
-  check_turns(text)
 }
 
 fn check_turns(text: Str) {
@@ -346,6 +395,133 @@ fn check_turns(text: Str) {
 
   turns = (lines.size - 1).with_noun("turn", "turns")
   expect text.lines()[0].ends_with(": {lines.size.with_noun("line", "lines")}, {turns}")
+}
+
+// Checks where the boat goes, with its warnings and totals, in a plan of any kind.
+fn Trial.check_route(self, text: Str, model: Grid) {
+  expect text.contains("Run-in E") == (@run_in is not none)
+  expect text.contains("Block") == @has_infill
+  expect printed_lines(text)[0].course == F64(@heading.units) / 100.0
+  for PrintedRow { begins, line, .. } in printed_rows(text) {
+    expect line.has_ahead(line.end, line.length) and line.has_ahead(begins, -@run_in_metres())
+  }
+
+  check_turns(text)
+  check_shoal_warnings(text, model)
+  @check_listed_warnings(text, model)
+  @check_totals(text)
+}
+
+// The place is in line with the line, and this far ahead of its start.
+fn PrintedLine.has_ahead(self, place: Place, distance: F64) -> Bool {
+  (ahead, abeam) = @locate(place)
+  (ahead - distance).abs() <= 2.0 * rounding and abeam.abs() <= 2.0 * rounding
+}
+
+// Checks the route, and what the sonar sees along it.
+fn Trial.check(self) {
+  (text, model) = @print()
+  water = @water(soundings(model))
+  if printed_lines(text).is_empty() {
+    expect water.is_empty()
+    return
+  }
+
+  @check_route(text, model)
+  check_hidden_water(text, model, water.map(((place, _)) => place))
+  if @has_infill {
+    check_blocks(text, @overlap)
+    check_infill_swaths(text, model, water)
+    @check_infill_margin(text, model)
+  } else {
+    check_overlaps(text, @overlap, 2.0 * rounding)
+    check_swaths(text, model, water)
+  }
+}
+
+// Without infill, all the water is in a swath, and in none that's too wide for it.
+fn check_swaths(text: Str, model: Grid, water: [(Place, F64)]) {
+  lines = printed_lines(text)
+  check_water_under_lines(lines, model)
+  expect lines.all(line => line.width <= max_width)
+  for (place, depth) in water {
+    swath = swath_in(depth)
+    expect lines.any(line => line.sees(place, rounding))
+    expect lines.all(line => line.width <= swath or not line.sees(place, -rounding))
+  }
+}
+
+// Swaths overlap within a block, and among main lines where they meet. The summary counts the
+// blocks, which are numbered in the order run.
+fn check_blocks(text: Str, overlap: Overlap) {
+  (lines, blocks) = (printed_lines(text), printed_rows(text).map(row => row.block))
+  for index in 1..lines.size {
+    (a, b) = (lines[index - 1], lines[index])
+    shared = a.shared_with(b)
+    may_part = blocks[index] == "main" and shared < 2.0 * rounding
+    if blocks[index - 1] == blocks[index] and not may_part {
+      expect shared + 2.0 * rounding >= F64(overlap) / 100.0 * max(a.width, b.width)
+    }
+  }
+
+  var names = copy blocks[main_line_count(text)..]
+  infill = names.size.with_noun("line", "lines")
+  names.dedup()
+  expect names == List.filled_by(names.size, index => "{index + 1}")
+  expect text.lines()[1] == "Infill: {infill} in {names.size.with_noun("block", "blocks")}"
+}
+
+// What no main line sees without looking across a bank is in an infill swath that suits it.
+fn check_infill_swaths(text: Str, model: Grid, water: [(Place, F64)]) {
+  (lines, main_count) = (printed_lines(text), main_line_count(text))
+  (main, infill) = (lines[..main_count], lines[main_count..])
+  check_water_under_lines(infill, model)
+  expect infill.all(line => line.width <= swath_in(infill_depth))
+
+  banks = centres_shallower_than(infill_depth, model)
+  scene = Scene { lines: main.map(line => (line, [])), unsafe: banks, half: half_cell }
+  for (place, depth) in water {
+    swath = swath_in(depth)
+    expect (depth >= infill_depth and scene.shows(place, rounding))
+      or infill.any(line => line.sees(place, rounding) and line.width <= swath)
+  }
+}
+
+// The infill reaches past each bank by the overlap, if the way is all water in the polygon.
+fn Trial.check_infill_margin(self, text: Str, model: Grid) {
+  infill = copy printed_lines(text)[main_line_count(text)..]
+  margin = F64(@overlap) / 100.0 * (swath_in(infill_depth) - 0.01)
+  almost_half = half_cell - 0.1
+  cells = @water(cell_centres(model))
+  for (centre, depth) in cells {
+    if depth >= infill_depth { continue }
+    for (east, north) in [(1.0, 0.0), (-1.0, 1.0), (0.0, -1.0), (1.0, 1.0)] {
+      var distance = 0.0
+      while distance < margin {
+        distance += cell_size
+        next = (centre.0 + east * distance, centre.1 + north * distance)
+        if not cells.any(((other, _)) => other == next) { break }
+        far_side = (next.0 + east * almost_half, next.1 + north * almost_half)
+        expect infill.any(line => line.sees(far_side, rounding))
+      }
+    }
+  }
+}
+
+// Returns what a run-in mustn't change: the lines, their own warnings, and all about the cells.
+fn apart_from_run_ins(text: Str) -> (List<(PrintedLine, Text)>, List<Text>) {
+  titles = ["Warning: these lines", bar_title, "Cells:", "Shoal", unseen_title]
+  sections =
+    text.split_text("\n\n").filter(section => titles.any(title => section.starts_with(title)))
+  (printed_rows(text).map(row => (row.line, row.block)), sections.map(section => "{section}"))
+}
+
+// Checks the route. The rest only has to be as it is without run-ins.
+fn Trial.check_run_ins(self) {
+  (text, model) = @print()
+  (plain, _) = Trial { ..self, run_in: none }.print()
+  expect apart_from_run_ins(text) == apart_from_run_ins(plain)
+  if printed_lines(text).size > 0 { @check_route(text, model) }
 }
 
 type Radius = Int where 30 <= it <= 400
@@ -362,6 +538,8 @@ fn star(radii: [Radius]) -> List<Place> {
   })
 }
 
+fn ragged_star() -> List<Place> { star([400, 150, 350, 400, 90]) }
+
 test "a printed plan keeps every rule" (
   radii: [Radius; 7],
   seed: u64,
@@ -369,93 +547,16 @@ test "a printed plan keeps every rule" (
   overlap: UsualOverlap,
 ) {
   set_time_limit(120s)
-  check_plan(star(radii), seed, heading, overlap)
+  Trial { corners: star(radii), seed, heading, overlap }.check()
 }
 
 test "a printed plan keeps every rule at the largest overlap" {
-  check_plan(star([300, 100, 250, 200]), u64(each(1..4)), each(0, 33.33), 99)
+  corners = star([300, 100, 250, 200])
+  Trial { corners, seed: u64(each(1..4)), heading: each(0, 33.33), overlap: 99 }.check()
 }
 
 test "a printed plan keeps every rule on headings that run with the grid" {
-  check_plan(star([400, 150, 350, 400, 90]), u64(each(1..5)), each(0, 90, 180, 270), 20)
-}
-
-// Swaths overlap within a block, and among main lines where they meet. The summary counts the
-// blocks, which are numbered in the order run.
-fn check_blocks(text: Str, overlap: Overlap) {
-  (lines, blocks) = (printed_lines(text), printed_blocks(text))
-  for index in 1..lines.size {
-    (a, b) = (lines[index - 1], lines[index])
-    shared = (a.width + b.width) / 2.0 - a.locate(b.start).1.abs()
-    may_part = blocks[index] == "main" and shared < 2.0 * rounding
-    if blocks[index - 1] == blocks[index] and not may_part {
-      expect shared + 2.0 * rounding >= F64(overlap) / 100.0 * max(a.width, b.width)
-    }
-  }
-
-  var names = copy blocks[blocks.count(name => name == "main")..]
-  infill = names.size.with_noun("line", "lines")
-  names.dedup()
-  expect names == List.filled_by(names.size, index => "{index + 1}")
-  expect text.lines()[1] == "Infill: {infill} in {names.size.with_noun("block", "blocks")}"
-}
-
-// As in check_plan, with main lines for 18 m of water.
-fn check_infill(corners: [Place], seed: u64, heading: Heading, overlap: Overlap) {
-  polygon = area.parse(corners.map(((east, north)) => "{east} {north}").join("\n"))
-  model = seabed.generate(polygon.bounds, seed, 4500, 20)
-  needs = Requirements { sonar: Sonar(140, 15_000), overlap, min_depth: 1200 }
-  planned = survey.make(polygon, model, needs, [heading], 1800)
-  water = soundings(model).filter(((place, depth)) => depth >= 12.0 and is_inside(corners, place))
-  if planned.chosen is none {
-    expect water.is_empty()
-    return
-  }
-
-  text = write(planned, model, needs, Pace { speed: 7.5, turn_time: 40s })
-  check_shoal_warnings(text, model)
-  check_run_warnings(text, model)
-  check_beyond_warning(text, model.layout.bounds)
-  check_totals(text, has_infill: true)
-  check_hidden_water(text, model, water.map(((place, _)) => place))
-  check_turns(text)
-  check_blocks(text, overlap)
-
-  lines = printed_lines(text)
-  main_count = printed_blocks(text).count(name => name == "main")
-  (main, infill) = (lines[..main_count], lines[main_count..])
-  spread = 2.0 * (70.0).to_radians().tan()
-  check_water_under_lines(infill, model)
-  expect infill.all(line => line.width <= 18.0 * spread)
-  expect lines[0].course == F64(heading.units) / 100.0
-
-  // What no main line sees without looking across a bank is in an infill swath that suits it.
-  banks = cell_centres(model).filter(((_, depth)) => depth < 18.0).map(((centre, _)) => centre)
-  scene = Scene { lines: main.map(line => (line, [])), unsafe: banks, half: 22.5 }
-  for (place, depth) in water {
-    swath = min(depth * spread, 150.0)
-    expect (depth >= 18.0 and scene.shows(place, rounding))
-      or infill.any(line => line.sees(place, rounding) and line.width <= swath)
-  }
-
-  // The infill reaches past each bank by the overlap, if the way is all water in the polygon.
-  margin = F64(overlap) / 100.0 * (18.0 * spread - 0.01)
-  cells =
-    cell_centres(model).filter(((centre, depth)) => depth >= 12.0 and is_inside(corners, centre))
-  for (centre, depth) in cells {
-    if depth >= 18.0 { continue }
-    for (east, north) in [(1.0, 0.0), (-1.0, 1.0), (0.0, -1.0), (1.0, 1.0)] {
-      var distance = 0.0
-      while distance < margin {
-        distance += 45.0
-        next = (centre.0 + east * distance, centre.1 + north * distance)
-        if not cells.any(((other, _)) => other == next) { break }
-        expect infill.any(
-          line => line.sees((next.0 + east * 22.4, next.1 + north * 22.4), rounding)
-        )
-      }
-    }
-  }
+  Trial { corners: ragged_star(), seed: u64(each(1..5)), heading: each(0, 90, 180, 270) }.check()
 }
 
 test "a printed plan with infill keeps every rule" (
@@ -465,94 +566,18 @@ test "a printed plan with infill keeps every rule" (
   overlap: UsualOverlap,
 ) {
   set_time_limit(120s)
-  check_infill(star(radii), seed, heading, overlap)
+  Trial { corners: star(radii), seed, heading, overlap, has_infill: true }.check()
 }
 
 test "a plan with infill keeps every rule along the grid, at the least and largest overlaps" {
   set_time_limit(120s)
-  check_infill(star([400, 150, 350, 400, 90]), u64(each(1..4)), each(0, 270), each(0, 99))
-}
-
-// Returns where each line's run-in begins, and the line.
-fn printed_run_ins(text: Str) -> List<(Place, PrintedLine)> {
-  rows_of(text, "Line  Course", 1).map(row => {
-    n = row[..10].map(word => number(word))
-    (
-      (n[2], n[3]),
-      PrintedLine {
-        course: n[1],
-        start: (n[4], n[5]),
-        end: (n[6], n[7]),
-        length: n[8],
-        width: n[9],
-      },
-    )
-  })
-}
-
-// Returns what a run-in mustn't change: the lines, their own warnings, and all about the cells.
-fn apart_from_run_ins(text: Str) -> List<Text> {
-  start_column = if text.contains("Run-in E") { 4 } else { 2 }
-  var kept = List<Text>()
-  for row in rows_of(text, "Line  Course", 1) {
-    kept.push((row[..2] + row[start_column..]).join(" "))
-  }
-
-  titles = ["Warning: these lines", bar_title, "Cells:", "Shoal", unseen_title]
-  for section in text.split_text("\n\n") {
-    if titles.any(title => section.starts_with(title)) { kept.push(section) }
-  }
-
-  kept
-}
-
-// As in check_plan and check_infill, with a run-in of this many centimetres.
-fn check_run_ins(
-  corners: [Place],
-  seed: u64,
-  heading: Heading,
-  has_infill: Bool,
-  run_in: plan.RunIn,
-) {
-  polygon = area.parse(corners.map(((east, north)) => "{east} {north}").join("\n"))
-  model = seabed.generate(polygon.bounds, seed, 4500, 20)
-  needs = Requirements { sonar: Sonar(140, 15_000), overlap: 20, min_depth: 1200 }
-  infill_depth: sonar.Depth? = if has_infill { 1800 } else { none }
-  pace = Pace { speed: 7.5, turn_time: 40s }
-  plain = write(survey.make(polygon, model, needs, [heading], infill_depth), model, needs, pace)
-  text =
-    write(survey.make(polygon, model, needs, [heading], infill_depth, run_in), model, needs, pace)
-  expect apart_from_run_ins(text) == apart_from_run_ins(plain)
-
-  (lines, length) = (printed_run_ins(text), F64(run_in) / 100.0)
-  if lines.is_empty() { return }
-  for (begins, line) in lines {
-    (ahead, abeam) = line.locate(begins)
-    expect (ahead + length).abs() <= 2.0 * rounding and abeam.abs() <= 2.0 * rounding
-  }
-
-  runs = List.filled_by(lines.size - 1, index => straight(lines[index].1.end, lines[index + 1].0))
-  run_ins = lines.filter(_ => run_in > 0).map(((begins, line)) => {
-    PrintedLine { ..line, start: begins, end: line.start, length }
-  })
-
-  check_crossings(runs, warned_of(text, run_title), model)
-  check_crossings(
-    run_ins,
-    warned_of(text, "Warning: the run-ins to these lines cross shoals or unknown depths:"),
-    model,
-  )
-  expect warned_of(text, "Warning: the run-ins to these lines go beyond the depth model:")
-    == going_beyond(run_ins, model.layout.bounds)
-
-  [distances, time] = rows_of(text, "Heading", if has_infill { 2 } else { 1 })
-    else panic("the summary ends with the distance and the time")
-  (on_lines, between, on_run_ins) =
-    (number(distances[1]), number(distances[5]), number(distances[9]))
-  expect (on_lines - lines.sum(((_, line)) => line.length)).abs() < 0.001
-  expect (between - runs.sum(run => run.length)).abs() <= F64(runs.size) * (2.0 * rounding + 0.005)
-  expect (on_run_ins - F64(lines.size) * length).abs() < 0.001
-  check_time(time[2], on_lines + between + on_run_ins, runs.size)
+  Trial {
+    corners: ragged_star(),
+    seed: u64(each(1..4)),
+    heading: each(0, 270),
+    overlap: each(0, 99),
+    has_infill: true,
+  }.check()
 }
 
 type UsualRunIn = Int where 0 <= it <= 30_000
@@ -565,43 +590,49 @@ test "every line has its run-in, which is warned of and timed, and changes nothi
   run_in: UsualRunIn,
 ) {
   set_time_limit(120s)
-  check_run_ins(star(radii), seed, heading, has_infill, run_in)
+  Trial { corners: star(radii), seed, heading, has_infill, run_in }.check_run_ins()
 }
 
 test "run-ins keep every rule along the grid, and at their least and longest" {
   set_time_limit(120s)
-  corners = star([400, 150, 350, 400, 90])
-  check_run_ins(
-    corners,
-    u64(each(1..4)),
-    each(0, 270, 33.33),
-    each(false, true),
-    each(0, 1, 1_000_000),
-  )
+  Trial {
+    corners: ragged_star(),
+    seed: u64(each(1..4)),
+    heading: each(0, 270, 33.33),
+    has_infill: each(false, true),
+    run_in: each(0, 1, 1_000_000),
+  }.check_run_ins()
 }
 
 test "a run-in is warned of even if both its ends print as the same place" {
-  check_run_ins(star([30, 30, 30, 30, 262, 268, 275]), 1_328_720, 219.3, false, 1)
+  corners = star([30, 30, 30, 30, 262, 268, 275])
+  Trial { corners, seed: 1_328_720, heading: 219.3, run_in: 1 }.check_run_ins()
 }
 
 test "a run of no length is warned of if it touches a shoal" {
-  check_run_ins(star([30, 30, 30, 30, 162, 314, 346]), 7, 0, true, 0)
+  corners = star([30, 30, 30, 30, 162, 314, 346])
+  Trial { corners, seed: 7, heading: 0, has_infill: true, run_in: 0 }.check_run_ins()
 }
 
-// The rest of the tests plan a model harbour of 7 by 6 cells, which are 4 cm across so that every
-// square centimetre can be tried. The boat needs 3 cm, where a large overlap leaves no room.
+// The rest of the tests plan a model harbour, which is small enough to try every square centimetre.
+// Its cells and depths are in centimetres. At the least depth, a large overlap leaves no room.
+const harbour_columns = 7
+const harbour_rows = 6
+const harbour_cell = 4
+const harbour_min_depth = 3
+
 table Bottom | depth: sonar.Depth? | is_unsafe: Bool {
   deep       | 40                  | false
   middling   | 11                  | false
   bank       | 5                   | false
-  least      | 3                   | false
+  least      | harbour_min_depth   | false
   shallow    | 2                   | true
   dry        | -1                  | true
   missing    | none                | true
 }
 
-type Column = Int where 0 <= it < 7
-type Row = Int where 0 <= it < 6
+type Column = Int where 0 <= it < harbour_columns
+type Row = Int where 0 <= it < harbour_rows
 type Feature = spot(Column, Row) | north_south(Column) | east_west(Row)
 type Features = List<(Feature, Bottom)> where it.size <= 8
 type Quarter = Int where 0 <= it < 4
@@ -621,8 +652,19 @@ data Harbour {
   has_wide_swath: Bool,
 }
 
+// Returns the length of this many of the harbour's cells.
+fn in_metres(cells: Int) -> F64 { F64(harbour_cell * cells) / 100.0 }
+
+const half_harbour_cell = in_metres(1) / 2.0
+
 // The middle of a cell.
-fn middle(column: Int, row: Int) -> Place { (0.04 * F64(column) + 0.02, 0.04 * F64(row) + 0.02) }
+fn middle(column: Int, row: Int) -> Place {
+  (in_metres(column) + half_harbour_cell, in_metres(row) + half_harbour_cell)
+}
+
+fn Harbour.width_limit(self) -> sonar.Width {
+  if @has_wide_swath { 80 } else { 14 }
+}
 
 fn Harbour.bottom(self, column: Int, row: Int) -> Bottom {
   on_top = @features.last_where(((feature, _)) => match feature {
@@ -635,22 +677,39 @@ fn Harbour.bottom(self, column: Int, row: Int) -> Bottom {
 }
 
 fn Harbour.corners(self) -> List<Place> {
-  @outline.corners.map(((column, row)) => (F64(4 * column) / 100.0, F64(4 * row) / 100.0))
+  @outline.corners.map(((column, row)) => (in_metres(column), in_metres(row)))
 }
 
-fn Harbour.print(self, infill_depth: sonar.Depth? = none) -> Text {
-  layout = grid.Layout.of(chart.Point { east: 0, north: 0 }, 4, 7, 6) else panic("it's small")
-  depths = List.filled_by(42, index => @bottom(index % 7, 5 - index / 7).depth)
+// The sonar has 90 degrees, so it reaches as far to each side as the water is deep.
+fn Harbour.print(self, infill: sonar.Depth? = none) -> Text {
+  origin = chart.Point { east: 0, north: 0 }
+  layout =
+    grid.Layout.of(origin, harbour_cell, harbour_columns, harbour_rows) else panic("it's small")
+  depths = harbour_cells().map(((column, row)) => @bottom(column, harbour_rows - 1 - row).depth)
   model = Grid { layout, depths }
-  polygon = area.parse(@corners().map(((east, north)) => "{east} {north}").join("\n"))
-  max_width = if @has_wide_swath { 80 } else { 14 }
-  needs = Requirements { sonar: Sonar(90, max_width), overlap: @overlap, min_depth: 3 }
-  planned = survey.make(polygon, model, needs, [sonar.Degrees.units(9000 * @quarter)], infill_depth)
+  needs = Requirements {
+    sonar: Sonar(90, @width_limit()),
+    overlap: @overlap,
+    min_depth: harbour_min_depth,
+  }
+
+  planned = survey.make(
+    polygon_of(@corners()),
+    model,
+    needs,
+    [sonar.Degrees.units(9000 * @quarter)],
+    infill,
+  )
   write(planned, model, needs, Pace { speed: 5, turn_time: 1m })
 }
 
 // Returns the column and row of each cell, row by row from the south.
-fn harbour_cells() -> List<(Int, Int)> { List.filled_by(42, index => (index % 7, index / 7)) }
+fn harbour_cells() -> List<(Int, Int)> {
+  List.filled_by(
+    harbour_columns * harbour_rows,
+    index => (index % harbour_columns, index / harbour_columns),
+  )
+}
 
 fn Harbour.inside(self) -> List<(Int, Int)> {
   harbour_cells().filter(((column, row)) => is_inside(@corners(), middle(column, row)))
@@ -661,7 +720,7 @@ fn Harbour.unflagged(self) -> List<(Int, Int)> {
     bottom = @bottom(column, row)
     not bottom.is_unsafe
       and bottom.depth is some(depth)
-      and (min(depth, if @has_wide_swath { 40 } else { 7 }) * (100 - @overlap) >= 100)
+      and (min(depth, @width_limit() / 2) * (100 - @overlap) >= 100)
   })
 }
 
@@ -677,9 +736,7 @@ fn expected_patches(take cells: List<(Int, Int)>) -> List<List<F64>> {
 
     (columns, rows) = (patch.map(cell => cell.0).sorted(), patch.map(cell => cell.1).sorted())
     sides = [columns[0], rows[0], columns[patch.size - 1] + 1, rows[patch.size - 1] + 1]
-    patches.push(
-      [F64(patches.size + 1), F64(patch.size)] + sides.map(side => F64(4 * side) / 100.0)
-    )
+    patches.push([F64(patches.size + 1), F64(patch.size)] + sides.map(side => in_metres(side)))
   }
 
   patches
@@ -691,7 +748,7 @@ test "a cell is counted as covered just when the lines see all of it" (harbour: 
   scene = Scene {
     lines: warned_lines(text),
     unsafe: unsafe.map(((column, row)) => middle(column, row)),
-    half: 0.02,
+    half: half_harbour_cell,
   }
 
   unflagged = harbour.unflagged()
@@ -733,7 +790,7 @@ fn check_bars(harbour: Harbour, text: Str) {
 
   lines = printed_lines(text)
   var expected = List<Text>()
-  for index in 1..printed_blocks(text).count(name => name == "main") {
+  for index in 1..main_line_count(text) {
     // The two lines run opposite ways, so what's between them is on the same hand of both.
     if on_bars.any(((column, row)) => {
       lines[index - 1].locate(middle(column, row)).1 * lines[index].locate(middle(column, row)).1
