@@ -7,12 +7,13 @@ import ./chart { Metres }
 import ./frame { Heading }
 import ./grid { Grid }
 import ./grid_file
-import ./plan { Knots, Pace, RunIn }
+import ./plan { RunIn }
 import ./report
 import ./seabed { TypicalDepth }
 import ./site { Requirements }
 import ./sonar { Depth, Overlap, Sonar, SwathAngle }
 import ./survey { Headings }
+import ./timing { Knots, Pace }
 
 // Plans sonar survey lines that cover a polygon of seabed.
 type Command =

@@ -1,4 +1,4 @@
-// Joins a heading's lines into a route, and chooses among the headings.
+// Joins a heading's lines into a route.
 import parallel
 import ./frame { Frame, Heading, Offset }
 import ./grid { Layout }
@@ -82,7 +82,7 @@ pub fn Plan.line_distance(self) -> Int { @lines.sum(line => line.length()) }
 pub fn Plan.turn_distance(self) -> Int { @turns.sum(turn => turn.distance) }
 pub fn Plan.run_in_distance(self) -> Int { @lines.size * @run_in }
 
-fn Plan.whole_distance(self) -> Int { @line_distance() + @turn_distance() + @run_in_distance() }
+pub fn Plan.whole_distance(self) -> Int { @line_distance() + @turn_distance() + @run_in_distance() }
 
 // Returns the same lines, each with a run-in of this length.
 pub fn Plan.with_run_in(self, run_in: RunIn) -> Plan {
@@ -106,25 +106,6 @@ pub fn gaps(lines: [Line]) -> List<Int> {
   }
 
   found
-}
-
-// The length of the whole route, along the lines, between them and on their run-ins.
-pub spec fn Plan.distance(self) -> Int {
-  @lines.sum(line => (line.end - line.start).abs())
-    + @turns.sum(turn => turn.distance)
-    + @lines.size * @run_in
-}
-
-// It leaves fewer cells unseen, or as many and has a shorter route, or else it's listed first.
-pub spec fn Plan.wins_tie(
-  self,
-  unseen: Int,
-  other: Plan,
-  other_unseen: Int,
-  is_first: Bool,
-) -> Bool {
-  if unseen != other_unseen { return unseen < other_unseen }
-  if @distance() != other.distance() { @distance() < other.distance() } else { is_first }
 }
 
 // The line runs the whole length of the cell, and its swath is no wider than the cell allows.
@@ -422,53 +403,4 @@ pub fn with_run_ins(plans: [Plan], run_in: RunIn) -> List<Plan> {
   }
 
   plans.map(plan => plan.with_run_in(run_in))
-}
-
-// Returns the fewest lines that a plan has, if another has as few.
-pub fn tied_lines(plans: [Plan]) -> Size? {
-  claim every i in 0..plans.size {
-    every j in 0..plans.size {
-      size = plans[i].lines.size
-      if i != j and plans[j].lines.size == size and plans.all(plan => size <= plan.lines.size) {
-        result == size
-      }
-    }
-  }
-
-  first = try plans.find_min_by(plan => plan.lines.size)
-  fewest = plans[first].lines.size
-  if plans[first + 1..].any(plan => plan.lines.size == fewest) { fewest } else { none }
-}
-
-// Returns the position of the plan with the fewest lines. A tie goes to the fewest unseen cells,
-// then to the shortest route, which is also the quickest, and then to the first.
-pub fn choose(plans: [Plan], unseen: [Int]) -> Size {
-  require plans.size > 0, unseen.size == plans.size
-  claim result < plans.size
-  claim every other in plans {
-    plans[result].lines.size <= other.lines.size and plans[result].turns.size <= other.turns.size
-  }
-
-  claim every i, other in plans {
-    if i != result and other.lines.size == plans[result].lines.size {
-      plans[result].wins_tie(unseen[result], other, unseen[i], result < i)
-    }
-  }
-
-  ranks =
-    List.filled_by(plans.size, i => (plans[i].lines.size, unseen[i], plans[i].whole_distance()))
-  ranks.find_min_by(rank => rank) else panic("there's at least one plan")
-}
-
-pub type Knots = Decimal(2) where 0 < it, "must be over 0 knots"
-
-// The turn time is for coming about, and is on top of the run from one line to the next.
-pub data Pace { speed: Knots, turn_time: Duration }
-
-const centimetres_per_nautical_mile = 185_200.0
-
-pub fn Plan.seconds(self, pace: Pace) -> F64 {
-  miles = F64(@whole_distance()) / centimetres_per_nautical_mile
-  3600.0 * miles / (F64(pace.speed.units) / 100.0)
-    + F64(@turns.size) * pace.turn_time.float_seconds()
 }

@@ -1,7 +1,11 @@
 import ./chart
 
 // Plans a flat bottom of 10 m cells, with swaths of 100 m that don't overlap.
-fn flat_plans(columns: grid.CellCount, rows: grid.CellCount, headings: [Heading]) -> List<Plan> {
+pub fn flat_plans(
+  columns: grid.CellCount,
+  rows: grid.CellCount,
+  headings: [Heading],
+) -> List<Plan> {
   layout =
     Layout.of(chart.Point { east: 0, north: 0 }, 1000, columns, rows) else panic("it's small")
   targets = List.filled_by(columns * rows, index => {
@@ -23,52 +27,13 @@ test "lines run there and back, with a turn between each pair" {
 
 test "a single line has no turn" { expect flat_plans(5, 50, [0])[0].turns.is_empty() }
 
-// Chooses among plans that see everything.
-fn choose_by_route(plans: [Plan]) -> Size { choose(plans, List.filled<Int>(plans.size, 0)) }
-
-test "the heading with the fewest lines is chosen" {
-  plans = flat_plans(50, 20, [0, 45, 90, 135])
-  expect plans.map(plan => plan.lines.size) == [5, 5, 2, 5]
-  expect choose_by_route(plans) == 2
-}
-
-test "a tie goes to the shorter route, and then to the first" {
-  expect choose_by_route(flat_plans(20, 11, [90, 0])) == 1
-  expect choose_by_route(flat_plans(20, 20, [90, 0])) == 0
-}
-
 // Returns a plan whose lines have this length and are this far apart.
-fn even_plan(count: Int, length: Offset, apart: Offset) -> Plan {
+pub fn even_plan(count: Int, length: Offset, apart: Offset) -> Plan {
   along = frame.Span { low: 0, high: length }
   route(0, List.filled_by(count, i => Swath {
     track: Track { centre: i * apart, reach: 50 },
     along,
   }))
-}
-
-test "a route's length is its lines and the runs between them" {
-  // The first has shorter lines, and the last has shorter runs.
-  expect choose_by_route([even_plan(2, 100, 90), even_plan(2, 110, 60), even_plan(2, 140, 10)]) == 1
-}
-
-test "fewer lines win, however much longer they are" {
-  expect choose_by_route([even_plan(3, 10, 10), even_plan(2, 9000, 90)]) == 1
-}
-
-test "unseen cells count for less than lines, and for more than the route" {
-  plans = [even_plan(3, 10, 10), even_plan(2, 100, 10), even_plan(2, 9000, 90)]
-  expect choose(plans, [0, 8, 7]) == 2 and choose(plans, [0, 8, 8]) == 1
-}
-
-test "only a tie for the fewest lines needs settling" {
-  (two, three) = (even_plan(2, 10, 10), even_plan(3, 10, 10))
-  expect tied_lines([two, three, two]) == 2 and tied_lines([three, two, three]) is none
-}
-
-test "the time is the lines and the runs between them at survey speed, and each turn" {
-  // The route is 1,700 m, and 1,852 m is an hour at one knot.
-  seconds = flat_plans(30, 50, [0])[0].seconds(Pace { speed: 2, turn_time: 90s })
-  expect (seconds - (1700.0 / 1852.0 * 1800.0 + 180.0)).abs() < 1e-6
 }
 
 test "lines run there and back, straight on into each block" {
@@ -98,20 +63,6 @@ test "each run-in leads up to its line, and the run goes to where it begins" {
   expect led_in.turns.map(turn => turn.distance) == [50, 50]
   expect led_in.run_in_distance() == 120
   expect led_in.with_run_in(0) == plain
-}
-
-test "run-ins go at survey speed, and add no turns" {
-  // There are 1,500 m of lines, two runs of 125 m and three run-ins of 75 m.
-  led_in = flat_plans(30, 50, [0])[0].with_run_in(7500)
-  seconds = led_in.seconds(Pace { speed: 2, turn_time: 90s })
-  expect (seconds - (1975.0 / 1852.0 * 1800.0 + 180.0)).abs() < 1e-6
-}
-
-test "a tie goes by the runs to the run-ins" {
-  // A long run-in makes less of how far apart the lines are.
-  plans = [even_plan(2, 100, 90), even_plan(2, 110, 60)]
-  expect choose_by_route(plans) == 1
-  expect choose_by_route(plans.map(plan => plan.with_run_in(120))) == 0
 }
 
 type Place = Int where 0 <= it < 10

@@ -4,10 +4,11 @@ import ./chart { Bounds, metres }
 import ./frame { Frame, Heading }
 import ./grid { Grid }
 import ./hazards { Stretch }
-import ./plan { Line, Pace, Plan }
+import ./plan { Line, Plan }
 import ./shoals { Shoal }
 import ./site { Flag, Requirements, Target }
 import ./survey { Survey }
+import ./timing { Pace }
 
 pub fn write(planned: Survey, model: Grid, needs: Requirements, pace: Pace) -> Text {
   var sections = List<Text>()
@@ -70,7 +71,7 @@ fn summary(chosen: Plan, has_infill: Bool, has_run_ins: Bool, pace: Pace) -> Tex
   """
     Heading {degrees(chosen.heading)}: {lines}, {turns}{infill}
     Distance: {metres(chosen.line_distance())} m on lines, {metres(chosen.turn_distance())} m between them{run_ins}
-    Total time: {clock(chosen.seconds(pace))}
+    Total time: {clock(pace.seconds(chosen))}
 
     """
 }
@@ -146,7 +147,7 @@ fn heading_table(tried: [Plan], pace: Pace) -> Text {
       degrees(other.heading),
       "{other.lines.size}",
       "{other.turns.size}",
-      clock(other.seconds(pace)),
+      clock(pace.seconds(other)),
     ])
   }
 

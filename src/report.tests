@@ -4,6 +4,7 @@ import ./area
 import ./chart
 import ./seabed
 import ./sonar { Overlap, Sonar }
+import ./timing { Knots }
 
 // Every trial has this sonar, boat and seabed. The boat needs deep water, so there are many shoals.
 const swath_angle = 140.0
@@ -46,7 +47,7 @@ fn Trial.print(self) -> (Text, Grid) {
   infill: sonar.Depth? = if @has_infill { hundredths(infill_depth) } else { none }
   planned = survey.make(polygon, model, needs, [@heading], infill, @run_in)
   pace = Pace {
-    speed: plan.Knots.units(hundredths(knots)),
+    speed: Knots.units(hundredths(knots)),
     turn_time: Duration.from_seconds(turn_seconds),
   }
 

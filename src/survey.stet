@@ -12,6 +12,7 @@ import ./sight
 import ./site { Requirements, Site, Target }
 import ./sonar { Depth }
 import ./spacing
+import ./ranking
 
 pub type Headings = List<Heading> where it.size > 0
 
@@ -302,12 +303,18 @@ fn choose(tried: [Plan], targets: [Target], model: Grid, needs: Requirements) ->
   claim every i, other in tried {
     if i != result and other.lines.size == tried[result].lines.size {
       own = count_unseen(tried[result], targets, model, needs)
-      tried[result].wins_tie(own, other, count_unseen(other, targets, model, needs), result < i)
+      ranking.wins_tie(
+        tried[result],
+        own,
+        other,
+        count_unseen(other, targets, model, needs),
+        result < i,
+      )
     }
   }
 
-  tie = plan.tied_lines(tried)
-  plan.choose(tried, parallel.map(tried, route => {
+  tie = ranking.tied_lines(tried)
+  ranking.choose(tried, parallel.map(tried, route => {
     if route.lines.size == tie { count_unseen(route, targets, model, needs) } else { 0 }
   }))
 }
@@ -319,12 +326,12 @@ fn choose_with_infill(tried: [Plan], ground: Ground) -> Size {
   claim every i, other in tried {
     if i != result and other.lines.size == tried[result].lines.size {
       own = ground.count_unseen(tried[result].heading)
-      tried[result].wins_tie(own, other, ground.count_unseen(other.heading), result < i)
+      ranking.wins_tie(tried[result], own, other, ground.count_unseen(other.heading), result < i)
     }
   }
 
-  tie = plan.tied_lines(tried)
-  plan.choose(tried, parallel.map(tried, route => {
+  tie = ranking.tied_lines(tried)
+  ranking.choose(tried, parallel.map(tried, route => {
     if route.lines.size == tie { ground.count_unseen(route.heading) } else { 0 }
   }))
 }
