@@ -5,6 +5,7 @@ import ./grid_file
 import ./sonar { Depth, Sonar }
 import ./spacing
 import ./survey
+import ./sweep
 
 fn grid_of(depths: Str) -> Grid {
   grid_file.parse("ncols 6\nnrows 2\nxllcorner 0\nyllcorner 0\ncellsize 10\n{depths}")
@@ -138,7 +139,7 @@ test "a run touches a footprint just when some point of it does" (
 fn leaves_model(column: u32, row: u32, heading: frame.Heading) -> Bool {
   layout = Layout.of(chart.Point { east: -700, north: 90_000 }, 1000, 3, 3) else panic("it's small")
   target = site.Target { cell: Cell { column, row }, reach: 5000 }
-  route = plan.for_heading(layout, [target], [], heading, 0)
+  route = sweep.for_heading(layout, [target], [], heading, 0)
   beyond_model(route, layout) == [0]
 }
 

@@ -11,6 +11,7 @@ import ./sight
 import ./site { Requirements, Target }
 import ./sonar { Depth, Width }
 import ./spacing
+import ./sweep
 import ./tour
 
 // What the plan of every heading starts from. `targets` are all the polygon's unflagged cells. The
@@ -92,12 +93,12 @@ pub spec fn Ground.is_infilled(self, block: [Target], lines: [Line], view: Frame
 
 spec fn Ground.heed_all_water(self, lines: [Line], view: Frame) -> Bool {
   every water: Target {
-    if @is_water(water) and Band.of(view, water) returns band { plan.heeds(lines, band) }
+    if @is_surveyable(water) and Band.of(view, water) returns band { plan.heeds(lines, band) }
   }
 }
 
 // It's a cell of the depth model that could be surveyed, inside the polygon or outside it.
-spec fn Ground.is_water(self, water: Target) -> Bool {
+spec fn Ground.is_surveyable(self, water: Target) -> Bool {
   water.cell.column < @model.layout.columns
     and water.cell.row < @model.layout.rows
     and @needs.allows(water.reach, @model.depth(water.cell))
@@ -201,7 +202,9 @@ fn Ground.main_lines(self, heading: Heading) -> List<Line> {
     result.is_empty()
   } else {
     result
-      == plan.for_heading(@model.layout, @deep_targets, @deep_waters, heading, @needs.overlap).lines
+      == sweep.for_heading(
+        @model.layout, @deep_targets, @deep_waters, heading, @needs.overlap,
+      ).lines
   }
 
   claim plan.go_there_and_back(result) and plan.go_to_starboard(result)
@@ -213,7 +216,7 @@ fn Ground.main_lines(self, heading: Heading) -> List<Line> {
   claim every line in result { 2 * line.track.reach <= @needs.sonar.max_width }
 
   if @deep_targets.is_empty() { return [] }
-  plan.for_heading(@model.layout, @deep_targets, @deep_waters, heading, @needs.overlap).lines
+  sweep.for_heading(@model.layout, @deep_targets, @deep_waters, heading, @needs.overlap).lines
 }
 
 // The cell is deep enough, and the main lines see all of it without crossing or looking over any
@@ -246,24 +249,31 @@ fn Ground.block_lines(self, block: [Target], heading: Heading, shallows: Obstacl
 
   // Water outside the block changes nothing unless a line would otherwise cross it too widely.
   claim if profile.gather(shallows.view, block).limited_to(@width_limit() / 2) returns bands {
-    free = plan.over(heading, bands, Limits(bands, shallows.view.layout.cell_size), @needs.overlap)
-    if @heed_all_water(free.lines, shallows.view) { result == free.lines }
+    unnarrowed = sweep.within_limits(
+      heading,
+      bands,
+      Limits(bands, shallows.view.layout.cell_size),
+      @needs.overlap,
+    )
+    if @heed_all_water(unnarrowed.lines, shallows.view) { result == unnarrowed.lines }
   }
 
   seabed = profile.gather(shallows.view, block).limited_to(@width_limit() / 2)
-  open = Limits(seabed, shallows.view.layout.cell_size)
-  waters = open.waters_near(seabed, block, shallows, @model, @needs)
-  lines = plan.among(heading, seabed, open, shallows.view, waters, @needs.overlap).lines
+  unnarrowed_limits = Limits(seabed, shallows.view.layout.cell_size)
+  waters = unnarrowed_limits.waters_near(seabed, block, shallows, @model, @needs)
+  lines = sweep.narrowed_if_needed(
+    heading, seabed, unnarrowed_limits, shallows.view, waters, @needs.overlap,
+  ).lines
   prove every target in block {
     seabed.bands.any(band => band.holds(Band.of(shallows.view, target)))
   }
 
   // Only the shallows need looking at, since deeper water gives at least the width limit.
   prove every water: Target {
-    if @is_water(water) {
+    if @is_surveyable(water) {
       @width_limit() / 2 <= water.reach
         or block.has(water)
-        or outside.is_water(water, block, shallows, @model, @needs)
+        or outside.is_shallow_water_outside(water, block, shallows, @model, @needs)
     }
   }
 

@@ -38,7 +38,7 @@ fn plan_alone(
 ) -> (List<Line>, List<Cell>) {
   targets = site.classify(model, cells, needs).targets
   waters = site.waters_outside(model, cells, needs)
-  lines = plan.for_heading(model.layout, targets, waters, heading, needs.overlap).lines
+  lines = sweep.for_heading(model.layout, targets, waters, heading, needs.overlap).lines
   unsafe = obstacles.find(model, needs, Frame(model.layout, heading))
   (lines, sight.unseen(targets, lines, unsafe).map(target => target.cell))
 }

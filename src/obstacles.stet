@@ -1,5 +1,7 @@
-// Files the unsafe cells, so that it's quick to find those in a rectangle, and how far ahead a
-// strip is clear of them.
+// Files the cells that are shallower than a minimum depth or have no depth, so that it's quick to
+// find those in a rectangle, and how far ahead a strip is clear of them. With the boat's minimum
+// they're the unsafe cells. With the infill depth they're the shallows, which the main lines aren't
+// counted on over or behind.
 import ./frame { Footprint, Frame, Offset, Span }
 import ./grid { Cell, Grid }
 import ./site { Requirements }

@@ -1,5 +1,6 @@
-// Holds swaths to the water outside the polygon. Lines run over it to cross a bay in the outline,
-// and to come abeam of an edge that's oblique to them.
+// Holds swaths to the water outside the area that's being planned, which is the polygon or a block
+// of infill. Lines run over that water to cross a bay in the area's outline, and to come abeam of
+// an edge that's oblique to them.
 import ./frame { Footprint, Frame, Offset, Span }
 import ./grid { Cell, CellSize, Grid }
 import ./obstacles { Obstacles }
@@ -11,7 +12,7 @@ import ./sonar { Reach, max_reach }
 // runs no further than `along`.
 type Strip { across: Span, reach: Reach, measured: Reach, along: Span? }
 
-// The strips are a cell wide, and lie side by side across the whole polygon.
+// The strips are a cell wide, and lie side by side across the whole area.
 pub type Limits { size: CellSize, first: Int, strips: List<Strip> }
   claim every i, strip in @strips {
     strip.across.low == (@first + i) * @size and strip.across.high == strip.across.low + @size
@@ -67,7 +68,7 @@ pub spec fn Limits.leave(self, centre: Offset, reach: Int) -> Bool {
   every strip in @strips { reach <= strip.leaves(centre) }
 }
 
-// `waters` are cells outside the polygon that could be surveyed.
+// `waters` are cells outside the area that could be surveyed.
 pub fn Limits.narrowed_for(self, seabed: Profile, view: Frame, waters: [Target]) -> Limits {
   proved require @is_measured(seabed)
   claim every water in waters { Band.of(view, water) returns _ }
@@ -99,7 +100,7 @@ pub fn Limits.waters_near(
   }
 
   claim every water: Target {
-    if is_water(water, block, shallows, model, needs) {
+    if is_shallow_water_outside(water, block, shallows, model, needs) {
       result.has(water) or @heed(seabed, Band.of(shallows.view, water))
     }
   }
@@ -118,7 +119,7 @@ pub fn Limits.waters_near(
     }
 
     invariant every water: Target {
-      if is_water(water, block, shallows, model, needs)
+      if is_shallow_water_outside(water, block, shallows, model, needs)
           and areas[..index].any(done => shallows.view.footprint(water.cell).meets(done)) {
         found.has(water) or @heed(seabed, Band.of(shallows.view, water))
       }
@@ -131,7 +132,7 @@ pub fn Limits.waters_near(
 }
 
 // It's a shallow cell outside the block, where the boat can sail.
-pub spec fn is_water(
+pub spec fn is_shallow_water_outside(
   water: Target,
   block: [Target],
   shallows: Obstacles,
@@ -157,7 +158,7 @@ fn Limits.waters_in(
   }
 
   claim every water: Target {
-    if is_water(water, block, shallows, model, needs)
+    if is_shallow_water_outside(water, block, shallows, model, needs)
         and shallows.view.footprint(water.cell).meets(area) {
       result.has(water) or @heed(seabed, Band.of(shallows.view, water))
     }
@@ -171,7 +172,8 @@ fn Limits.waters_in(
     }
 
     invariant every done: Target {
-      if is_water(done, block, shallows, model, needs) and cells[..index].has(done.cell) {
+      if is_shallow_water_outside(done, block, shallows, model, needs)
+          and cells[..index].has(done.cell) {
         found.has(done) or @heed(seabed, Band.of(shallows.view, done))
       }
     }
@@ -225,7 +227,7 @@ fn is_in(block: [Target], cell: Cell) -> Bool {
   block.get(at)?.cell == cell
 }
 
-// Starts each strip at a reach that the polygon's own cells already hold its lines to.
+// Starts each strip at a reach that the area's own cells already hold its lines to.
 pub fn Limits.new(seabed: Profile, size: CellSize) -> Limits {
   claim result.is_measured(seabed)
 

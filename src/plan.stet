@@ -1,11 +1,6 @@
 // Joins a heading's lines into a route.
-import parallel
-import ./frame { Frame, Heading, Offset }
-import ./grid { Layout }
-import ./outside { Limits }
-import ./profile { Band, Profile }
-import ./site { Target }
-import ./sonar { Overlap }
+import ./frame { Heading, Offset }
+import ./profile { Band }
 import ./spacing { Swath, Track }
 
 // `start` and `end` are measured along the plan's heading.
@@ -137,138 +132,8 @@ pub spec fn heeds(lines: [Line], cell: Band) -> Bool {
   }
 }
 
-// `waters` are the cells outside the polygon that could be surveyed.
-pub fn for_heading(
-  layout: Layout,
-  targets: [Target],
-  waters: [Target],
-  heading: Heading,
-  overlap: Overlap,
-) -> Plan {
-  require targets.size > 0
-  claim result.heading == heading and result.block_starts.is_empty()
-  claim go_to_starboard(result.lines)
-  claim every target in targets {
-    surveys(result.lines, Band.of(Frame(layout, heading), target))
-  }
-
-  claim every target in targets { heeds(result.lines, Band.of(Frame(layout, heading), target)) }
-  claim every water in waters { heeds(result.lines, Band.of(Frame(layout, heading), water)) }
-  claim every i in 1..result.lines.size {
-    spacing.are_good_neighbours(result.lines[i - 1].track, result.lines[i].track, overlap)
-  }
-
-  // No line is over empty seabed, where nothing would limit its swath.
-  claim every line in result.lines {
-    any target in targets { line.track.reach <= target.reach }
-  }
-
-  // Outside water changes nothing unless a line would otherwise cross it with too wide a swath.
-  claim if profile.gather(Frame(layout, heading), targets) returns bands {
-    free = over(heading, bands, Limits(bands, layout.cell_size), overlap)
-    if waters.all(water => heeds(free.lines, Band.of(Frame(layout, heading), water))) {
-      result == free
-    }
-  }
-
-  view = Frame(layout, heading)
-  seabed = profile.gather(view, targets)
-  planned = among(heading, seabed, Limits(seabed, layout.cell_size), view, waters, overlap)
-
-  // Each cell is held by a band, which is what `among` goes by.
-  prove every target in targets { seabed.bands.any(band => band.holds(Band.of(view, target))) }
-
-  planned
-}
-
-// Plans the lines for `open` limits, which no outside water has narrowed. Only if one of them
-// crosses some of the waters with too wide a swath are the limits narrowed, for all of the waters.
-pub fn among(
-  heading: Heading,
-  seabed: Profile,
-  open: Limits,
-  view: Frame,
-  waters: [Target],
-  overlap: Overlap,
-) -> Plan {
-  proved require open.is_measured(seabed)
-  claim result.heading == heading and result.block_starts.is_empty()
-  claim go_to_starboard(result.lines)
-  claim every cell: Band {
-    if seabed.bands.any(band => band.holds(cell)) {
-      surveys(result.lines, cell) and heeds(result.lines, cell)
-    }
-  }
-
-  claim every water in waters { heeds(result.lines, Band.of(view, water)) }
-  claim every cell: Band {
-    if open.heed(seabed, cell) { heeds(result.lines, cell) }
-  }
-
-  claim every i in 1..result.lines.size {
-    spacing.are_good_neighbours(result.lines[i - 1].track, result.lines[i].track, overlap)
-  }
-
-  claim every line in result.lines {
-    any band in seabed.bands { line.track.reach <= band.reach }
-  }
-
-  spec plain = over(heading, seabed, open, overlap)
-  claim if waters.all(water => heeds(plain.lines, Band.of(view, water))) { result == plain }
-
-  free = over(heading, seabed, open, overlap)
-
-  // With `any` in place of this loop, the proof of `for_headings` doesn't go through.
-  for water in waters {
-    if cross_too_widely(free.lines, Band.of(view, water)) {
-      return over(heading, seabed, open.narrowed_for(seabed, view, waters), overlap)
-    }
-  }
-
-  free
-}
-
-// Some line goes inside the cell, and not just along its side, with a wider swath than it allows.
-fn cross_too_widely(lines: [Line], cell: Band) -> Bool {
-  proved require go_to_starboard(lines)
-  claim result == not heeds(lines, cell)
-
-  first = lines.partition_point(line => line.track.centre <= cell.across.low)
-  end = lines.partition_point(line => line.track.centre < cell.across.high)
-  lines[first..end].any(line => {
-    cell.reach < line.track.reach
-      and min(line.start, line.end) < cell.along.high
-      and cell.along.low < max(line.start, line.end)
-  })
-}
-
-// Plans lines from port to starboard.
-pub fn over(heading: Heading, seabed: Profile, limits: Limits, overlap: Overlap) -> Plan {
-  claim result.heading == heading and result.block_starts.is_empty()
-  claim go_to_starboard(result.lines)
-  claim every cell: Band {
-    if seabed.bands.any(band => band.holds(cell)) {
-      surveys(result.lines, cell) and heeds(result.lines, cell)
-    }
-  }
-
-  claim every cell: Band {
-    if limits.heed(seabed, cell) { heeds(result.lines, cell) }
-  }
-
-  claim every i in 1..result.lines.size {
-    spacing.are_good_neighbours(result.lines[i - 1].track, result.lines[i].track, overlap)
-  }
-
-  claim every line in result.lines {
-    any band in seabed.bands { line.track.reach <= band.reach }
-  }
-
-  route(heading, spacing.space(seabed, limits, overlap))
-}
-
 // Runs the first line on the heading, the second back again, and so on.
-fn route(heading: Heading, swaths: [Swath]) -> Plan {
+pub fn route(heading: Heading, swaths: [Swath]) -> Plan {
   require swaths.size > 0
   claim result.heading == heading and result.lines.size == swaths.size
   claim result.block_starts.is_empty()
@@ -352,41 +217,6 @@ fn line_over(swath: Swath, runs_ahead: Bool) -> Line {
 fn turn_between(before: Line, after: Line) -> Turn {
   distance = F64(after.track.centre - before.track.centre).hypot(F64(after.start - before.end))
   Turn { distance: distance.round().to_int() else panic("the chart is finite") }
-}
-
-// Returns a plan for each heading, in the same order.
-pub fn for_headings(
-  layout: Layout,
-  targets: [Target],
-  waters: [Target],
-  headings: [Heading],
-  overlap: Overlap,
-) -> List<Plan> {
-  require targets.size > 0
-  claim result.size == headings.size
-  claim every i in 0..headings.size {
-    result[i] == for_heading(layout, targets, waters, headings[i], overlap)
-  }
-
-  claim every plan in result {
-    every target in targets {
-      surveys(plan.lines, Band.of(Frame(layout, plan.heading), target))
-    }
-  }
-
-  claim every plan in result {
-    every water in waters {
-      heeds(plan.lines, Band.of(Frame(layout, plan.heading), water))
-    }
-  }
-
-  claim every plan in result {
-    every target in targets {
-      heeds(plan.lines, Band.of(Frame(layout, plan.heading), target))
-    }
-  }
-
-  parallel.map(headings, heading => for_heading(layout, targets, waters, heading, overlap))
 }
 
 // Gives the lines of every plan a run-in of this length.

@@ -12,6 +12,7 @@ import ./sight
 import ./site { Requirements, Site, Target }
 import ./sonar { Depth }
 import ./spacing
+import ./sweep
 import ./ranking
 
 pub type Headings = List<Heading> where it.size > 0
@@ -151,7 +152,7 @@ pub fn make(
   claim if succeeds and infill_depth is none and result.chosen is not none {
     waters = site.waters_outside(model, raster.cells_inside(polygon, model.layout), needs)
     result.tried.size == headings.size and every i in 0..headings.size {
-      own = plan.for_heading(model.layout, result.site.targets, waters, headings[i], needs.overlap)
+      own = sweep.for_heading(model.layout, result.site.targets, waters, headings[i], needs.overlap)
       result.tried[i] == own.with_run_in(run_in else 0)
     }
   }
@@ -258,7 +259,7 @@ pub fn make(
   }
 
   waters = site.waters_outside(model, inside, needs)
-  routes = plan.for_headings(model.layout, cells.targets, waters, headings, needs.overlap)
+  routes = sweep.for_headings(model.layout, cells.targets, waters, headings, needs.overlap)
   prove every target in cells.targets { 2 * target.reach <= needs.sonar.max_width }
   prove every route in routes {
     every line in route.lines { 2 * line.track.reach <= needs.sonar.max_width }
