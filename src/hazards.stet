@@ -192,12 +192,12 @@ fn merged(stretches: [Stretch]) -> List<Stretch> {
   joined
 }
 
-// Returns, for each turn, whether the straight run to the next line's run-in crosses or touches a
-// cell that's too shallow or has no depth.
-pub fn unsafe_runs(route: Plan, model: Grid, needs: Requirements) -> List<Bool> {
-  // Just the runs that touch an unsafe cell are marked.
-  claim result.size == route.turns.size and every i in 0..result.size {
-    result[i] == any cell: Cell {
+// Returns the positions of the lines whose straight run to the next line's run-in crosses or
+// touches a cell that's too shallow or has no depth.
+pub fn unsafe_runs(route: Plan, model: Grid, needs: Requirements) -> List<Int> {
+  claim every index in result { 0 <= index < route.turns.size }
+  claim every i in 0..route.turns.size {
+    result.has(i) == any cell: Cell {
       obstacles.is_obstacle(cell, model, needs)
         and run_touches(
           route.lines[i],
@@ -209,7 +209,7 @@ pub fn unsafe_runs(route: Plan, model: Grid, needs: Requirements) -> List<Bool> 
 
   view = Frame(model.layout, route.heading)
   unsafe = obstacles.find(model, needs, view)
-  var found = List<Bool>()
+  var found = List<Int>()
   for index in 0..route.turns.size {
     // The claim looks at each run again. This saves a long search to show that it can.
     invariant every done in 0..index {
@@ -218,7 +218,9 @@ pub fn unsafe_runs(route: Plan, model: Grid, needs: Requirements) -> List<Bool> 
 
     (before, after) = (route.lines[index], route.lines[index + 1].run_in(route.run_in))
     area = around_run(before, after)
-    found.push(unsafe.any_within(area, cell => run_touches(before, after, view.footprint(cell))))
+    if unsafe.any_within(area, cell => run_touches(before, after, view.footprint(cell))) {
+      found.push(index)
+    }
   }
 
   found
@@ -233,24 +235,28 @@ pub spec fn run_in_touches(line: Line, length: Int, footprint: Footprint) -> Boo
     and min(begins, line.start) <= footprint.along.high
 }
 
-// Returns, for each line, whether its run-in crosses or touches a cell that's too shallow or has no
-// depth.
-pub fn unsafe_run_ins(route: Plan, model: Grid, needs: Requirements) -> List<Bool> {
-  claim result.size == route.lines.size and every i, line in route.lines {
-    result[i] == any cell: Cell {
+// Returns the positions of the lines whose run-ins cross or touch a cell that's too shallow or has
+// no depth.
+pub fn unsafe_run_ins(route: Plan, model: Grid, needs: Requirements) -> List<Int> {
+  claim every index in result { 0 <= index < route.lines.size }
+  claim every i, line in route.lines {
+    result.has(i) == any cell: Cell {
       obstacles.is_obstacle(cell, model, needs)
         and run_in_touches(line, route.run_in, Frame(model.layout, route.heading).footprint(cell))
     }
   }
 
-  if route.run_in == 0 { return List.filled(route.lines.size, false) }
+  if route.run_in == 0 { return [] }
 
   unsafe = obstacles.find(model, needs, Frame(model.layout, route.heading))
-  route.lines.map(line => {
+  var found = List<Int>()
+  for index, line in route.lines {
     Line { track, start, end } = line.run_in(route.run_in)
     area = Footprint { across: around(track.centre, track.centre), along: around(start, end) }
-    unsafe.any_within(area, _ => true)
-  })
+    if unsafe.any_within(area, _ => true) { found.push(index) }
+  }
+
+  found
 }
 
 // It has a centimetre to spare at each end, so that it meets whatever touches them.

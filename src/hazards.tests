@@ -77,8 +77,8 @@ test "a block that's to port of the lines before it is warned of, and so is the 
   route = plan.join(0, [east], [[middle], [west]])
   far_half = Stretch { from: 1000, to: 2000 }
   expect find(route, model, needs) == [[far_half], [], [Stretch { from: 0, to: 1000 }]]
-  expect unsafe_runs(route, model, needs) == [true, true]
-  expect unsafe_runs(plan.join(0, [west], [[east], [middle]]), model, needs) == [true, false]
+  expect unsafe_runs(route, model, needs) == [0, 1]
+  expect unsafe_runs(plan.join(0, [west], [[east], [middle]]), model, needs) == [0]
 }
 
 test "a stretch stops at the ends of its line" {
@@ -167,30 +167,27 @@ fn deep_enough() -> Requirements {
 }
 
 test "a run-in that touches a shoal is found, and one that's a centimetre short of it isn't" {
-  (depths, found) = each(
-    ("1 9 9 9 9 9\n9 9 9 9 9 9", [true, false]),
-    ("9 9 9 9 9 9\n9 9 9 9 9 -9999", [false, true]),
-  )
+  (depths, found) = each(("1 9 9 9 9 9\n9 9 9 9 9 9", [0]), ("9 9 9 9 9 9\n9 9 9 9 9 -9999", [1]))
 
   expect unsafe_run_ins(there_and_back(each(1000, 1_000_000)), grid_of(depths), deep_enough())
     == found
-  expect unsafe_run_ins(there_and_back(999), grid_of(depths), deep_enough()) == [false, false]
+  expect unsafe_run_ins(there_and_back(999), grid_of(depths), deep_enough()).is_empty()
 }
 
 test "a line that starts at a shoal has an unsafe run-in, unless that has no length" {
   model = grid_of("9 1 9 9 9 9\n9 9 9 9 9 9")
-  expect unsafe_run_ins(there_and_back(1), model, deep_enough()) == [true, false]
-  expect unsafe_run_ins(there_and_back(0), model, deep_enough()) == [false, false]
+  expect unsafe_run_ins(there_and_back(1), model, deep_enough()) == [0]
+  expect unsafe_run_ins(there_and_back(0), model, deep_enough()).is_empty()
 }
 
 test "the run that's checked is the one to where the run-in begins" {
   // The run to the line's own start touches the first shoal. The second is beside the run-in.
   (first, second) = (grid_of("9 9 9 9 9 9\n9 9 9 1 9 9"), grid_of("9 9 9 9 9 1\n9 9 9 9 9 9"))
-  expect unsafe_runs(there_and_back(0), first, deep_enough()) == [true]
-  expect unsafe_runs(there_and_back(2000), first, deep_enough()) == [false]
-  expect unsafe_runs(there_and_back(0), second, deep_enough()) == [false]
-  expect unsafe_runs(there_and_back(2000), second, deep_enough()) == [true]
-  expect unsafe_run_ins(there_and_back(2000), second, deep_enough()) == [false, false]
+  expect unsafe_runs(there_and_back(0), first, deep_enough()) == [0]
+  expect unsafe_runs(there_and_back(2000), first, deep_enough()).is_empty()
+  expect unsafe_runs(there_and_back(0), second, deep_enough()).is_empty()
+  expect unsafe_runs(there_and_back(2000), second, deep_enough()) == [0]
+  expect unsafe_run_ins(there_and_back(2000), second, deep_enough()).is_empty()
 }
 
 test "a run-in may begin on the edge of the depth model, and no further out" {

@@ -32,12 +32,12 @@ fn warnings(chosen: Plan, bars: [Int], model: Grid, needs: Requirements) -> List
   warn(
     edit found,
     "the runs from these lines to the next cross shoals or unknown depths",
-    marked(hazards.unsafe_runs(chosen, model, needs)),
+    hazards.unsafe_runs(chosen, model, needs),
   )
   warn(
     edit found,
     "the run-ins to these lines cross shoals or unknown depths",
-    marked(hazards.unsafe_run_ins(chosen, model, needs)),
+    hazards.unsafe_run_ins(chosen, model, needs),
   )
   warn(edit found, "no overlap is planned across the bar between these lines and the next", bars)
   warn(
@@ -57,10 +57,6 @@ fn warnings(chosen: Plan, bars: [Int], model: Grid, needs: Requirements) -> List
 fn warn(edit found: List<Text>, message: Str, positions: [Int]) {
   numbers = positions.map(index => "{index + 1}")
   if numbers.size > 0 { found.push("Warning: {message}: {numbers.join(", ")}\n") }
-}
-
-fn marked(marks: [Bool]) -> List<Int> {
-  List.filled_by(marks.size, index => index).filter(index => marks[index])
 }
 
 fn summary(chosen: Plan, has_infill: Bool, has_run_ins: Bool, pace: Pace) -> Text {
