@@ -201,7 +201,7 @@ pub fn unsafe_runs(route: Plan, model: Grid, needs: Requirements) -> List<Int> {
       obstacles.is_obstacle(cell, model, needs)
         and run_touches(
           route.lines[i],
-          route.lines[i + 1].run_in(route.run_in),
+          route.run_in(route.lines[i + 1]),
           Frame(model.layout, route.heading).footprint(cell),
         )
     }
@@ -213,10 +213,10 @@ pub fn unsafe_runs(route: Plan, model: Grid, needs: Requirements) -> List<Int> {
   for index in 0..route.turns.size {
     // The claim looks at each run again. This saves a long search to show that it can.
     invariant every done in 0..index {
-      around_run(route.lines[done], route.lines[done + 1].run_in(route.run_in)) returns _
+      around_run(route.lines[done], route.run_in(route.lines[done + 1])) returns _
     }
 
-    (before, after) = (route.lines[index], route.lines[index + 1].run_in(route.run_in))
+    (before, after) = (route.lines[index], route.run_in(route.lines[index + 1]))
     area = around_run(before, after)
     if unsafe.any_within(area, cell => run_touches(before, after, view.footprint(cell))) {
       found.push(index)
@@ -242,16 +242,20 @@ pub fn unsafe_run_ins(route: Plan, model: Grid, needs: Requirements) -> List<Int
   claim every i, line in route.lines {
     result.has(i) == any cell: Cell {
       obstacles.is_obstacle(cell, model, needs)
-        and run_in_touches(line, route.run_in, Frame(model.layout, route.heading).footprint(cell))
+        and run_in_touches(
+          line,
+          route.run_in_length else 0,
+          Frame(model.layout, route.heading).footprint(cell),
+        )
     }
   }
 
-  if route.run_in == 0 { return [] }
+  if route.run_in_distance() == 0 { return [] }
 
   unsafe = obstacles.find(model, needs, Frame(model.layout, route.heading))
   var found = List<Int>()
   for index, line in route.lines {
-    Line { track, start, end } = line.run_in(route.run_in)
+    Line { track, start, end } = route.run_in(line)
     area = Footprint { across: around(track.centre, track.centre), along: around(start, end) }
     if unsafe.any_within(area, _ => true) { found.push(index) }
   }
@@ -315,15 +319,15 @@ pub fn beyond_model(route: Plan, layout: Layout) -> List<Int> {
 pub fn run_ins_beyond_model(route: Plan, layout: Layout) -> List<Int> {
   claim every index in result { 0 <= index < route.lines.size }
   claim every index, line in route.lines {
-    start =
-      Frame(layout, route.heading).position(line.track.centre, line.run_in(route.run_in).start)
+    run_in = route.run_in(line)
+    start = Frame(layout, route.heading).position(line.track.centre, run_in.start)
     end = Frame(layout, route.heading).position(line.track.centre, line.start)
     result.has(index)
-      == (route.run_in > 0 and not (is_on_model(start, layout) and is_on_model(end, layout)))
+      == (run_in.length() > 0 and not (is_on_model(start, layout) and is_on_model(end, layout)))
   }
 
-  if route.run_in == 0 { return [] }
-  leaving(route.lines.map(line => line.run_in(route.run_in)), route.heading, layout)
+  if route.run_in_distance() == 0 { return [] }
+  leaving(route.lines.map(line => route.run_in(line)), route.heading, layout)
 }
 
 fn leaving(lines: [Line], heading: Heading, layout: Layout) -> List<Int> {

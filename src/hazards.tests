@@ -157,7 +157,7 @@ test "a line that stops on the edge of the depth model hasn't left it" {
 }
 
 // Runs east along the north row from 20 m to 40 m, and back along the south row.
-fn there_and_back(run_in: plan.RunIn) -> Plan {
+fn there_and_back(run_in: plan.RunInLength) -> Plan {
   lines = [-1500, -500].map(centre => Line { ..northward(centre), start: 2000, end: 4000 })
   plan.join(90, lines, []).with_run_in(run_in)
 }

@@ -122,6 +122,7 @@ spec fn Ground.targets_have(self, block: [Target]) -> Bool {
 
 pub fn Ground.draft(self, heading: Heading) -> Draft {
   claim result.route.heading == heading and result.route.main_lines() == @main_lines(heading)
+  claim result.route.has_infill
   claim identical(result.shallows.view, Frame(@model.layout, heading))
   claim @is_drafted(result)
   claim every line in result.route.lines { 2 * line.track.reach <= @needs.sonar.max_width }

@@ -7,7 +7,7 @@ import ./chart { Metres }
 import ./frame { Heading }
 import ./grid { Grid }
 import ./grid_file
-import ./plan { RunIn }
+import ./plan { RunInLength }
 import ./report
 import ./seabed { TypicalDepth }
 import ./site { Requirements }
@@ -28,7 +28,7 @@ data PlanOptions {
   headings: HeadingList?,    // the headings to try, such as 0,45,90 (default: every 15 degrees)
   min_depth: MinDepth = 2,   // flag water that's shallower than this
   infill: InfillDepth?,      // space the main lines for this depth, and run infill over the rest
-  run_in: RunInLength?,      // be steady on course for this far before each line starts
+  run_in: RunInMetres?,      // be steady on course for this far before each line starts
   speed: Knots = 5,          // the boat's speed
   turn_time: Duration = 1m,  // the time to come about
 }
@@ -60,7 +60,7 @@ Command is cli.Cli
 type Length = Metres where 0 < it <= 100_000, "must be from 0.01 to 100,000 metres"
 type MinDepth = Metres where 0 <= it <= 20_000, "must be from 0 to 20,000 metres"
 type InfillDepth = Metres where 0 < it <= 20_000, "must be from 0.01 to 20,000 metres"
-type RunInLength = Metres where 0 <= it <= 10_000, "must be from 0 to 10,000 metres"
+type RunInMetres = Metres where 0 <= it <= 10_000, "must be from 0 to 10,000 metres"
 
 data HeadingList { headings: Headings }
 
@@ -140,8 +140,8 @@ fn print_plan(area_file: cli.File, options: PlanOptions) {
   }
 
   headings = options.headings?.headings else usual_headings()
-  run_in: RunIn? = options.run_in?.units
-  planned = survey.make(polygon, model, needs, headings, infill_depth, run_in) catch e {
+  run_in_length: RunInLength? = options.run_in?.units
+  planned = survey.make(polygon, model, needs, headings, infill_depth, run_in_length) catch e {
     fail Failure.bad_input("{e}")
   }
 

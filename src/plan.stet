@@ -9,11 +9,11 @@ pub data Line { track: Track, start: Offset, end: Offset }
 pub fn Line.length(self) -> Int { (@end - @start).abs() }
 pub fn Line.runs_ahead(self) -> Bool { @start < @end }
 
-// The length of a run-in, in centimetres.
-pub type RunIn = Int where 0 <= it <= 1_000_000
+// In centimetres.
+pub type RunInLength = Int where 0 <= it <= 1_000_000
 
 // Returns the straight stretch that leads up to the line. The sonar isn't counted on along it.
-pub fn Line.run_in(self, length: RunIn) -> Line {
+pub fn Line.run_in(self, length: RunInLength) -> Line {
   claim result.track == @track and result.end == @start
   claim (result.end - result.start).abs() == length
 
@@ -29,13 +29,15 @@ pub fn Line.run_in(self, length: RunIn) -> Line {
 pub data Turn { distance: Int }
 
 // The main lines come first, and then any blocks of infill. `block_starts` has the position of each
-// block's first line. Every line has a run-in of the same length, which may be 0.
+// block's first line. A plan with infill may need no blocks. If run-ins were asked for, every line
+// has one of the same length, which may be 0.
 pub type Plan {
   pub readonly heading: Heading,
   pub readonly lines: List<Line>,
   pub readonly turns: List<Turn>,
+  pub readonly has_infill: Bool,
   pub readonly block_starts: List<Size>,
-  pub readonly run_in: RunIn = 0,
+  pub readonly run_in_length: RunInLength? = none,
 }
   claim @turns.size == @lines.size - 1
   claim go_there_and_back(@lines)
@@ -45,9 +47,10 @@ pub type Plan {
   }
 
   claim every i in 1..@lines.size {
-    @turns[i - 1] == turn_between(@lines[i - 1], @lines[i].run_in(@run_in))
+    @turns[i - 1] == turn_between(@lines[i - 1], @lines[i].run_in(@run_in_length else 0))
   }
 
+  claim @has_infill or @block_starts.is_empty()
   claim every start in @block_starts { start < @lines.size }
   claim every k in 1..@block_starts.size { @block_starts[k - 1] < @block_starts[k] }
 
@@ -57,6 +60,9 @@ pub fn Plan.main_lines(self) -> [Line] { @lines[..(@block_starts.first() else @l
 pub fn Plan.block_lines(self, block: Size) -> [Line] {
   @lines[@block_starts[block]..(@block_starts.get(block + 1) else @lines.size)]
 }
+
+// Returns the run-in to one of the lines. In a plan without run-ins, it has no length.
+pub fn Plan.run_in(self, line: Line) -> Line { line.run_in(@run_in_length else 0) }
 
 // The first line runs on the heading, the second back again, and so on.
 pub spec fn go_there_and_back(lines: [Line]) -> Bool {
@@ -75,16 +81,17 @@ pub spec fn go_to_starboard(lines: [Line]) -> Bool {
 
 pub fn Plan.line_distance(self) -> Int { @lines.sum(line => line.length()) }
 pub fn Plan.turn_distance(self) -> Int { @turns.sum(turn => turn.distance) }
-pub fn Plan.run_in_distance(self) -> Int { @lines.size * @run_in }
+pub fn Plan.run_in_distance(self) -> Int { @lines.size * (@run_in_length else 0) }
 
 pub fn Plan.whole_distance(self) -> Int { @line_distance() + @turn_distance() + @run_in_distance() }
 
-// Returns the same lines, each with a run-in of this length.
-pub fn Plan.with_run_in(self, run_in: RunIn) -> Plan {
-  claim result.run_in == run_in and result.heading == @heading
+// Returns the same lines, each with a run-in of this length, or else with none.
+pub fn Plan.with_run_in(self, length: RunInLength?) -> Plan {
+  claim result.run_in_length == length and result.heading == @heading
   claim result.lines == @lines and result.block_starts == @block_starts
+  claim result.has_infill == @has_infill
 
-  Plan { ..self, run_in, turns: turns_between(@lines, run_in) }
+  Plan { ..self, run_in_length: length, turns: turns_between(@lines, length else 0) }
 }
 
 // Returns the positions of the lines whose swaths don't meet the next one's.
@@ -136,18 +143,18 @@ pub spec fn heeds(lines: [Line], cell: Band) -> Bool {
 pub fn route(heading: Heading, swaths: [Swath]) -> Plan {
   require swaths.size > 0
   claim result.heading == heading and result.lines.size == swaths.size
-  claim result.block_starts.is_empty()
+  claim not result.has_infill
   claim every i in 0..swaths.size { result.lines[i] == line_over(swaths[i], i % 2 == 0) }
 
   lines = List.filled_by(swaths.size, i => line_over(swaths[i], i % 2 == 0))
-  Plan { heading, turns: turns_between(lines), lines, block_starts: [] }
+  Plan { heading, turns: turns_between(lines), lines, has_infill: false, block_starts: [] }
 }
 
 // Runs the main lines and then each block, turning lines round so that each runs the opposite way
 // to the one before.
 pub fn join(heading: Heading, main: [Line], blocks: [List<Line>]) -> Plan {
   require main.size + blocks.size > 0, blocks.all(block => block.size > 0)
-  claim result.heading == heading and result.block_starts.size == blocks.size
+  claim result.heading == heading and result.has_infill and result.block_starts.size == blocks.size
   claim if go_there_and_back(main) { result.main_lines() == main }
   claim every k in 0..blocks.size { are_alike(result.block_lines(k), blocks[k]) }
   claim every line in result.lines { comes_from(line, main, blocks) }
@@ -161,7 +168,7 @@ pub fn join(heading: Heading, main: [Line], blocks: [List<Line>]) -> Plan {
     add_lines(edit lines, block)
   }
 
-  Plan { heading, turns: turns_between(lines), lines, block_starts }
+  Plan { heading, turns: turns_between(lines), lines, has_infill: true, block_starts }
 }
 
 pub spec fn comes_from(line: Line, main: [Line], blocks: [List<Line>]) -> Bool {
@@ -204,8 +211,8 @@ pub fn Line.at_position(self, position: Size) -> Line {
   line_over(Swath { track: @track, along }, position % 2 == 0)
 }
 
-fn turns_between(lines: [Line], run_in: RunIn = 0) -> List<Turn> {
-  List.filled_by(lines.size - 1, i => turn_between(lines[i], lines[i + 1].run_in(run_in)))
+fn turns_between(lines: [Line], run_in_length: RunInLength = 0) -> List<Turn> {
+  List.filled_by(lines.size - 1, i => turn_between(lines[i], lines[i + 1].run_in(run_in_length)))
 }
 
 fn line_over(swath: Swath, runs_ahead: Bool) -> Line {
@@ -220,17 +227,17 @@ fn turn_between(before: Line, after: Line) -> Turn {
 }
 
 // Gives the lines of every plan a run-in of this length.
-pub fn with_run_ins(plans: [Plan], run_in: RunIn) -> List<Plan> {
+pub fn with_run_ins(plans: [Plan], length: RunInLength?) -> List<Plan> {
   claim result.size == plans.size
-  claim every i in 0..plans.size { result[i] == plans[i].with_run_in(run_in) }
+  claim every i in 0..plans.size { result[i] == plans[i].with_run_in(length) }
   claim every i in 0..plans.size {
     result[i].heading == plans[i].heading and result[i].lines == plans[i].lines
   }
 
   claim every plan in result {
-    plan.run_in == run_in
+    plan.run_in_length == length
       and any plain in plans { plain.heading == plan.heading and plain.lines == plan.lines }
   }
 
-  plans.map(plan => plan.with_run_in(run_in))
+  plans.map(plan => plan.with_run_in(length))
 }

@@ -65,5 +65,5 @@ test "each run-in leads up to its line, and the run goes to where it begins" {
     == [(0, -40, 0), (30, 140, 100), (0, -40, 0)]
   expect led_in.turns.map(turn => turn.distance) == [50, 50]
   expect led_in.run_in_distance() == 120
-  expect led_in.with_run_in(0) == plain
+  expect led_in.with_run_in(0).turns == plain.turns and led_in.with_run_in(none) == plain
 }

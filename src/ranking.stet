@@ -5,7 +5,7 @@ import ./plan { Plan }
 spec fn distance(route: Plan) -> Int {
   route.lines.sum(line => (line.end - line.start).abs())
     + route.turns.sum(turn => turn.distance)
-    + route.lines.size * route.run_in
+    + route.lines.size * (route.run_in_length else 0)
 }
 
 // The plan leaves fewer cells unseen, or as many and has a shorter route, or else is listed first.

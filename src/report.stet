@@ -13,8 +13,8 @@ import ./timing { Pace }
 pub fn write(planned: Survey, model: Grid, needs: Requirements, pace: Pace) -> Text {
   var sections = List<Text>()
   if planned.chosen is some(chosen) {
-    sections.push(summary(chosen, planned.has_infill, planned.has_run_ins, pace))
-    sections.push(line_table(chosen, planned.has_infill, planned.has_run_ins, model))
+    sections.push(summary(chosen, pace))
+    sections.push(line_table(chosen, model))
     if hazard_table(hazards.find(chosen, model, needs)) is some(table) { sections.push(table) }
     sections.append(warnings(chosen, planned.bars, model, needs))
     sections.push(heading_table(planned.tried, pace))
@@ -59,11 +59,16 @@ fn warn(edit found: List<Text>, message: Str, positions: [Int]) {
   if numbers.size > 0 { found.push("Warning: {message}: {numbers.join(", ")}\n") }
 }
 
-fn summary(chosen: Plan, has_infill: Bool, has_run_ins: Bool, pace: Pace) -> Text {
+fn summary(chosen: Plan, pace: Pace) -> Text {
   lines = chosen.lines.size.with_noun("line", "lines")
   turns = chosen.turns.size.with_noun("turn", "turns")
-  infill = if has_infill { "\n{infill_summary(chosen)}" } else { "" }
-  run_ins = if has_run_ins { ", {metres(chosen.run_in_distance())} m on run-ins" } else { "" }
+  infill = if chosen.has_infill { "\n{infill_summary(chosen)}" } else { "" }
+  run_ins = if chosen.run_in_length is none {
+    ""
+  } else {
+    ", {metres(chosen.run_in_distance())} m on run-ins"
+  }
+
   """
     Heading {degrees(chosen.heading)}: {lines}, {turns}{infill}
     Distance: {metres(chosen.line_distance())} m on lines, {metres(chosen.turn_distance())} m between them{run_ins}
@@ -77,38 +82,53 @@ fn infill_summary(chosen: Plan) -> Text {
   "Infill: {lines} in {chosen.block_starts.size.with_noun("block", "blocks")}"
 }
 
-fn line_table(chosen: Plan, has_infill: Bool, has_run_ins: Bool, model: Grid) -> Text {
-  view = Frame(model.layout, chosen.heading)
-  var titles: List<Text> = ["Line", "Course"]
-  if has_run_ins { titles.append(["Run-in E", "Run-in N"]) }
-  titles.append(["Start E", "Start N", "End E", "End N", "Length", "Swath"])
+// The columns of the table of lines, in order.
+table Column   | title: Str {
+  number       | "Line"
+  course       | "Course"
+  run_in_east  | "Run-in E"
+  run_in_north | "Run-in N"
+  start_east   | "Start E"
+  start_north  | "Start N"
+  end_east     | "End E"
+  end_north    | "End N"
+  length       | "Length"
+  swath        | "Swath"
+  block        | "Block"
+}
 
-  var rows: List<List<Text>> = [titles]
-  for index, line in chosen.lines {
-    var lengths = List<Int>()
-    if has_run_ins {
-      begins = view.position(line.track.centre, line.run_in(chosen.run_in).start)
-      lengths.append([begins.east, begins.north])
-    }
-
-    start = view.position(line.track.centre, line.start)
-    end = view.position(line.track.centre, line.end)
-    lengths.append([
-      start.east,
-      start.north,
-      end.east,
-      end.north,
-      line.length(),
-      2 * line.track.reach,
-    ])
-    rows.push(
-      ["{index + 1}", degrees(course(chosen.heading, line))] + lengths.map(length => metres(length))
-    )
+fn Column.is_shown(self, chosen: Plan) -> Bool {
+  match self {
+    :run_in_east | :run_in_north => chosen.run_in_length is not none
+    :block => chosen.has_infill
+    else => true
   }
+}
 
-  if has_infill {
-    rows[0].push("Block")
-    for index in 0..chosen.lines.size { rows[index + 1].push(block_name(chosen, index)) }
+fn Column.entry(self, chosen: Plan, index: Size, view: Frame) -> Text {
+  line = chosen.lines[index]
+  across = line.track.centre
+  match self {
+    :number => "{index + 1}"
+    :course => degrees(course(chosen.heading, line))
+    :run_in_east => metres(view.position(across, chosen.run_in(line).start).east)
+    :run_in_north => metres(view.position(across, chosen.run_in(line).start).north)
+    :start_east => metres(view.position(across, line.start).east)
+    :start_north => metres(view.position(across, line.start).north)
+    :end_east => metres(view.position(across, line.end).east)
+    :end_north => metres(view.position(across, line.end).north)
+    :length => metres(line.length())
+    :swath => metres(2 * line.track.reach)
+    :block => block_name(chosen, index)
+  }
+}
+
+fn line_table(chosen: Plan, model: Grid) -> Text {
+  view = Frame(model.layout, chosen.heading)
+  columns = Column.all.filter(column => column.is_shown(chosen))
+  var rows: List<List<Text>> = [columns.map(column => "{column.title}")]
+  for index in 0..chosen.lines.size {
+    rows.push(columns.map(column => column.entry(chosen, index, view)))
   }
 
   right_aligned(rows)

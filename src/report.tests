@@ -25,7 +25,7 @@ data Trial {
   heading: Heading,
   overlap: Overlap = 20,
   has_infill: Bool = false,
-  run_in: plan.RunIn? = none,
+  run_in: plan.RunInLength? = none,
 }
 
 fn hundredths(amount: F64) -> Int { (100.0 * amount).round().to_int() else panic("it's small") }
@@ -632,9 +632,9 @@ table Bottom | depth: sonar.Depth? | is_unsafe: Bool {
   missing    | none                | true
 }
 
-type Column = Int where 0 <= it < harbour_columns
-type Row = Int where 0 <= it < harbour_rows
-type Feature = spot(Column, Row) | north_south(Column) | east_west(Row)
+type HarbourColumn = Int where 0 <= it < harbour_columns
+type HarbourRow = Int where 0 <= it < harbour_rows
+type Feature = spot(HarbourColumn, HarbourRow) | north_south(HarbourColumn) | east_west(HarbourRow)
 type Features = List<(Feature, Bottom)> where it.size <= 8
 type Quarter = Int where 0 <= it < 4
 

@@ -5,7 +5,7 @@ import ./frame { Frame, Heading }
 import ./grid { Cell, Grid }
 import ./infill { Ground }
 import ./obstacles
-import ./plan { Plan, RunIn }
+import ./plan { Plan, RunInLength }
 import ./profile { Band }
 import ./raster
 import ./sight
@@ -22,8 +22,6 @@ pub type Headings = List<Heading> where it.size > 0
 // its lines that have a bar between them and the next.
 pub data Survey {
   site: Site,
-  has_infill: Bool,
-  has_run_ins: Bool,
   tried: List<Plan>,
   chosen: Plan?,
   unseen: List<Target>,
@@ -42,7 +40,7 @@ pub fn make(
   needs: Requirements,
   headings: Headings,
   infill_depth: Depth? = none,
-  run_in: RunIn? = none,
+  run_in_length: RunInLength? = none,
 ) -> Survey {
   require if infill_depth is some(depth) { needs.reach_in(depth) is not none }
   claim fails == not model.layout.bounds.holds(polygon.bounds)
@@ -153,7 +151,7 @@ pub fn make(
     waters = site.waters_outside(model, raster.cells_inside(polygon, model.layout), needs)
     result.tried.size == headings.size and every i in 0..headings.size {
       own = sweep.for_heading(model.layout, result.site.targets, waters, headings[i], needs.overlap)
-      result.tried[i] == own.with_run_in(run_in else 0)
+      result.tried[i] == own.with_run_in(run_in_length)
     }
   }
 
@@ -178,17 +176,20 @@ pub fn make(
     inside = raster.cells_inside(polygon, model.layout)
     ground = Ground(model, needs, depth, inside, result.site.targets)
     (every other in result.tried {
-      other == ground.draft(other.heading).route.with_run_in(run_in else 0)
+      other == ground.draft(other.heading).route.with_run_in(run_in_length)
     })
       and result.unseen == ground.unseen(ground.draft(chosen.heading))
       and result.bars == ground.bars(chosen)
   }
 
-  claim if succeeds { result.has_infill == (infill_depth is not none) }
+  claim if succeeds {
+    result.tried.all(other => other.has_infill == (infill_depth is not none))
+  }
 
   // Every heading's lines have the run-in that was asked for.
-  claim if succeeds { result.has_run_ins == (run_in is not none) }
-  claim if succeeds { result.tried.all(other => other.run_in == (run_in else 0)) }
+  claim if succeeds {
+    result.tried.all(other => other.run_in_length == run_in_length)
+  }
 
   // Every heading is tried, and none has fewer lines than the chosen one.
   claim if succeeds and result.chosen is some(chosen) {
@@ -233,29 +234,20 @@ pub fn make(
   if not model.layout.bounds.holds(polygon.bounds) { fail BeyondModel {} }
   inside = raster.cells_inside(polygon, model.layout)
   cells = site.classify(model, inside, needs)
-  (has_infill, has_run_ins) = (infill_depth is not none, run_in is not none)
   if cells.targets.is_empty() {
-    return Survey {
-      site: cells,
-      has_infill,
-      has_run_ins,
-      tried: [],
-      chosen: none,
-      unseen: [],
-      bars: [],
-    }
+    return Survey { site: cells, tried: [], chosen: none, unseen: [], bars: [] }
   }
 
   if infill_depth is some(depth) {
     ground = Ground(model, needs, depth, inside, cells.targets)
-    tried = plan.with_run_ins(ground.routes(headings), run_in else 0)
+    tried = plan.with_run_ins(ground.routes(headings), run_in_length)
     chosen = tried[choose_with_infill(tried, ground)]
 
     // Keeping every heading's blocks would take far more memory than finding the chosen ones again.
     unseen = ground.unseen(ground.draft(chosen.heading))
     prove unseen.size == ground.count_unseen(chosen.heading)
     bars = ground.bars(chosen)
-    return Survey { site: cells, has_infill, has_run_ins, chosen, tried, unseen, bars }
+    return Survey { site: cells, chosen, tried, unseen, bars }
   }
 
   waters = site.waters_outside(model, inside, needs)
@@ -265,12 +257,12 @@ pub fn make(
     every line in route.lines { 2 * line.track.reach <= needs.sonar.max_width }
   }
 
-  tried = plan.with_run_ins(routes, run_in else 0)
+  tried = plan.with_run_ins(routes, run_in_length)
   chosen = tried[choose(tried, cells.targets, model, needs)]
   unseen = unseen_by(chosen, cells.targets, model, needs)
   prove unseen.size == count_unseen(chosen, cells.targets, model, needs)
   bars = plan.gaps(chosen.lines)
-  Survey { site: cells, has_infill, has_run_ins, chosen, tried, unseen, bars }
+  Survey { site: cells, chosen, tried, unseen, bars }
 }
 
 // The route's lines go from port to starboard, and their swaths take in every target.

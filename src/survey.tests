@@ -35,7 +35,7 @@ fn check_choice(
   needs: Requirements,
   headings: Headings,
   infill_depth: Depth? = none,
-  run_in: RunIn? = none,
+  run_in: RunInLength? = none,
 ) {
   alone = headings.map(heading => make(polygon, model, needs, [heading], infill_depth, run_in))
   together = make(polygon, model, needs, headings, infill_depth, run_in)
@@ -67,7 +67,7 @@ test "the best heading is chosen among rocks, with infill and run-ins" (
   rocks: [Place; 4],
   eighths: [Eighth; 4],
   has_infill: Bool,
-  run_in: RunIn?,
+  run_in: RunInLength?,
 ) {
   layout = Layout.of(Point { east: 0, north: 0 }, 100, 6, 5) else panic("it's small")
   depths = List.filled_by<Depth?>(30, index => if rocks.has(index) { -1 } else { 350 })

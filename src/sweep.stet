@@ -54,7 +54,7 @@ pub fn for_heading(
   overlap: Overlap,
 ) -> Plan {
   require targets.size > 0
-  claim result.heading == heading and result.block_starts.is_empty()
+  claim result.heading == heading and not result.has_infill
   claim go_to_starboard(result.lines)
   claim every target in targets {
     surveys(result.lines, Band.of(Frame(layout, heading), target))
@@ -101,7 +101,7 @@ pub fn narrowed_if_needed(
   overlap: Overlap,
 ) -> Plan {
   proved require unnarrowed_limits.is_measured(seabed)
-  claim result.heading == heading and result.block_starts.is_empty()
+  claim result.heading == heading and not result.has_infill
   claim go_to_starboard(result.lines)
   claim every cell: Band {
     if seabed.bands.any(band => band.holds(cell)) {
@@ -155,7 +155,7 @@ fn cross_too_widely(lines: [Line], cell: Band) -> Bool {
 
 // Plans lines that keep to these limits, whether or not outside water has narrowed them.
 pub fn within_limits(heading: Heading, seabed: Profile, limits: Limits, overlap: Overlap) -> Plan {
-  claim result.heading == heading and result.block_starts.is_empty()
+  claim result.heading == heading and not result.has_infill
   claim go_to_starboard(result.lines)
   claim every cell: Band {
     if seabed.bands.any(band => band.holds(cell)) {
