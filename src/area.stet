@@ -78,15 +78,6 @@ pub fn Area.new(corners: [Point]) -> Area {
   Area { edges, bounds }
 }
 
-// Returns the polygon with any corner that's outside the bounds moved onto them.
-pub fn Area.pulled_into(self, bounds: Bounds) -> Area {
-  (low, high) = (bounds.south_west, bounds.north_east)
-  Area(@edges.map(edge => Point {
-    east: edge.start.east.clamp(low.east, high.east),
-    north: edge.start.north.clamp(low.north, high.north),
-  }))
-}
-
 // Returns an edge that meets another, other than at the corner where one leads on to the next.
 fn find_crossing(edges: [Edge]) -> Edge? {
   // An edge only has to be tried against those whose boxes touch its own.

@@ -61,9 +61,7 @@ pub fn Layout.for_each_around(self, cell: Cell, visit: fn(Cell)) {
   }
 }
 
-// `depths` is in reading order, with none where there's no sounding. The layout drops any noise
-// in a file's cell size. If the file's own edges then round to beyond it, `written_bounds` holds
-// them too.
-pub data Grid { layout: Layout, depths: List<Depth?>, written_bounds: Bounds? = none }
+// `depths` is in reading order, with none where there's no sounding.
+pub data Grid { layout: Layout, depths: List<Depth?> }
 
 pub fn Grid.depth(self, cell: Cell) -> Depth? { @depths[@layout.index(cell)] }

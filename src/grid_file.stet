@@ -36,7 +36,10 @@ type Header = Map<Key, Value>
 // The format's own default.
 const usual_no_data = -9999.0
 
-pub fn parse(bytes: [u8]) -> Grid {
+// `written_bounds` are the grid's edges as its header gives them, each to the nearest centimetre.
+pub data GridFile { model: Grid, written_bounds: Bounds }
+
+pub fn parse(bytes: [u8]) -> GridFile {
   var header = Header(), depths = List<Depth?>(), line_number = 0
   for line in (bytes.strip_prefix("\u{feff}") else bytes).split('\n') {
     line_number += 1
@@ -64,7 +67,7 @@ pub fn parse(bytes: [u8]) -> Grid {
     fail GridError.wrong_depth_count(layout.cell_count(), depths.size)
   }
 
-  Grid { layout, depths, written_bounds: written_bounds(header, layout) }
+  GridFile { model: Grid { layout, depths }, written_bounds: written_bounds(header, layout) }
 }
 
 fn header_key(line: [u8]) -> Key? {
@@ -93,14 +96,12 @@ fn layout_of(header: Header) -> Layout {
   Layout.of(south_west, cell_size, columns, rows) else fail GridError.off_the_chart
 }
 
-fn written_bounds(header: Header, layout: Layout) -> Bounds? {
+fn written_bounds(header: Header, layout: Layout) -> Bounds {
   size = required(header, :cellsize).exact else panic("the layout was made from it")
-  written = Bounds {
+  Bounds {
     south_west: corner_at(header, size, 0, 0),
     north_east: corner_at(header, size, layout.columns, layout.rows),
   }
-
-  if layout.bounds.holds(written) { none } else { layout.bounds.joined(written) }
 }
 
 // Returns the corner that's this many cells from the grid's south-west one.

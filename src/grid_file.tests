@@ -4,8 +4,10 @@ import ./grid { Cell }
 
 const header = "ncols 3\nnrows 2\nxllcorner 100\nyllcorner -50.5\ncellsize 2.5\n"
 
+fn read_model(bytes: [u8]) -> Grid { parse(bytes).model }
+
 test "the first row is the northern one, and depths are rounded toward the surface" {
-  model = parse("{header}12.34 0.299 -1.001\n4 -9999 1e1\n")
+  model = read_model("{header}12.34 0.299 -1.001\n4 -9999 1e1\n")
   expect model.depths == [1234, 29, -101, 400, none, 1000]
   expect model.depth(Cell { column: 0, row: 0 }) == 400
   expect model.depth(Cell { column: 2, row: 1 }) == -101
@@ -15,7 +17,7 @@ test "the first row is the northern one, and depths are rounded toward the surfa
 
 test "other programs' spellings are read" {
   no_data = each("-3.4028235e+38", "nan", "0")
-  model = parse(
+  model = read_model(
     "\u{feff}NCOLS  2\r\nNROWS 1\r\nXLLCENTER 1\r\nYLLCENTER 11\r\nCELLSIZE 2.000000000001\r\n"
       + "NODATA_value {no_data}\r\n {no_data}\r\n7\r\n"
   )
@@ -27,16 +29,17 @@ test "other programs' spellings are read" {
 test "NaN is a missing depth, with any sign and in any case" {
   nan = each("", "-", "+") + each("nan", "NaN", "NAN")
   no_data = each("", "NODATA_value nan\n", "NODATA_value {nan}\n")
-  expect parse("{header}{no_data}{nan} 2 3\n4 5 {nan}\n").depths == [none, 200, 300, 400, 500, none]
+  expect read_model("{header}{no_data}{nan} 2 3\n4 5 {nan}\n").depths
+    == [none, 200, 300, 400, 500, none]
 }
 
 test "a grid that's placed by a cell's centre starts half a cell from there" {
-  model = parse(header.replace("corner", "center") + "1 2 3\n4 5 6\n")
+  model = read_model(header.replace("corner", "center") + "1 2 3\n4 5 6\n")
   expect model.layout.bounds.south_west == Point { east: 9875, north: -5175 }
 }
 
 test "a file's own NODATA_value replaces the usual one" {
-  model = parse("{header}NODATA_value 99\n99 -9999 99.01\n4 5 6\n")
+  model = read_model("{header}NODATA_value 99\n99 -9999 99.01\n4 5 6\n")
   expect model.depths == [none, -999_900, 9901, 400, 500, 600]
 }
 
@@ -51,13 +54,13 @@ test "a depth is missing just when it's the no-data value in single precision" (
     if not value.is_finite() { continue }
     for no_data in spellings(value) {
       start = "{header}NODATA_value {no_data}\n"
-      expect parse(start + spellings(value).join(" ") + "\nnan nan nan").depths
+      expect read_model(start + spellings(value).join(" ") + "\nnan nan nan").depths
         == List.filled<Depth?>(6, none)
 
       // The next number each way is a depth, or else is refused.
       for toward in [F32.infinity(), -F32.infinity()] {
         file = "{start}{value.nextafter(toward)} nan nan\nnan nan nan"
-        expect (parse(file).depths[0] is not none) catch e { e is :bad_depth(7) }
+        expect (read_model(file).depths[0] is not none) catch e { e is :bad_depth(7) }
       }
     }
   }
@@ -71,45 +74,47 @@ test "a no-data value may be beyond the range of depths, or of single precision"
   )
 
   start = "{header}NODATA_value {no_data}\n1 2 3\n4 5"
-  expect parse("{start} {cell}").depths == [100, 200, 300, 400, 500, none]
-  expect parse("{start} {cell[1..]}") fails GridError.bad_depth(8)
+  expect read_model("{start} {cell}").depths == [100, 200, 300, 400, 500, none]
+  expect read_model("{start} {cell[1..]}") fails GridError.bad_depth(8)
 }
 
 test "the usual no-data value is compared in single precision" {
-  expect parse("{header}-9999.0001 -9999.001 3\n4 5 6").depths[..2] == [none, -999_901]
+  expect read_model("{header}-9999.0001 -9999.001 3\n4 5 6").depths[..2] == [none, -999_901]
 }
 
 test "a depth is never read as deeper than it's written" (millimetres: i32) {
   written = Int(millimetres) % 20_000_000
-  model = parse("{header}{written}e-3 2 3\n4 5 6\n")
+  model = read_model("{header}{written}e-3 2 3\n4 5 6\n")
   expect model.depths[0] == written.floor_div(10)
 }
 
 test "a damaged header is refused" {
   depths = "1 2 3\n4 5 6\n"
-  expect parse("") fails GridError.missing("ncols")
-  expect parse(header.replace("yllcorner -50.5\n", "") + depths) fails GridError.missing(
+  expect read_model("") fails GridError.missing("ncols")
+  expect read_model(header.replace("yllcorner -50.5\n", "") + depths) fails GridError.missing(
     "yllcorner"
   )
-  expect parse("{header}nrows 2\n{depths}") fails GridError.bad_header(6)
-  expect parse(header.replace("2.5", "2,5") + depths) fails GridError.bad_header(5)
-  expect parse(header.replace("100", "1e8") + depths) fails GridError.off_the_chart
+  expect read_model("{header}nrows 2\n{depths}") fails GridError.bad_header(6)
+  expect read_model(header.replace("2.5", "2,5") + depths) fails GridError.bad_header(5)
+  expect read_model(header.replace("100", "1e8") + depths) fails GridError.off_the_chart
 }
 
 test "a count is a whole number" {
-  expect parse(header.replace("3", each("0", "2.5", "1e30", "nan"))) fails GridError.bad_count
+  expect read_model(header.replace("3", each("0", "2.5", "1e30", "nan"))) fails GridError.bad_count
 }
 
 test "a cell size is whole centimetres, so a grid in degrees is refused" {
-  expect parse(
+  expect read_model(
     header.replace("2.5", each("0", "-1", "0.125", "0.000833"))
   ) fails GridError.bad_cell_size
 }
 
 test "damaged depths are refused" {
-  expect parse("{header}1 2 3\n4 5") fails GridError.wrong_depth_count(6, 5)
-  expect parse("{header}1 2 3\n4 5 6 7") fails GridError.wrong_depth_count(6, 7)
-  expect parse("{header}1 2 3\n4 5 {each("x", "inf", "20000.01")}") fails GridError.bad_depth(7)
+  expect read_model("{header}1 2 3\n4 5") fails GridError.wrong_depth_count(6, 5)
+  expect read_model("{header}1 2 3\n4 5 6 7") fails GridError.wrong_depth_count(6, 7)
+  expect read_model("{header}1 2 3\n4 5 {each("x", "inf", "20000.01")}") fails GridError.bad_depth(
+    7
+  )
 }
 
 test "a grid reads back as it was written" (
@@ -121,7 +126,7 @@ test "a grid reads back as it was written" (
   model = Grid { layout, depths: copy depths[..] }
   var file = List<u8>()
   write(model, piece => file.extend(piece))
-  expect parse(file) == model
+  expect read_model(file) == model
 }
 
 // The next tests count in units of 1e-18 m, which is far finer than a float can tell.
@@ -158,7 +163,7 @@ fn outlined(x: Axis, y: Axis, size: i128) -> (Grid, area.Area) {
     "{decimal.text(x.low() + column * size, 18)} {decimal.text(y.low() + row * size, 18)}"
   })
 
-  (parse("ncols 3\nnrows 2\n{placing}\n1 2 3\n4 5 6"), area.parse(corners.join("\n")))
+  (read_model("ncols 3\nnrows 2\n{placing}\n1 2 3\n4 5 6"), area.parse(corners.join("\n")))
 }
 
 test "a grid and its outline round alike, to the nearest centimetre or else east and north" (
@@ -169,4 +174,17 @@ test "a grid and its outline round alike, to the nearest centimetre or else east
   (model, polygon) = outlined(x, y, 10 * millimetre * cell_size)
   expect model.layout.bounds.south_west == Point { east: x.rounded(), north: y.rounded() }
   expect polygon.bounds == model.layout.bounds
+}
+
+test "the written bounds keep the noise in a cell size, and the cells don't" {
+  start = "ncols 1\nnrows 1\nxllcorner 0.00499999999999\nyllcorner 0.005\ncellsize"
+  (size, north_east) = each(
+    ("0.25", Point { east: 25, north: 26 }),
+    ("0.25000000000001", Point { east: 26, north: 26 }),
+    ("0.24999999999999", Point { east: 25, north: 25 }),
+  )
+
+  file = parse("{start} {size}\n20")
+  expect file.written_bounds == Bounds { south_west: Point { east: 0, north: 1 }, north_east }
+  expect file.model.layout.bounds.north_east == Point { east: 25, north: 26 }
 }

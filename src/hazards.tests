@@ -8,7 +8,7 @@ import ./survey
 import ./sweep
 
 fn grid_of(depths: Str) -> Grid {
-  grid_file.parse("ncols 6\nnrows 2\nxllcorner 0\nyllcorner 0\ncellsize 10\n{depths}")
+  grid_file.parse("ncols 6\nnrows 2\nxllcorner 0\nyllcorner 0\ncellsize 10\n{depths}").model
 }
 
 // By default, this plans a line eastward along each row of 10 m cells, and one westward along the

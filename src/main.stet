@@ -5,8 +5,8 @@ import system
 import ./area { Area }
 import ./chart { Metres }
 import ./frame { Heading }
-import ./grid { Grid }
-import ./grid_file
+import ./grid_file { GridFile }
+import ./model_edge
 import ./plan { RunInLength }
 import ./report
 import ./seabed { TypicalDepth }
@@ -89,7 +89,7 @@ fn read_area(file: cli.File) -> Area {
   area.parse(text) catch e { fail Failure.bad_input("{file.text()}: {e}") }
 }
 
-fn read_grid(file: cli.File) -> Grid {
+fn read_grid(file: cli.File) -> GridFile {
   bytes = io.read(file.path()) catch e { fail Failure.bad_input(e.unquoted()) }
   grid_file.parse(bytes) catch e { fail Failure.bad_input("{file.text()}: {e}") }
 }
@@ -129,21 +129,18 @@ fn print_plan(area_file: cli.File, options: PlanOptions) {
     )
   }
 
-  var polygon = read_area(area_file)
-  model = read_grid(options.depths)
-
-  // A polygon that's within the model as it's written may round to just beyond its cells.
-  if model.written_bounds is some(written) and written.holds(polygon.bounds) {
-    polygon = polygon.pulled_into(model.layout.bounds) catch e {
-      fail Failure.bad_input("{area_file.text()}: {e}")
-    }
+  outline = read_area(area_file)
+  GridFile { model, written_bounds } = read_grid(options.depths)
+  polygon = model_edge.fit(outline, model.layout.bounds, written_bounds) catch e {
+    fail Failure.bad_input(match e {
+      model_edge.BeyondModel(beyond) => "{beyond}"
+      area.AreaError(problem) => "{area_file.text()}: {problem}"
+    })
   }
 
   headings = options.headings?.headings else usual_headings()
   run_in_length: RunInLength? = options.run_in?.units
-  planned = survey.make(polygon, model, needs, headings, infill_depth, run_in_length) catch e {
-    fail Failure.bad_input("{e}")
-  }
+  planned = survey.make(polygon, model, needs, headings, infill_depth, run_in_length)
 
   pace = Pace { speed: options.speed, turn_time: options.turn_time }
   text = report.write(planned, model, needs, pace)

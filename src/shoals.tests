@@ -12,7 +12,7 @@ test "flagged cells that touch are one shoal, if they're flagged for the same re
     -0.5 9     9 1.9
     9    1     9 9
     9    -9999 9 1.5
-    """)
+    """).model
 
   inside = raster.cells_inside(area.parse("0 0\n4 0\n4 3\n0 3"), model.layout)
   needs = site.Requirements { sonar: sonar.Sonar(90, 5000), overlap: 20, min_depth: 200 }

@@ -4,6 +4,7 @@ import ./area { Area }
 import ./frame { Frame, Heading }
 import ./grid { Cell, Grid }
 import ./infill { Ground }
+import ./model_edge
 import ./obstacles
 import ./plan { Plan, RunInLength }
 import ./profile { Band }
@@ -28,12 +29,6 @@ pub data Survey {
   bars: List<Int>,
 }
 
-pub type BeyondModel {}
-
-pub BeyondModel is Shown {
-  fn text(self) -> Text { "the polygon goes beyond the depth model" }
-}
-
 pub fn make(
   polygon: Area,
   model: Grid,
@@ -43,72 +38,54 @@ pub fn make(
   run_in_length: RunInLength? = none,
 ) -> Survey {
   require if infill_depth is some(depth) { needs.reach_in(depth) is not none }
-  claim fails == not model.layout.bounds.holds(polygon.bounds)
-
-  // No part of the polygon is left off the depth model, where it would have no cells.
-  claim if succeeds {
-    every edge in polygon.edges {
-      model.layout.bounds.has(edge.start) and model.layout.bounds.has(edge.end)
-    }
-  }
+  proved require model_edge.is_on(polygon, model.layout.bounds)
 
   // Every cell inside the polygon is flagged, or else is a target of the chosen plan.
-  claim if succeeds {
-    every cell in raster.cells_inside(polygon, model.layout) {
-      result.site.flags.any(flag => flag.cell == cell)
-        or (result.chosen is not none and result.site.targets.any(target => target.cell == cell))
-    }
+  claim every cell in raster.cells_inside(polygon, model.layout) {
+    result.site.flags.any(flag => flag.cell == cell)
+      or (result.chosen is not none and result.site.targets.any(target => target.cell == cell))
   }
 
   // No other cell is counted, and there's a plan whenever there's something to survey.
-  claim if succeeds {
-    inside = raster.cells_inside(polygon, model.layout)
+  claim if raster.cells_inside(polygon, model.layout) returns inside {
     result.site.targets.size + result.site.flags.size == inside.size
       and result.site.targets.all(target => inside.has(target.cell))
       and result.site.flags.all(flag => inside.has(flag.cell))
   }
 
-  claim if succeeds { (result.chosen is none) == result.site.targets.is_empty() }
+  claim (result.chosen is none) == result.site.targets.is_empty()
 
   // Each flag's reason is true, and each cell that has such a reason is flagged.
-  claim if succeeds {
-    every flag in result.site.flags { needs.justifies(flag.reason, model.depth(flag.cell)) }
-  }
+  claim every flag in result.site.flags { needs.justifies(flag.reason, model.depth(flag.cell)) }
 
-  claim if succeeds {
-    every target in result.site.targets { needs.allows(target.reach, model.depth(target.cell)) }
-  }
+  claim every target in result.site.targets { needs.allows(target.reach, model.depth(target.cell)) }
 
   // Water that's deep enough, and gives a swath of 2 m, is never flagged.
-  claim if succeeds {
-    every flag in result.site.flags {
-      if model.depth(flag.cell) is some(depth) {
-        depth < needs.min_depth or needs.sonar.swath_width(depth) < 200
-      }
+  claim every flag in result.site.flags {
+    if model.depth(flag.cell) is some(depth) {
+      depth < needs.min_depth or needs.sonar.swath_width(depth) < 200
     }
   }
 
   // The plan surveys each target, with swaths that the sonar can give at that target's depth.
-  claim if succeeds {
-    every target in result.site.targets {
-      model.depth(target.cell) is some(depth) and 2 * target.reach <= needs.sonar.swath_width(depth)
-    }
+  claim every target in result.site.targets {
+    model.depth(target.cell) is some(depth) and 2 * target.reach <= needs.sonar.swath_width(depth)
   }
 
-  claim if succeeds and infill_depth is none and result.chosen is some(chosen) {
+  claim if infill_depth is none and result.chosen is some(chosen) {
     every target in result.site.targets {
       plan.surveys(chosen.lines, Band.of(Frame(model.layout, chosen.heading), target))
     }
   }
 
-  claim if succeeds and infill_depth is none and result.chosen is some(chosen) {
+  claim if infill_depth is none and result.chosen is some(chosen) {
     every i in 1..chosen.lines.size {
       spacing.are_good_neighbours(chosen.lines[i - 1].track, chosen.lines[i].track, needs.overlap)
     }
   }
 
   // A target is unseen just when no line sees some part of it, past the model's unsafe cells.
-  claim if succeeds and infill_depth is none and result.chosen is some(chosen) {
+  claim if infill_depth is none and result.chosen is some(chosen) {
     view = Frame(model.layout, chosen.heading)
     unsafe = obstacles.find(model, needs, view)
     every target in result.site.targets {
@@ -116,10 +93,10 @@ pub fn make(
     }
   }
 
-  claim if succeeds { result.unseen.all(target => result.site.targets.has(target)) }
+  claim result.unseen.all(target => result.site.targets.has(target))
 
   // Consecutive swaths overlap by the percentage, except just where a bar is listed.
-  claim if succeeds and infill_depth is none and result.chosen is some(chosen) {
+  claim if infill_depth is none and result.chosen is some(chosen) {
     every i in 1..chosen.lines.size {
       spacing.share(chosen.lines[i - 1].track, chosen.lines[i].track, needs.overlap)
         != result.bars.has(i - 1)
@@ -127,7 +104,7 @@ pub fn make(
   }
 
   // No line's swath is wider than the water under it gives, inside the polygon or outside it.
-  claim if succeeds and infill_depth is none {
+  claim if infill_depth is none {
     every other in result.tried {
       every water: Target {
         if water.cell.column < model.layout.columns
@@ -140,14 +117,12 @@ pub fn make(
   }
 
   // No line's swath is wider than the sonar's limit.
-  claim if succeeds {
-    every other in result.tried {
-      every line in other.lines { 2 * line.track.reach <= needs.sonar.max_width }
-    }
+  claim every other in result.tried {
+    every line in other.lines { 2 * line.track.reach <= needs.sonar.max_width }
   }
 
   // Each plan that it's compared with is that heading's own, and keeps the same rules.
-  claim if succeeds and infill_depth is none and result.chosen is not none {
+  claim if infill_depth is none and result.chosen is not none {
     waters = site.waters_outside(model, raster.cells_inside(polygon, model.layout), needs)
     result.tried.size == headings.size and every i in 0..headings.size {
       own = sweep.for_heading(model.layout, result.site.targets, waters, headings[i], needs.overlap)
@@ -155,7 +130,7 @@ pub fn make(
     }
   }
 
-  claim if succeeds and infill_depth is none {
+  claim if infill_depth is none {
     every other in result.tried {
       every target in result.site.targets {
         plan.surveys(other.lines, Band.of(Frame(model.layout, other.heading), target))
@@ -163,7 +138,7 @@ pub fn make(
     }
   }
 
-  claim if succeeds and infill_depth is none {
+  claim if infill_depth is none {
     every other in result.tried {
       every i in 1..other.lines.size {
         spacing.are_good_neighbours(other.lines[i - 1].track, other.lines[i].track, needs.overlap)
@@ -172,7 +147,7 @@ pub fn make(
   }
 
   // With infill, each plan is that heading's own draft, whose claims are the rules for its lines.
-  claim if succeeds and infill_depth is some(depth) and result.chosen is some(chosen) {
+  claim if infill_depth is some(depth) and result.chosen is some(chosen) {
     inside = raster.cells_inside(polygon, model.layout)
     ground = Ground(model, needs, depth, inside, result.site.targets)
     (every other in result.tried {
@@ -192,7 +167,7 @@ pub fn make(
   }
 
   // Every heading is tried, and none has fewer lines than the chosen one.
-  claim if succeeds and result.chosen is some(chosen) {
+  claim if result.chosen is some(chosen) {
     result.tried.has(chosen)
       and result.tried.size == headings.size
       and every i in 0..headings.size {
@@ -201,7 +176,7 @@ pub fn make(
   }
 
   // No heading with as few lines leaves fewer cells unseen.
-  claim if succeeds and infill_depth is none and result.chosen is some(chosen) {
+  claim if infill_depth is none and result.chosen is some(chosen) {
     every other in result.tried {
       if other.lines.size == chosen.lines.size {
         unsafe = obstacles.find(model, needs, Frame(model.layout, other.heading))
@@ -210,7 +185,7 @@ pub fn make(
     }
   }
 
-  claim if succeeds and infill_depth is some(depth) and result.chosen is some(chosen) {
+  claim if infill_depth is some(depth) and result.chosen is some(chosen) {
     inside = raster.cells_inside(polygon, model.layout)
     ground = Ground(model, needs, depth, inside, result.site.targets)
     every other in result.tried {
@@ -221,17 +196,16 @@ pub fn make(
   }
 
   // The rest of a tie goes to the shortest route, and then to the heading that was listed first.
-  claim if succeeds and infill_depth is none and result.chosen is some(chosen) {
+  claim if infill_depth is none and result.chosen is some(chosen) {
     chosen == result.tried[choose(result.tried, result.site.targets, model, needs)]
   }
 
-  claim if succeeds and infill_depth is some(depth) and result.chosen is some(chosen) {
+  claim if infill_depth is some(depth) and result.chosen is some(chosen) {
     inside = raster.cells_inside(polygon, model.layout)
     ground = Ground(model, needs, depth, inside, result.site.targets)
     chosen == result.tried[choose_with_infill(result.tried, ground)]
   }
 
-  if not model.layout.bounds.holds(polygon.bounds) { fail BeyondModel {} }
   inside = raster.cells_inside(polygon, model.layout)
   cells = site.classify(model, inside, needs)
   if cells.targets.is_empty() {

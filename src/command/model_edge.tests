@@ -103,6 +103,13 @@ test "one corner that's beyond a noisy grid as it's written is refused" with sce
   })
 }
 
+test "a polygon that has no width once it's moved onto the cells is refused" with scenarios {
+  with_tool(() => {
+    expect plan_rectangle("100.87", near_side, far_side, far_side, noisy_placing)
+      == refusal("area: the polygon needs at least three corners")
+  })
+}
+
 type Noise = Int where -3 <= it <= 3
 type SmallCell = Int where 1 <= it <= 50
 

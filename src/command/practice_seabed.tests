@@ -26,7 +26,7 @@ test "the made-up seabed follows --seed, --cell and --typical-depth" with scenar
   expected =
     seabed.generate(area.parse(rectangle).bounds, seed, cell_size, Metres.units(100 * typical))
   with_tool(() => {
-    expect grid_file.parse(run_command("seabed area {options}").stdout) == expected
+    expect grid_file.parse(run_command("seabed area {options}").stdout).model == expected
   })
 }
 
