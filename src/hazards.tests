@@ -21,8 +21,8 @@ fn stretches(
 ) -> List<List<(Int, Int)>> {
   model = grid_of(depths)
   needs = Requirements { sonar: Sonar(90, max_width), overlap: 0, min_depth: 200 }
-  route =
-    survey.make(area.parse(polygon), model, needs, [heading]).chosen else panic("there's water")
+  route = survey.make(area.parse(polygon), model, needs, [heading]).choice?.chosen
+    else panic("there's water")
   find(route, model, needs).map(line => line.map(stretch => (stretch.from / 100, stretch.to / 100)))
 }
 
@@ -103,7 +103,7 @@ fn check_flat(heading: frame.Heading) {
   model = Grid { layout, depths }
   needs = Requirements { sonar: Sonar(90, 1000), overlap: 0, min_depth: 0 }
   polygon = area.parse("0 0\n150 0\n150 150\n0 150")
-  route = survey.make(polygon, model, needs, [heading]).chosen else panic("there's water")
+  route = survey.make(polygon, model, needs, [heading]).choice?.chosen else panic("there's water")
   found =
     tasks.isolated(limits: tasks.Limits { memory: 2_000_000 }, () => find(route, model, needs))
   expect found.all(line => line.size <= 1) and found.count(line => line.size == 1) > 3000

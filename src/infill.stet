@@ -305,9 +305,6 @@ pub fn Ground.unseen(self, draft: Draft) -> List<Target> {
   found
 }
 
-// Returns how many cells this heading's plan leaves unseen.
-pub fn Ground.count_unseen(self, heading: Heading) -> Int { @unseen(@draft(heading)).size }
-
 // The cell is left over and in this block, and the block's lines don't see all of it.
 pub spec fn Ground.is_missed(
   self,

@@ -56,9 +56,9 @@ fn check_against_model(
   if targets.is_empty() { return }
 
   deep = survey.make(polygon, model, Requirements { ..needs, min_depth: depth }, [heading])
-  main: List<Line> = deep.chosen?.lines else []
-  covered =
-    deep.site.targets.filter(target => not deep.unseen.has(target)).map(target => target.cell)
+  main: List<Line> = deep.choice?.chosen.lines else []
+  unseen: List<Target> = deep.choice?.unseen else []
+  covered = deep.site.targets.filter(target => not unseen.has(target)).map(target => target.cell)
   unflagged = targets.map(target => target.cell)
   left_over = unflagged.filter(cell => not covered.has(cell))
 

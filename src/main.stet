@@ -145,7 +145,7 @@ fn print_plan(area_file: cli.File, options: PlanOptions) {
   pace = Pace { speed: options.speed, turn_time: options.turn_time }
   text = report.write(planned, model, needs, pace)
   io.with_stdout(add => add(text)) catch e { fail Failure.write_failed("{e}") }
-  if planned.chosen is none { fail Failure.nothing_to_survey }
+  if planned.choice is none { fail Failure.nothing_to_survey }
 }
 
 fn print_seabed(area_file: cli.File, options: SeabedOptions) {

@@ -6,23 +6,24 @@ import ./grid { Grid }
 import ./hazards { Stretch }
 import ./plan { Line, Plan }
 import ./shoals { Shoal }
-import ./site { Flag, Requirements, Target }
-import ./survey { Survey }
+import ./site { Flag, Requirements, Site, Target }
+import ./survey { Choice, Survey }
 import ./timing { Pace }
 
 pub fn write(planned: Survey, model: Grid, needs: Requirements, pace: Pace) -> Text {
   var sections = List<Text>()
-  if planned.chosen is some(chosen) {
+  if planned.choice is some(Choice { tried, chosen, bars, .. }) {
     sections.push(summary(chosen, pace))
     sections.push(line_table(chosen, model))
     if hazard_table(hazards.find(chosen, model, needs)) is some(table) { sections.push(table) }
-    sections.append(warnings(chosen, planned.bars, model, needs))
-    sections.push(heading_table(planned.tried, pace))
+    sections.append(warnings(chosen, bars, model, needs))
+    sections.push(heading_table(tried, pace))
   }
 
-  sections.push(cell_counts(planned))
+  unseen: [Target] = planned.choice?.unseen else []
+  sections.push(cell_counts(planned.site, unseen.size))
   if planned.site.flags.size > 0 { sections.push(shoal_table(planned.site.flags, model)) }
-  if planned.unseen.size > 0 { sections.push(patch_table(planned.unseen, model)) }
+  if unseen.size > 0 { sections.push(patch_table(unseen, model)) }
   sections.join("\n")
 }
 
@@ -170,9 +171,8 @@ fn heading_table(tried: [Plan], pace: Pace) -> Text {
   right_aligned(rows)
 }
 
-fn cell_counts(planned: Survey) -> Text {
-  (unseen, flagged) = (planned.unseen.size, planned.site.flags.size)
-  counts = "Cells: {planned.site.targets.size - unseen} covered, {flagged} flagged"
+fn cell_counts(cells: Site, unseen: Size) -> Text {
+  counts = "Cells: {cells.targets.size - unseen} covered, {cells.flags.size} flagged"
   if unseen == 0 { "{counts}\n" } else { "{counts}, {unseen} unseen\n" }
 }
 

@@ -23,7 +23,7 @@ test "a cell is flagged only if it's inside the polygon and can't be surveyed" {
 test "good water is never flagged, whatever the overlap" (overlap: Overlap) {
   needs = Requirements { sonar: Sonar(90, 200), overlap, min_depth: 100 }
   planned = make(area.parse(whole_grid), small_grid([100, 101, 150, 200, 9000, 100]), needs, [0])
-  expect planned.site.flags.is_empty() and planned.chosen is not none
+  expect planned.site.flags.is_empty() and planned.choice is not none
 }
 
 type ShelfDepth = Int where 0 <= it <= 500
@@ -39,15 +39,17 @@ fn check_choice(
 ) {
   alone = headings.map(heading => make(polygon, model, needs, [heading], infill_depth, run_in))
   together = make(polygon, model, needs, headings, infill_depth, run_in)
-  expect together.tried == alone.filter_map(own => own.chosen)
+  expect alone.all(own => own.site == together.site)
 
-  ranked = alone.sorted_by(own => {
-    route = own.chosen else return (0, 0, 0)
+  choices = alone.filter_map(own => own.choice)
+  ranked = choices.sorted_by(own => {
+    route = own.chosen
     distance = route.line_distance() + route.turn_distance() + route.run_in_distance()
     (route.lines.size, own.unseen.size, distance)
   })
 
-  expect together == Survey { ..ranked[0], tried: together.tried }
+  tried = choices.map(own => own.chosen)
+  expect together.choice == ranked.first().map(best => Choice { ..best, tried })
 }
 
 test "offering more headings changes no heading's plan, and the best is chosen" (
