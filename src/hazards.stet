@@ -192,25 +192,31 @@ fn merged(stretches: [Stretch]) -> List<Stretch> {
   joined
 }
 
+// The straight run from this line to the next one's run-in touches an unsafe cell.
+pub spec fn is_unsafe_run(route: Plan, line: Int, model: Grid, needs: Requirements) -> Bool {
+  any cell: Cell {
+    obstacles.is_obstacle(cell, model, needs)
+      and run_touches(
+        route.lines[line],
+        route.run_in(route.lines[line + 1]),
+        Frame(model.layout, route.heading).footprint(cell),
+      )
+  }
+}
+
 // Returns the positions of the lines whose straight run to the next line's run-in crosses or
 // touches a cell that's too shallow or has no depth.
 pub fn unsafe_runs(route: Plan, model: Grid, needs: Requirements) -> List<Int> {
   claim every index in result { 0 <= index < route.turns.size }
-  claim every i in 0..route.turns.size {
-    result.has(i) == any cell: Cell {
-      obstacles.is_obstacle(cell, model, needs)
-        and run_touches(
-          route.lines[i],
-          route.run_in(route.lines[i + 1]),
-          Frame(model.layout, route.heading).footprint(cell),
-        )
-    }
-  }
+  claim every i in 0..route.turns.size { result.has(i) == is_unsafe_run(route, i, model, needs) }
 
   view = Frame(model.layout, route.heading)
   unsafe = obstacles.find(model, needs, view)
   var found = List<Int>()
   for index in 0..route.turns.size {
+    invariant every done in found { 0 <= done < index }
+    invariant every done in 0..index { found.has(done) == is_unsafe_run(route, done, model, needs) }
+
     // The claim looks at each run again. This saves a long search to show that it can.
     invariant every done in 0..index {
       around_run(route.lines[done], route.run_in(route.lines[done + 1])) returns _

@@ -39,6 +39,7 @@ pub fn Ground.new(
   inside: [Cell],
   targets: [Target],
 ) -> Ground {
+  from model, targets
   require needs.reach_in(depth) is not none, targets.size > 0
   proved require every target in targets {
     inside.has(target.cell) and needs.allows(target.reach, model.depth(target.cell))
@@ -93,15 +94,10 @@ pub spec fn Ground.is_infilled(self, block: [Target], lines: [Line], view: Frame
 
 spec fn Ground.heed_all_water(self, lines: [Line], view: Frame) -> Bool {
   every water: Target {
-    if @is_surveyable(water) and Band.of(view, water) returns band { plan.heeds(lines, band) }
+    if site.is_surveyable(water, @model, @needs) and Band.of(view, water) returns band {
+      plan.heeds(lines, band)
+    }
   }
-}
-
-// It's a cell of the depth model that could be surveyed, inside the polygon or outside it.
-spec fn Ground.is_surveyable(self, water: Target) -> Bool {
-  water.cell.column < @model.layout.columns
-    and water.cell.row < @model.layout.rows
-    and @needs.allows(water.reach, @model.depth(water.cell))
 }
 
 // The main lines survey the deep targets, and each block's lines survey its own.
@@ -186,18 +182,6 @@ fn Ground.find_blocks(self, main: [Line], shallows: Obstacles) -> List<List<Targ
   blocks.find(@model.layout, @targets, is_left_over, steps)
 }
 
-// Returns a route for each heading, in the same order.
-pub fn Ground.routes(self, headings: [Heading]) -> List<Plan> {
-  claim result.size == headings.size
-  claim every i in 0..headings.size { result[i].heading == headings[i] }
-  claim every route in result { route == @draft(route.heading).route }
-  claim every route in result {
-    every line in route.lines { 2 * line.track.reach <= @needs.sonar.max_width }
-  }
-
-  parallel.map(headings, heading => @draft(heading).route)
-}
-
 fn Ground.main_lines(self, heading: Heading) -> List<Line> {
   claim if @deep_targets.is_empty() {
     result.is_empty()
@@ -271,7 +255,7 @@ fn Ground.block_lines(self, block: [Target], heading: Heading, shallows: Obstacl
 
   // Only the shallows need looking at, since deeper water gives at least the width limit.
   prove every water: Target {
-    if @is_surveyable(water) {
+    if site.is_surveyable(water, @model, @needs) {
       @width_limit() / 2 <= water.reach
         or block.has(water)
         or outside.is_shallow_water_outside(water, block, shallows, @model, @needs)

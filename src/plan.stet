@@ -225,19 +225,3 @@ fn turn_between(before: Line, after: Line) -> Turn {
   distance = F64(after.track.centre - before.track.centre).hypot(F64(after.start - before.end))
   Turn { distance: distance.round().to_int() else panic("the chart is finite") }
 }
-
-// Gives the lines of every plan a run-in of this length.
-pub fn with_run_ins(plans: [Plan], length: RunInLength?) -> List<Plan> {
-  claim result.size == plans.size
-  claim every i in 0..plans.size { result[i] == plans[i].with_run_in(length) }
-  claim every i in 0..plans.size {
-    result[i].heading == plans[i].heading and result[i].lines == plans[i].lines
-  }
-
-  claim every plan in result {
-    plan.run_in_length == length
-      and any plain in plans { plain.heading == plan.heading and plain.lines == plan.lines }
-  }
-
-  plans.map(plan => plan.with_run_in(length))
-}

@@ -18,7 +18,7 @@ pub fn flat_plans(
     }
   })
 
-  sweep.for_headings(layout, targets, [], headings, 0)
+  headings.map(heading => sweep.for_heading(layout, targets, [], heading, 0))
 }
 
 test "lines run there and back, with a turn between each pair" {

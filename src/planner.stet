@@ -3,27 +3,54 @@ import ./frame { Frame, Heading }
 import ./grid { Cell, Grid }
 import ./infill { Ground }
 import ./obstacles
-import ./plan { Plan }
-import ./profile { Band }
+import ./plan { Plan, RunInLength }
 import ./sight
 import ./site { Requirements, Target }
 import ./sonar { Depth }
+import ./survey_rules as rules
 import ./sweep
 
 pub type Planner = one_sweep(Seabed) | with_infill(Ground)
 
-// `targets` are the polygon's unflagged cells, and `waters` are those outside it.
-pub data Seabed { model: read Grid, needs: Requirements, targets: [Target], waters: List<Target> }
+// What a plan without infill starts from. `targets` are the polygon's unflagged cells, and `waters`
+// are the cells outside it that could be surveyed.
+pub type Seabed {
+  pub readonly model: read Grid,
+  pub readonly needs: Requirements,
+  pub readonly targets: [Target],
+  pub readonly waters: List<Target>,
+}
+  claim @targets.size > 0
+  claim every target in @targets { 2 * target.reach <= @needs.sonar.max_width }
+  claim every water: Target {
+    if site.is_surveyable(water, @model, @needs) { @targets.has(water) or @waters.has(water) }
+  }
 
+// `inside` is large, so it's taken and freed before the headings are planned.
 pub fn Planner.new(
   model: Grid,
   needs: Requirements,
-  inside: [Cell],
+  take inside: List<Cell>,
   targets: [Target],
   infill_depth: Depth?,
 ) -> Planner {
+  require targets.size > 0
   proved require every target in targets {
     inside.has(target.cell) and needs.allows(target.reach, model.depth(target.cell))
+  }
+
+  proved require every water: Target {
+    if inside.has(water.cell) and site.is_surveyable(water, model, needs) { targets.has(water) }
+  }
+
+  claim if infill_depth is some(depth) {
+    result is :with_infill(ground) and ground == Ground(model, needs, depth, inside, targets)
+  } else {
+    result is :one_sweep(seabed)
+      and seabed.model == model
+      and seabed.needs == needs
+      and seabed.targets == targets
+      and seabed.waters == site.waters_outside(model, inside, needs)
   }
 
   if infill_depth is some(depth) {
@@ -33,32 +60,23 @@ pub fn Planner.new(
   :one_sweep(Seabed { model, needs, targets, waters: site.waters_outside(model, inside, needs) })
 }
 
-// Returns a plan for each heading, in the same order.
-pub fn Planner.routes(self, headings: [Heading]) -> List<Plan> {
-  claim result.all(route => @suits(route))
+pub fn Planner.route(self, heading: Heading, run_in_length: RunInLength?) -> Plan {
+  claim result.heading == heading and result.run_in_length == run_in_length
+  claim rules.is_planned(result, self)
 
-  match self {
+  route = match self {
     :one_sweep(Seabed { model, needs, targets, waters }) =>
-      sweep.for_headings(model.layout, targets, waters, headings, needs.overlap)
-    :with_infill(ground) => ground.routes(headings)
+      sweep.for_heading(model.layout, targets, waters, heading, needs.overlap)
+    :with_infill(ground) => ground.draft(heading).route
   }
-}
 
-// The route's main lines go from port to starboard. Without infill, they take in every target.
-pub spec fn Planner.suits(self, route: Plan) -> Bool {
-  match self {
-    :one_sweep(seabed) => plan.go_to_starboard(route.lines) and every target in seabed.targets {
-      if Band.of(Frame(seabed.model.layout, route.heading), target) returns band {
-        plan.surveys(route.lines, band)
-      }
-    }
-    :with_infill(_) => plan.go_to_starboard(route.main_lines())
-  }
+  route.with_run_in(run_in_length)
 }
 
 // Returns the targets that the route doesn't see all of.
 pub fn Planner.unseen(self, route: Plan) -> List<Target> {
-  proved require @suits(route)
+  proved require rules.is_planned(route, self)
+  claim rules.are_unseen(result, route, self)
 
   match self {
     :one_sweep(Seabed { model, needs, targets, .. }) => {
@@ -72,14 +90,15 @@ pub fn Planner.unseen(self, route: Plan) -> List<Target> {
 }
 
 pub fn Planner.count_unseen(self, route: Plan) -> Int {
-  proved require @suits(route)
+  proved require rules.is_planned(route, self)
 
   @unseen(route).size
 }
 
 // Returns the positions of the lines that have a bar between them and the next.
 pub fn Planner.bars(self, route: Plan) -> List<Int> {
-  proved require @suits(route)
+  proved require rules.is_planned(route, self)
+  claim rules.are_bars(result, route, self)
 
   match self {
     :one_sweep(_) => plan.gaps(route.lines)

@@ -46,6 +46,13 @@ pub spec fn Requirements.allows(self, reach: Reach, sounding: Depth?) -> Bool {
     and @leaves_room(reach)
 }
 
+// It's a cell of the depth model that could be surveyed, inside the polygon or outside it.
+pub spec fn is_surveyable(water: Target, model: Grid, needs: Requirements) -> Bool {
+  water.cell.column < model.layout.columns
+    and water.cell.row < model.layout.rows
+    and needs.allows(water.reach, model.depth(water.cell))
+}
+
 // The reason is true of a cell with this sounding.
 pub spec fn Requirements.justifies(self, reason: Reason, sounding: Depth?) -> Bool {
   depth = sounding else return reason == :no_depth

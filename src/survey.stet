@@ -3,7 +3,6 @@ import parallel
 import ./area { Area }
 import ./frame { Heading }
 import ./grid { Grid }
-import ./infill { Ground }
 import ./model_edge
 import ./plan { Plan, RunInLength }
 import ./planner { Planner }
@@ -39,42 +38,10 @@ pub fn make(
   claim rules.flags_truly(result.site, model, needs)
   claim (result.choice is none) == result.site.targets.is_empty()
 
-  // The plan of every heading.
+  // The plans, whose rules are the claims of `choose`.
   claim if result.choice is some(choice) {
-    rules.are_as_asked(choice.tried, headings, needs, infill_depth is not none, run_in_length)
-  }
-
-  claim if result.choice is some(choice) and infill_depth is none {
-    waters = site.waters_outside(model, inside_cells, needs)
-    every route in choice.tried {
-      rules.is_own_sweep(route, model, needs, result.site.targets, waters)
-        and rules.sweeps_soundly(route, model, needs, result.site.targets)
-    }
-  }
-
-  claim if result.choice is some(choice) and infill_depth is some(depth) {
-    ground = Ground(model, needs, depth, inside_cells, result.site.targets)
-    every route in choice.tried { rules.is_own_draft(route, ground) }
-  }
-
-  // The chosen plan, and what it misses.
-  claim if result.choice is some(choice) {
-    choice.unseen.all(target => result.site.targets.has(target))
-  }
-
-  claim if result.choice is some(choice) {
-    rules.is_best(choice, Planner(model, needs, inside_cells, result.site.targets, infill_depth))
-  }
-
-  claim if result.choice is some(choice) and infill_depth is none {
-    rules.lists_unseen(choice, model, needs, result.site.targets)
-      and rules.lists_bars(choice, needs)
-  }
-
-  claim if result.choice is some(choice) and infill_depth is some(depth) {
-    ground = Ground(model, needs, depth, inside_cells, result.site.targets)
-    choice.unseen == ground.unseen(ground.draft(choice.chosen.heading))
-      and choice.bars == ground.bars(choice.chosen)
+    planner = Planner(model, needs, inside_cells, result.site.targets, infill_depth)
+    choice == choose(planner, headings, run_in_length)
   }
 
   inside = raster.cells_inside(polygon, model.layout)
@@ -82,14 +49,22 @@ pub fn make(
   choice: Choice? = if cells.targets.is_empty() {
     none
   } else {
-    choose(Planner(model, needs, inside, cells.targets, infill_depth), headings, run_in_length)
+    planner = Planner(model, needs, inside, cells.targets, infill_depth)
+    choose(planner, headings, run_in_length)
   }
 
   Survey { site: cells, choice }
 }
 
+// Plans every heading, and finds the best plan with its unseen cells and its bars.
 fn choose(planner: Planner, headings: Headings, run_in_length: RunInLength?) -> Choice {
-  tried = plan.with_run_ins(planner.routes(headings), run_in_length)
+  claim rules.tries_each_heading(result, headings, run_in_length)
+  claim result.tried.all(route => rules.is_planned(route, planner))
+  claim rules.chooses_best(result, planner)
+  claim rules.are_unseen(result.unseen, result.chosen, planner)
+  claim rules.are_bars(result.bars, result.chosen, planner)
+
+  tried = parallel.map(headings, heading => planner.route(heading, run_in_length))
   chosen = tried[find_best(tried, planner)]
   Choice { unseen: planner.unseen(chosen), bars: planner.bars(chosen), chosen, tried }
 }
@@ -98,7 +73,7 @@ fn choose(planner: Planner, headings: Headings, run_in_length: RunInLength?) -> 
 // plans that tie for the fewest lines.
 fn find_best(tried: [Plan], planner: Planner) -> Size {
   require tried.size > 0
-  proved require every route in tried { planner.suits(route) }
+  proved require every route in tried { rules.is_planned(route, planner) }
   claim result < tried.size and tried.all(other => tried[result].lines.size <= other.lines.size)
   claim every i, other in tried {
     if i != result and other.lines.size == tried[result].lines.size {

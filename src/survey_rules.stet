@@ -1,10 +1,11 @@
-// The rules that `survey.make` is proved to keep. None of this is run.
+// The rules that a survey is proved to keep, as survey.stet and planner.stet claim them. None of
+// this is run.
 import ./frame { Frame, Heading }
 import ./grid { Cell, Grid }
 import ./infill { Ground }
 import ./obstacles
 import ./plan { Plan, RunInLength }
-import ./planner { Planner }
+import ./planner { Planner, Seabed }
 import ./profile { Band }
 import ./ranking
 import ./sight
@@ -39,95 +40,115 @@ pub spec fn flags_truly(cells: Site, model: Grid, needs: Requirements) -> Bool {
     }
 }
 
-// Each heading has a plan, with the infill and run-ins that were asked for. No line's swath is
-// wider than the sonar's limit.
-pub spec fn are_as_asked(
-  tried: [Plan],
+// Each heading has a plan, with the run-ins that were asked for.
+pub spec fn tries_each_heading(
+  choice: Choice,
   headings: [Heading],
-  needs: Requirements,
-  has_infill: Bool,
   run_in_length: RunInLength?,
 ) -> Bool {
-  tried.size == headings.size and every i, route in tried {
-    route.heading == headings[i]
-      and route.has_infill == has_infill
-      and route.run_in_length == run_in_length
-      and every line in route.lines { 2 * line.track.reach <= needs.sonar.max_width }
+  choice.tried.size == headings.size and every i, route in choice.tried {
+    route.heading == headings[i] and route.run_in_length == run_in_length
   }
 }
 
-// Without infill, a heading's plan is the one that it would have by itself.
-pub spec fn is_own_sweep(
-  route: Plan,
-  model: Grid,
-  needs: Requirements,
-  targets: [Target],
-  waters: [Target],
-) -> Bool {
-  own = sweep.for_heading(model.layout, targets, waters, route.heading, needs.overlap)
-  route == own.with_run_in(route.run_in_length)
+// The plan is the one that its heading would have by itself, and no swath is wider than the sonar's
+// limit. With infill, the rest of the rules for its lines are the claims of `Ground.draft`.
+pub spec fn is_planned(route: Plan, planner: Planner) -> Bool {
+  opaque
+  match planner {
+    :one_sweep(seabed) => not route.has_infill
+      and is_own_sweep(route, seabed)
+      and sweeps_soundly(route, seabed)
+      and is_within_limit(route, seabed.needs)
+    :with_infill(ground) => route.has_infill
+      and is_own_draft(route, ground)
+      and plan.go_to_starboard(route.main_lines())
+      and is_within_limit(route, ground.needs)
+  }
 }
 
-// Its swaths take in each target, and overlap enough where they meet. None is wider than the water
+spec fn is_within_limit(route: Plan, needs: Requirements) -> Bool {
+  every line in route.lines { 2 * line.track.reach <= needs.sonar.max_width }
+}
+
+spec fn is_own_sweep(route: Plan, seabed: Seabed) -> Bool {
+  Seabed { model, needs, targets, waters } = seabed
+  if sweep.for_heading(model.layout, targets, waters, route.heading, needs.overlap) returns own {
+    is_led_in(route, own)
+  }
+}
+
+spec fn is_own_draft(route: Plan, ground: Ground) -> Bool {
+  if ground.draft(route.heading) returns draft { is_led_in(route, draft.route) }
+}
+
+// The route is the other one, with its run-ins added.
+spec fn is_led_in(route: Plan, other: Plan) -> Bool {
+  if other.with_run_in(route.run_in_length) returns led_in { route == led_in }
+}
+
+// The swaths take in each target, and overlap enough where they meet. None is wider than the water
 // under its line gives, inside the polygon or outside it.
-pub spec fn sweeps_soundly(
-  route: Plan,
-  model: Grid,
-  needs: Requirements,
-  targets: [Target],
-) -> Bool {
-  view = Frame(model.layout, route.heading)
-  (every target in targets { plan.surveys(route.lines, Band.of(view, target)) })
-    and (every i in 1..route.lines.size {
-      spacing.are_good_neighbours(route.lines[i - 1].track, route.lines[i].track, needs.overlap)
+spec fn sweeps_soundly(route: Plan, seabed: Seabed) -> Bool {
+  Seabed { model, needs, targets, .. } = seabed
+  (lines, view) = (route.lines, Frame(model.layout, route.heading))
+  plan.go_to_starboard(lines)
+    and (every target in targets {
+      if Band.of(view, target) returns band { plan.surveys(lines, band) }
+    })
+    and (every i in 1..lines.size {
+      spacing.are_good_neighbours(lines[i - 1].track, lines[i].track, needs.overlap)
     })
     and every water: Target {
-      if water.cell.column < model.layout.columns
-          and water.cell.row < model.layout.rows
-          and needs.allows(water.reach, model.depth(water.cell)) {
-        plan.heeds(route.lines, Band.of(view, water))
+      if site.is_surveyable(water, model, needs) and Band.of(view, water) returns band {
+        plan.heeds(lines, band)
       }
     }
 }
 
-// With infill, a heading's plan is its own draft, whose claims are the rules for its lines.
-pub spec fn is_own_draft(route: Plan, ground: Ground) -> Bool {
-  route == ground.draft(route.heading).route.with_run_in(route.run_in_length)
-}
-
 // No plan has fewer lines than the chosen one. A tie goes to the fewest unseen cells, then to the
 // shortest route, and then to the heading that was listed first.
-pub spec fn is_best(choice: Choice, planner: Planner) -> Bool {
+pub spec fn chooses_best(choice: Choice, planner: Planner) -> Bool {
   Choice { tried, chosen, unseen, .. } = choice
   tried.all(other => chosen.lines.size <= other.lines.size) and any best in 0..tried.size {
     tried[best] == chosen and every i, other in tried {
-      if i != best and other.lines.size == chosen.lines.size {
-        ranking.wins_tie(chosen, unseen.size, other, planner.count_unseen(other), best < i)
+      if i != best
+          and other.lines.size == chosen.lines.size
+          and is_planned(other, planner)
+          and planner.count_unseen(other) returns count {
+        ranking.wins_tie(chosen, unseen.size, other, count, best < i)
       }
     }
   }
 }
 
 // Without infill, a target is unseen just when no line sees some part of it, past the model's
-// unsafe cells.
-pub spec fn lists_unseen(
-  choice: Choice,
-  model: Grid,
-  needs: Requirements,
-  targets: [Target],
-) -> Bool {
-  view = Frame(model.layout, choice.chosen.heading)
-  unsafe = obstacles.find(model, needs, view)
-  every target in targets {
-    choice.unseen.has(target)
-      != sight.is_covered(Band.of(view, target), choice.chosen.lines, unsafe)
+// unsafe cells. With infill, the rule is the claim of `Ground.unseen`.
+pub spec fn are_unseen(unseen: [Target], route: Plan, planner: Planner) -> Bool {
+  opaque
+  match planner {
+    :one_sweep(Seabed { model, needs, targets, .. }) => {
+      view = Frame(model.layout, route.heading)
+      unsafe = obstacles.find(model, needs, view)
+      unseen == sight.unseen(targets, route.lines, unsafe)
+        and unseen.all(target => targets.has(target))
+        and every target in targets {
+          unseen.has(target) != sight.is_covered(Band.of(view, target), route.lines, unsafe)
+        }
+    }
+    :with_infill(ground) => unseen == ground.unseen(ground.draft(route.heading))
+      and unseen.all(target => ground.targets.has(target))
   }
 }
 
 // Without infill, consecutive swaths overlap by the percentage except just where a bar is listed.
-pub spec fn lists_bars(choice: Choice, needs: Requirements) -> Bool {
-  lines = choice.chosen.lines
-  every i in 1..lines.size {
-    spacing.share(lines[i - 1].track, lines[i].track, needs.overlap) != choice.bars.has(i - 1)
+pub spec fn are_bars(bars: [Int], route: Plan, planner: Planner) -> Bool {
+  opaque
+  match planner {
+    :one_sweep(seabed) => every i in 1..route.lines.size {
+      spacing.share(route.lines[i - 1].track, route.lines[i].track, seabed.needs.overlap)
+        != bars.has(i - 1)
+    }
+    :with_infill(ground) => bars == ground.bars(route)
   }
 }

@@ -1,6 +1,5 @@
 // Plans a heading's lines from port to starboard, and decides whether outside water narrows them.
 // That's water that could be surveyed, but isn't in the polygon or the block that's being planned.
-import parallel
 import ./frame { Frame, Heading }
 import ./grid { Layout }
 import ./outside { Limits }
@@ -9,41 +8,6 @@ import ./profile { Band, Profile }
 import ./site { Target }
 import ./sonar { Overlap }
 import ./spacing
-
-// Returns a plan for each heading, in the same order.
-pub fn for_headings(
-  layout: Layout,
-  targets: [Target],
-  waters: [Target],
-  headings: [Heading],
-  overlap: Overlap,
-) -> List<Plan> {
-  require targets.size > 0
-  claim result.size == headings.size
-  claim every i in 0..headings.size {
-    result[i] == for_heading(layout, targets, waters, headings[i], overlap)
-  }
-
-  claim every route in result {
-    every target in targets {
-      surveys(route.lines, Band.of(Frame(layout, route.heading), target))
-    }
-  }
-
-  claim every route in result {
-    every water in waters {
-      heeds(route.lines, Band.of(Frame(layout, route.heading), water))
-    }
-  }
-
-  claim every route in result {
-    every target in targets {
-      heeds(route.lines, Band.of(Frame(layout, route.heading), target))
-    }
-  }
-
-  parallel.map(headings, heading => for_heading(layout, targets, waters, heading, overlap))
-}
 
 // `waters` are the cells outside the polygon that could be surveyed.
 pub fn for_heading(
@@ -128,7 +92,7 @@ pub fn narrowed_if_needed(
 
   unnarrowed = within_limits(heading, seabed, unnarrowed_limits, overlap)
 
-  // With `any` in place of this loop, the proof of `for_headings` doesn't go through.
+  // With `any` in place of this loop, the claims that call this function can't be proved.
   for water in waters {
     if cross_too_widely(unnarrowed.lines, Band.of(view, water)) {
       narrowed_limits = unnarrowed_limits.narrowed_for(seabed, view, waters)
