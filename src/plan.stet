@@ -62,7 +62,11 @@ pub fn Plan.block_lines(self, block: Size) -> [Line] {
 }
 
 // Returns the run-in to one of the lines. In a plan without run-ins, it has no length.
-pub fn Plan.run_in(self, line: Line) -> Line { line.run_in(@run_in_length else 0) }
+pub fn Plan.run_in(self, line: Line) -> Line {
+  claim result == line.run_in(@run_in_length else 0)
+
+  line.run_in(@run_in_length else 0)
+}
 
 // The first line runs on the heading, the second back again, and so on.
 pub spec fn go_there_and_back(lines: [Line]) -> Bool {
