@@ -63,7 +63,9 @@ pub fn Plan.block_lines(self, block: Size) -> [Line] {
 
 // Returns the run-in to one of the lines. In a plan without run-ins, it has no length.
 pub fn Plan.run_in(self, line: Line) -> Line {
-  claim result == line.run_in(@run_in_length else 0)
+  claim result.track == line.track and result.end == line.start
+  claim (if line.start < line.end { result.end - result.start } else { result.start - result.end })
+    == (@run_in_length else 0)
 
   line.run_in(@run_in_length else 0)
 }

@@ -91,7 +91,6 @@ pub fn Planner.unseen(self, route: Plan) -> List<Target> {
 
 pub fn Planner.count_unseen(self, route: Plan) -> Int {
   proved require rules.is_planned(route, self)
-  claim result == @unseen(route).size
 
   @unseen(route).size
 }

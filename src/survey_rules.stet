@@ -115,8 +115,8 @@ pub spec fn chooses_best(choice: Choice, planner: Planner) -> Bool {
       if i != best
           and other.lines.size == chosen.lines.size
           and is_planned(other, planner)
-          and planner.count_unseen(other) returns count {
-        ranking.wins_tie(chosen, unseen.size, other, count, best < i)
+          and planner.unseen(other) returns other_unseen {
+        ranking.wins_tie(chosen, unseen.size, other, other_unseen.size, best < i)
       }
     }
   }
