@@ -20,18 +20,18 @@ An unsafe cell is one that's too shallow or has no depth, inside the polygon or 
 
 ### Files and options
 - Depths are rounded toward the surface, and swaths down, to whole centimetres. Corners, the grid's origin and the printed endpoints are rounded to the nearest one. A corner or an origin that's written halfway between two goes to the east or north, even if it's negative or the grid is placed by its cell's centre. That goes by the digits as they're written, however many there are.
-- A grid's no-data value is -9999 if it gives none, and may be beyond the range of depths. Numbers that are too large for single precision are equal if they have the same sign. A depth that's written as NaN is missing.
+- A cell has no depth if it equals the grid's no-data value, or -9999 if it gives none, once both are rounded to single precision. That value may be beyond the range of depths. Numbers that are too large for single precision are equal if they have the same sign. A depth that's written as NaN is missing.
 - A grid is refused if its cell size isn't a whole number of centimetres, give or take a nanometre of noise, which is dropped. If that leaves a corner beyond the cells, though the polygon is within the grid as it's written, the corner is moved onto their edge.
 - A polygon is refused if its outline crosses or touches itself.
-- A line of a polygon file is blank if it has only spaces or tabs, and isn't if it has a comment. The first blank line between two corners is the one that's named, unless a bad line comes before the second corner.
+- A polygon file is refused if a blank line has corners both before and after it, and outlines with no blank line between them are read as one. A line is blank if it has only spaces or tabs, and isn't if it has a comment. The first blank line between two corners is the one that's named, unless a bad line comes before the second corner.
 - Positions have to be within 100,000 km of 0, depths within 20,000 m, and the width limit and cell size at most 100,000 m. The overlap is a whole percentage up to 99. Other options' numbers take two decimal places.
-- A bad `--infill` or `--run-in` is refused before the files are read, so even if every cell would be flagged.
+- The infill depth can be up to 20,000 m, and is refused if a cell of that depth would be flagged. A run-in is from 0 to 10,000 m. A bad `--infill` or `--run-in` is refused before the files are read, so even if every cell would be flagged.
 - A seed is one endless seabed, so areas that overlap agree. `seabed` refuses to make over 100 million cells.
 
 ### Cells
 - Every cell that the polygon overlaps at all is inside it.
 - A depth of 0 or less is always too shallow. A swath is too narrow if the overlap leaves no room to move the next line over.
-- The sonar looks square to its line. A path that only grazes the side or corner of an unsafe cell isn't blocked.
+- The sonar looks square to its line, and isn't counted on along a run-in. Different lines may see different parts of a covered cell. A path that only grazes the side or corner of an unsafe cell isn't blocked.
 - A shoal is the cells that are flagged for one reason and touch by sides or corners, and a patch is the unseen cells that touch in that way. Each is listed with the rectangle around it, in the order of their first cells, row by row from the south-west. With no unseen cell, neither their count nor their table is printed.
 
 ### Lines
@@ -40,15 +40,18 @@ An unsafe cell is one that's too shallow or has no depth, inside the polygon or 
 - Running along a cell's side isn't crossing it. Once a line would cross outside water with too wide a swath, swaths narrow wherever a line could run over any, and nearby swaths narrow toward it so that they still overlap. That's worked out to about a cell and a sixteenth of the swath, on the safe side.
 - A line runs from the first unflagged cell in its swath to the last, straight across any bay in the outline. So it may go outside the polygon.
 - The first line is on the port side of the area, and runs on the heading. The last is pulled in to the middle of what's left to cover.
-- Each side of a bar has its own lines. A strip that leaves under 2 cm between the cells on its two sides isn't a bar, so the overlap is planned across it. On an oblique heading, that's between the rectangles around them.
+- Each side of a bar has its own lines, whose swaths are only counted as far as its middle. A strip that leaves under 2 cm between the cells on its two sides isn't a bar, so the overlap is planned across it. On an oblique heading, that's between the rectangles around them.
 - On an oblique heading, cells within a sixteenth of a cell of each other across the heading may count as the shallowest of them, and cells further apart never do. Swaths, lengths and warnings err on the safe side by that much. Unseen cells are found from each cell's own rectangle.
-- The total time is the lines, the straight runs between them and any run-ins at the boat's speed, and the turn time for each turn. Neither it nor the choice of heading allows for going round a shoal.
+- The run from a line goes straight to where the next line's run-in begins, or to its start if it has none, and is one turn. The distance "between them" is those runs alone.
+- The total time is the lines, the straight runs between them and any run-ins at the boat's speed, and the turn time for each turn. The choice of heading doesn't allow for going round a shoal.
 
 ### Infill
+- The main lines are those that the heading would have if `--min-depth` were the infill depth, and there may be none. Flags and warnings go by the real minimum depth.
+- The blocks are the unflagged cells that the main lines don't cover, grown in whole cells by the overlap percentage of the swath at the infill depth. Each is planned on the same heading as if it were the whole polygon, with that swath as its width limit.
 - A block's lines are only counted on for that block's cells. A cell that the main lines cover stays covered when a block grows over it, whatever the block's lines see. Main and infill lines never cover a cell between them, each seeing a part.
-- The next block is the one whose first line starts nearest, wherever its run-in begins. The distances are compared before they're rounded to centimetres. A tie, or the start of a plan with no main lines, goes to the block whose first cell comes first once it has grown, row by row from the south-west.
+- The main lines are run first. The next block is the one whose first line starts nearest, wherever its run-in begins. The distances are compared before they're rounded to centimetres. A tie, or the start of a plan with no main lines, goes to the block whose first cell comes first once it has grown, row by row from the south-west.
 
 ### Warnings
-- A line that runs exactly along the side of an unsafe cell is warned of it, and so is a run or a run-in that only touches one. A line or a run-in leaves the depth model if either end is off it, and not if it stops exactly on the edge. A run-in of 0 is never warned of.
+- A run between lines is warned of an unsafe cell even if it only touches it. A line or a run-in that stops exactly on the edge of the depth model hasn't left it.
 - A bar is warned of even at an overlap of 0. With infill, it's warned of between two main lines even if there are banks or blocks between them too, and isn't if all the main lines are on one side of it.
 - The warnings come in this order: lines, runs and run-ins over unsafe cells, then bars, then lines and run-ins beyond the depth model. A run is listed by the line that it leaves, and a run-in by the line that it leads to.

@@ -1,15 +1,16 @@
 # Seabed survey line planner
 
-`survey` plans parallel sonar lines over a polygon of seabed. It tries each heading, spaces the lines by the narrowest swath along each one, and chooses the plan with the fewest lines and turns. A tie goes to the fewest unseen cells, then to the shortest route, and then to the heading that was listed first. It can space the main lines for deep water, and go back over the banks with short infill lines, and it can give each line a run-in. It prints the lines and the total time, flags the shoals that can't be covered, and lists the seabed that they hide from the sonar.
+`survey` helps a hydrographer plan a sonar survey. You give it a polygon of seabed, a depth model and your sonar's figures. It lays parallel lines close enough that their swaths overlap, even where the bottom rises and the swath narrows, and chooses the heading that needs the fewest lines. It prints the lines, the total time, and the seabed that can't be covered.
 
-## Running it
-Build it with `stet build`, which writes tmp/main. Then make a practice seabed from a seed, and plan it:
+## Planning a survey
+These commands build the program, make a practice seabed from a seed, and plan a survey of it:
 
+    stet build
     tmp/main seabed examples/approach.txt --seed 9 > tmp/depths.asc
     tmp/main plan examples/approach.txt --depths tmp/depths.asc \
       --angle 130 --max-width 150 --overlap 20 --headings 0,45,75,120 --min-depth 4
 
-That prints:
+The last one prints:
 
     Heading 075: 12 lines, 11 turns
     Distance: 11239.63 m on lines, 300.74 m between them
@@ -55,129 +56,50 @@ That prints:
     Patch  Cells       West       South       East       North
         1     70  412280.00  5612075.00  412465.00  5612185.00
 
-Lengths and positions are in metres on a projected grid such as UTM, and headings are in degrees clockwise from grid north. "Swath" is the width that the line is counted on for, which is never more than the narrowest along it, shoals aside. `plan --help` and `seabed --help` list the options and their defaults.
+Lengths and positions are in metres on a projected grid such as UTM, and headings are in degrees clockwise from grid north. "Swath" is the width that the line is counted on for. A cell is *flagged* if it has no depth, is too shallow for the boat, or gives too narrow a swath for the overlap. Any other cell is *covered* if the lines see all of it, and *unseen* if they don't.
 
-- **The polygon** is a text file with one corner on each line, as `EASTING NORTHING` or `EASTING,NORTHING`. A `#` starts a comment. A file holds only one outline, so it's refused if a blank line has corners both before and after it. Outlines with no blank line between them are read as one. An island belongs in the depth model.
-- **The depth model** is an Esri ASCII grid that holds the whole polygon, with depths positive downward. A cell has no depth if it equals `NODATA_value` once both are rounded to single precision. `seabed` prints one.
-- **The exit code** is 0 for a plan, even with shoals or unseen cells, 1 if every cell is flagged, 2 for a bad option or file, and 3 if the output couldn't be written.
+The polygon is a text file with one corner on each line, as `EASTING NORTHING` or `EASTING,NORTHING`, and a `#` starts a comment. It holds just one outline, so an island belongs in the depth model. The depth model is an Esri ASCII grid that holds the whole polygon, with depths positive downward.
 
-**Lines don't go round shoals.** The plan warns where one runs over a shoal or unknown depths, and the boat has to break off there. It also warns if the straight run from one line to the next crosses or touches them.
+The exit code is 0 for a plan, even one with shoals or unseen cells. It's 1 if every cell is flagged, 2 for a bad option or file, and 3 if the output couldn't be written.
 
-**A cell is covered only if the lines see all of it,** though different lines may see different parts. Call a cell unsafe if it's too shallow or has no depth, inside the polygon or outside it. A line sees its swath, except abeam of a stretch that it's warned of, and behind an unsafe cell. An unflagged cell that isn't covered is counted as unseen, and listed in a patch. No lines are added for it, and it doesn't affect the exit code. It only affects the choice between headings with equally few lines, so the chosen one may see less than one with more lines. There are three limits:
+`plan --help` and `seabed --help` list all the options, and NOTES.md has the finer rules. Two options change the kind of plan:
+- **`--infill METRES`** spaces the main lines for water of at least that depth, and goes back over the rest with blocks of short lines. That stops one bank from tightening every line that passes it. Adding `--infill 15` takes the plan above from 1:25:47 to 1:17:57.
+- **`--run-in METRES`** gives every line a straight run-in of that length, so that the boat is steady on its course when the line starts. Adding `--run-in 50` takes the plan above to 1:32:02.
+
+## Limits to know before you sail
+- **Nothing goes round a shoal.** The plan warns where a line, a run-in or the run between two lines goes over water that's too shallow or has no depth. You have to break off there, and the time doesn't allow for that.
+- **Lines and run-ins may leave the polygon and the depth model.** The plan warns of those that leave the model, since nothing is known of the water there. Use a model that reaches well past the polygon.
+- **No lines are added for unseen cells.** The sonar isn't counted on behind a cell that's too shallow or has no depth, or abeam of a stretch that a line is warned of. Unseen cells only break a tie between headings, so one with more lines may see more.
 - **Deeper ridges are taken to hide nothing.** Nor does a cell whose swath is too narrow, or anything beyond the depth model.
 - **A missing depth is taken to be land.** If you know that a gap is water, fill it in the grid.
-- **On a heading that's oblique to the grid,** each cell counts as the rectangle around it. That errs on the safe side, and makes the cells that border an unsafe one unseen, as in the plan above.
-
-**No overlap is planned across a bar,** which is a strip of flagged cells that runs the whole length of the area. The swaths on each side are only counted as far as its middle. The plan warns of each line that has a bar between it and the next.
-
-**Shallow water outside the polygon only narrows swaths if a line would cross it** with too wide a swath, as one may in a bay of the outline. Running along a cell's side isn't crossing it. If any line would, that heading's swaths narrow for all the outside water that its lines could cross, and the lines may then not be the fewest possible. With infill, that applies to the main lines and to each block separately.
-
-## Infill
-One bank tightens every line that passes it, from end to end. With `--infill METRES`, the main lines are spaced for water of at least that depth, and short lines go back over the rest. Adding `--infill 15` to the plan above takes it from 1:25:47 to 1:17:57, which saves 7 minutes 50 seconds:
-
-    Heading 075: 15 lines, 14 turns
-    Infill: 9 lines in 1 block
-    Distance: 9144.58 m on lines, 724.86 m between them
-    Total time: 1:17:57
-
-    Line  Course    Start E     Start N      End E       End N  Length  Swath  Block
-       1     075  411947.11  5612289.43  412818.50  5612522.92  902.13  86.54   main
-     ...
-       6     255  412905.60  5612254.13  411992.46  5612009.45  945.35  64.62   main
-       7     075  412197.68  5612187.31  412463.69  5612258.58  275.39  47.46      1
-     ...
-      15     075  412194.28  5612052.67  412553.01  5612148.79  371.38  17.28      1
-
-- **The main lines** are those that the heading would have if `--min-depth` were the infill depth, and there may be none. They aren't counted on over shallower water, abeam of it or behind it. Flags and warnings still go by your real minimum depth.
-- **The blocks** are the unflagged cells that the main lines don't cover, grown by the overlap percentage of the swath at the infill depth, in whole cells. Each is planned on the same heading as if it were the whole polygon, with that swath as its width limit. A cell that the main lines don't cover is unseen unless its own block's lines see all of it.
-- **The route** runs the main lines, and then whichever block starts nearest, until all are done. A run to a block is a turn like any other. The bar warning is only given between two main lines, for a bar of flagged cells.
-- **The infill depth** can be up to 20,000 m, and is refused if a cell of that depth would be flagged.
-
-It has these limits:
-- **Infill can be slower,** as it is where banks run the whole length and are run twice, or where many small ones each add turns. `--infill 18` takes the plan above to 1:31:52. Compare a few depths, and a plan without it.
-- **The heading is still chosen by its number of lines,** however short they are. So look at the times in the table of headings.
-- **Infill lines may also cross shoals,** and so may the runs to the blocks. They're warned of, and don't go round.
-- **Planning takes longer.** On four cores, 4 million cells take 5 to 10 seconds on the default headings, and 100 million take about 7 minutes and 7 GB or more. That can double if every heading ties for the fewest lines.
-
-## Run-ins
-The boat has to be steady on its course before a line starts. With `--run-in METRES`, from 0 to 10,000, every line has a straight run-in of that length that leads up to its start. Adding `--run-in 50` to the first plan above prints:
-
-    Heading 075: 12 lines, 11 turns
-    Distance: 11239.63 m on lines, 667.65 m between them, 600.00 m on run-ins
-    Total time: 1:32:02
-
-    Line  Course   Run-in E    Run-in N    Start E     Start N      End E       End N  Length  Swath
-       1     075  411898.81  5612276.49  411947.11  5612289.43  412818.50  5612522.92  902.13  86.54
-       2     255  412907.56  5612477.03  412859.27  5612464.09  411957.62  5612222.49  933.45  82.86
-     ...
-      12     255  412950.89  5612253.28  412902.59  5612240.34  411995.71  5611997.34  938.88  17.28
-     ...
-
-    Warning: the run-ins to these lines go beyond the depth model: 1, 2, 3, 4, 5, 6, 7, 8, 9, 10, 11, 12
-
-- **Each heading keeps its lines,** in the same order, with infill or without. The sonar isn't counted on along a run-in.
-- **The run from a line** goes straight to where the next run-in begins, at "Run-in E" and "Run-in N", and is still one turn. The distance "between them" is those runs alone.
-- **Run-ins go at the boat's speed,** and count in every time. The new runs may settle a tie between headings differently.
-- **Run-ins don't go round shoals either.** The plan warns of each one that crosses or touches a shoal or unknown depths, and of each one that goes beyond the depth model. Nothing is known of the water there, so use a model that reaches well past the polygon. One from `seabed` only just holds it.
+- **On a heading that's oblique to the grid, each cell counts as the rectangle around it.** That errs on the safe side, and makes the cells that border a shoal unseen, as in the plan above.
+- **No overlap is planned across a bar,** which is a strip of flagged cells that runs the whole length of the area. The plan warns of it, though with infill only between two main lines.
+- **Shallow water outside the polygon can add lines.** If a line would cross it with too wide a swath, that heading's swaths are narrowed, and it may get more lines than it needs.
+- **Infill can be slower,** as `--infill 18` is above, at 1:31:52. The heading is chosen by its number of lines, however short they are, so compare the times in the table of headings and try a few depths.
+- **A large grid is slow to plan with infill.** On four cores, 4 million cells take 5 to 10 seconds, and 100 million take about 7 minutes and 7 GB or more. That can double if every heading ties.
 
 ## What's proved
-These rules are proved of the plan before it's printed, in whole centimetres across and along its heading. A cell counts as the rectangle around it that's square to the heading. The proofs don't rule out a crash or running out of memory.
+Stet's prover shows that these rules hold of every plan before it's printed. They're about whole centimetres, with each cell as the rectangle around it that's square to the heading. The proofs don't rule out a crash or running out of memory.
 
-Your options:
-- The survey is planned with the angle, width limit, overlap, minimum depth, headings, infill depth and run-in that you gave. The report is given that survey, and your speed and turn time.
-
-The cells:
-- A position is rounded to the nearest centimetre, and a half goes east or north. Reading its digits is only tested.
-- A polygon is planned only if it lies wholly on the depth model, once its corners are in whole centimetres. It's only tested that one that's within the model as your files write them is never refused.
-- Every cell inside the polygon is either flagged or wholly within the swaths. Finding those cells is only tested.
-- A cell is flagged exactly when it has no depth, is too shallow, or has a swath too narrow for the overlap, and the reason given is true. So water that's at least the minimum depth and gives a swath of 2 m is never flagged.
-- Without infill, an unflagged cell is unseen exactly when some part of it is seen by no line. That only happens where an unsafe cell is in the way.
-- With infill, it's unseen exactly when the main lines don't cover it and its own block's lines don't see all of it.
-
-The lines of every heading that's tried:
+- The survey is planned with the sonar, overlap, minimum depth, headings, infill depth and run-in that you gave, and only for a polygon that's wholly on the depth model.
+- A cell of the polygon is flagged only for a reason that's true of it, and every other one lies wholly within the swaths.
+- An unflagged cell is unseen exactly when the lines don't see all of it. With infill, either the main lines or its own block's lines have to see all of it.
 - The sonar's swath never narrows as the water deepens, and no line's swath exceeds the sonar's limit.
-- A plan has one fewer turn than it has lines. The first line runs on the heading, and each of the others runs the opposite way to the one before.
+- No line's swath is wider than the sonar gives at any cell that the line is counted on for, or at any cell of the model that it runs through. That leaves out cells that would be flagged. With infill, it also leaves out water under a main line that's shallower than the infill depth, where that line isn't counted on.
+- Water outside the polygon, or outside a block of infill, changes no lines unless one would cross some of it with too wide a swath.
+- Neighbouring swaths that meet overlap by your percentage. With infill, that holds among the main lines and within each block. Without infill, the bar warning lists exactly the swaths that don't meet.
+- A plan has one fewer turn than it has lines, and each line runs the opposite way to the one before.
+- Each run-in has the length that you gave, and leads straight into its line. Run-ins don't change a heading's lines or the cells that they cover.
+- No heading that was tried has fewer lines than the chosen one. A tie goes to the fewest unseen cells, then to the shortest route, and then to the heading that was listed first.
+- A line or a run-in is warned of exactly when it goes over a cell that's too shallow or has no depth, or leaves the depth model. A line that runs along the side of such a cell counts as over it, and so does a run-in that touches one. A run-in of 0 is never warned of.
 
-Without infill:
-- No line's swath is wider than the sonar gives at any unflagged cell of the polygon that it takes in.
-- Nor is it wider than the sonar gives at any cell that the line runs through, even outside the polygon, shoals aside.
-- If no line crosses outside water with too wide a swath when that water is ignored, those are the heading's lines.
-- The lines go from port to starboard. Neighbouring swaths either don't meet, or overlap by the required percentage of each. That's of the swaths as they're counted, so at a bar the real ones may meet with less.
-- Lines are placed by strips of cells that run along the heading. A strip takes its swath and its width only from cells that are in line with each other, to a sixteenth of a cell.
+## What's only tested
+The rest is tested by examples, and much of it against slow, separate models on generated seabeds.
 
-With infill:
-- The main lines are those of a plan whose minimum depth is the infill depth, so the rules without infill hold of them for water that deep.
-- The main lines only cover a cell if it's at least the infill depth, and they see all of it without being over anything shallower or looking across it. Every other unflagged cell is in just one block, and is wholly within that block's swaths.
-- No infill swath is wider than the sonar gives at the infill depth, at any cell of its block that it takes in, or at any cell that its line runs through, shoals aside.
-- If none of a block's lines crosses water outside it with too wide a swath when that water is ignored, those are the block's lines.
-- Each block's lines go from port to starboard, and neighbouring swaths either don't meet or overlap by the required percentage. That they always meet is only tested.
-
-The run-ins:
-- On every heading, every line has a run-in of just the length that you gave, in line with it and ending at its start.
-- Run-ins don't change a heading's lines, their order or their blocks, or which cells it covers.
-
-The choice of heading:
-- Every heading is planned in the same way, and none of their plans has fewer lines than the chosen one.
-- None with as few lines has fewer unseen cells, with infill or without.
-- If those are equal too, the shortest route wins, counting the runs between the lines and any run-ins, and then the heading that was listed first.
-
-The warnings, though getting them into the printed report is only tested:
-- A line is warned of exactly the stretches where it's over an unsafe cell or runs along its side. That includes cells outside the polygon.
-- A run-in that's longer than 0 is warned of exactly when it crosses or touches an unsafe cell.
-- Each run between lines is checked against every unsafe cell.
-- A line, or a run-in that's longer than 0, is said to go beyond the depth model exactly when one of its ends is off it.
-- Without infill, the bar warning lists exactly the neighbouring swaths that don't overlap by the required percentage. That there's a strip of flagged cells between them is only tested.
-
-Several of those rules share two gaps:
-- **The runs between lines.** Each should go straight from a line's end to where the next run-in begins. Where it goes, how long it is and whether it touches a cell are only tested. The tie between headings and the warning about runs depend on those.
-- **The water that a line runs through** means the cells of the depth model that it goes inside. The rules on a swath's width say nothing of water beyond the model, or of a cell outside the polygon or the block whose side the line runs exactly along.
-
-## What's only tested, or checked as it runs
-- **What the proofs start from:** reading the options and the files, looking up a cell's depth, taking the tangent of the swath angle, finding the cells inside the polygon, and rotating them to a heading and the endpoints back. The last three are compared with separate geometry on generated inputs, and so are refusing an outline that meets itself and whether a run touches a cell.
-- **That ignoring outside water leaves each swath as wide as the polygon's own cells allow, and that a heading takes no more lines than it has to.** Those are compared with a full search, on small seabeds with no bars and no water outside the polygon. The spacing at those is tested by examples. Where a line would cross outside water, there may be more lines than there have to be.
-- **The lengths of the runs between lines, the times, the counts of cells, and all printing.** Printed plans, with their run-ins, warnings, distances and total times, are checked against the rules on generated seabeds and polygons. On headings that run with the grid, the counts and patches are compared with a model that tries every square centimetre. Each option is followed to the output by examples.
-- **Gathering flagged cells into shoals, and unseen ones into patches,** which is compared with a plain model.
-- **How far infill reaches into the main coverage, which cells make a block, and that a block gets just the lines that it would as a polygon.** Those are compared with a slow model, and printed plans are checked against the rules on generated seabeds.
-- **That the nearest block is run next,** which is compared with trying every block, **and the bar warnings with infill,** which are checked on generated harbours.
-- **The made-up seabed,** mostly by examples.
-- **That there's always room for the next line, and that each line has some seabed to cover.** Both are tested, and checked on every run.
+- Reading the options and the files is only tested, and so is never refusing a polygon that's within the model as your files write them.
+- The geometry that the proofs start from is only tested. That's looking up a cell's depth, taking the tangent of the swath angle, finding the cells inside the polygon, and turning positions to a heading and back.
+- Where each run between lines goes, how long it is and whether it touches a shoal are only tested. The warning about runs, and a tie that goes to the shortest route, depend on those.
+- The printed report is only tested, with its warnings, times, counts, shoals and patches. So is the practice seabed.
+- It's only tested that swaths meet everywhere but at a bar, or with infill at a bank between main lines. The same goes for which cells make a block, how far it overlaps the main lines, the order of the blocks and the bar warning with infill.
+- That a heading takes no more lines than it has to is only compared with a full search, on small seabeds with no bars and no water outside the polygon.
+- That there's always room for the next line, and that each line has some seabed to cover, are tested and are also checked on every run.
