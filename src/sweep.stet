@@ -86,8 +86,9 @@ pub fn narrowed_if_needed(
     any band in seabed.bands { line.track.reach <= band.reach }
   }
 
-  claim if within_limits(heading, seabed, unnarrowed_limits, overlap) returns unnarrowed {
-    if waters.all(water => heeds(unnarrowed.lines, Band.of(view, water))) { result == unnarrowed }
+  spec unnarrowed_plan = within_limits(heading, seabed, unnarrowed_limits, overlap)
+  claim if waters.all(water => heeds(unnarrowed_plan.lines, Band.of(view, water))) {
+    result == unnarrowed_plan
   }
 
   unnarrowed = within_limits(heading, seabed, unnarrowed_limits, overlap)
